@@ -1,0 +1,118 @@
+// The geese, and how they join, marry and leave.
+import random { Rng }
+import ./evidence { Reason }
+
+pub const pond_capacity = 10
+
+pub table Sex | they: Str | them: Str | their: Str | spouse: Str {
+  female      | "she"     | "her"     | "her"      | "wife"
+  male        | "he"      | "him"     | "his"      | "husband"
+}
+
+// A goose's place in `Flock.geese`, which it keeps after it retires.
+pub type GooseId = Size
+
+pub data Goose {
+  name: Text,
+  sex: Sex,
+  hatch_year: Int,
+  grams: Int,
+  decibels: Int,
+  creed: Reason,  // The one reason that this goose believes in.
+  mate: GooseId? = none,
+  eggs: Int = 0,
+  goslings: Int = 0,
+  has_limp: Bool = false,
+  is_flooded: Bool = false,
+  is_guest: Bool = false,
+  lost_last_time: Bool = false,
+  is_retired: Bool = false,
+}
+
+pub data Flock { geese: List<Goose> = [] }
+
+const female_names: List<Text> = [
+  "Maud", "Agnes", "Beryl", "Winifred", "Dot", "Enid", "Gertrude", "Hilda", "Ivy", "Joyce",
+  "Lettice", "Nora", "Olive", "Queenie", "Ruth", "Sybil", "Thelma", "Ursula",
+]
+
+const male_names: List<Text> = [
+  "Pickle", "Hector", "Clive", "Norbert", "Alfred", "Biscuit", "Desmond", "Edgar", "Fergus",
+  "Gravy", "Ivor", "Keith", "Lionel", "Mungo", "Osbert", "Rodney", "Stanley", "Trevor",
+]
+
+// Nobody believes in a reason that hardly ever comes up.
+const creeds: List<Reason> = [:older, :heavier, :louder, :turn, :first, :sitting, :bitten, :please]
+
+// The founders always have the same names, ages and marriages. The rest is left to chance.
+pub fn Flock.new(edit rng: Rng) -> Flock {
+  var flock = Flock {}
+  maud = flock.add(:female, -5, edit rng)
+  _ = flock.add(:male, -2, edit rng)
+  agnes = flock.add(:female, -3, edit rng)
+  hector = flock.add(:male, -4, edit rng)
+  _ = flock.add(:female, -2, edit rng)
+  clive = flock.add(:male, -3, edit rng)
+  _ = flock.add(:female, -1, edit rng)
+  flock.marry(maud, hector)
+  flock.marry(agnes, clive)
+  flock
+}
+
+// Once the names run out they come round again with a number, and are still one word to type.
+fn Flock.unused_name(self, sex: Sex) -> Text {
+  names = if sex is :female { female_names } else { male_names }
+  used = @geese.count(goose => goose.sex == sex)
+  name = names[used % names.size]
+  if used < names.size { name } else { "{name}{used / names.size + 1}" }
+}
+
+pub fn Flock.add(edit self, sex: Sex, hatch_year: Int, edit rng: Rng) -> GooseId {
+  name = @unused_name(sex)
+  grams = rng.between(3300, 3700)
+  decibels = rng.between(88, 91)
+  creed = creeds[rng.below(creeds.size)]
+  @geese.push(Goose { name, sex, hatch_year, grams, decibels, creed })
+  @geese.size - 1
+}
+
+// Returns the geese who live on the pond now.
+pub fn Flock.residents(self) -> List<GooseId> {
+  var residents = List<GooseId>()
+  for id, goose in @geese {
+    if not goose.is_retired { residents.push(id) }
+  }
+
+  residents
+}
+
+pub fn Flock.name(self, id: GooseId) -> Str { @geese[id].name }
+
+pub fn Flock.find(self, name: Str) -> GooseId? {
+  @geese.find_where(goose => goose.name.equals_no_case_ascii(name))
+}
+
+fn Flock.part(edit self, id: GooseId) {
+  mate = @geese[id].mate else return
+  @geese[mate].mate = none
+  @geese[id].mate = none
+}
+
+// Any earlier marriage of either bird ends.
+pub fn Flock.marry(edit self, one: GooseId, other: GooseId) {
+  @part(one)
+  @part(other)
+  @geese[one].mate = other
+  @geese[other].mate = one
+}
+
+// If the pond is full, retires its eldest goose and returns that goose.
+pub fn Flock.make_room(edit self) -> GooseId? {
+  residents = @residents()
+  if residents.size < pond_capacity { return none }
+
+  eldest: GooseId = try residents.min_by(id => @geese[id].hatch_year)
+  @part(eldest)
+  @geese[eldest].is_retired = true
+  eldest
+}
