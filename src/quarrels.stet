@@ -1,0 +1,136 @@
+// What geese quarrel about. Chance picks the birds, the subject and the circumstances, and the rest
+// of the facts are read off the two birds.
+import random { Rng }
+import ./calendar { Date, Season }
+import ./evidence { Fact, Facts, Reason, Side }
+import ./flock { Flock, Goose, GooseId }
+
+// `stakes` is how much it hurts to lose the thing, and `grams` is what the winner gains by eating
+// it.
+pub table Thing | title: Str                 | stakes: Int | grams: Int {
+  rock          | "the sunny rock"           | 2           | 0
+  pondweed      | "some pondweed"            | 1           | 30
+  puddle        | "a puddle"                 | 1           | 0
+  nest          | "the good nest site"       | 3           | 0
+  slipway       | "right of way on the bank" | 1           | 0
+  postman       | "first go at the postman"  | 2           | 0
+  shade         | "the shade of the willow"  | 2           | 0
+  snail         | "a snail"                  | 1           | 15
+  glove         | "a lost glove"             | 1           | 0
+  windfall      | "a windfall apple"         | 2           | 80
+  stubble       | "the barley stubble"       | 2           | 60
+  outflow       | "the warm outflow pipe"    | 2           | 0
+  green         | "the eighteenth green"     | 1           | 40
+  lounger       | "a sun lounger"            | 2           | 0
+  tussock       | "the last dry tussock"     | 3           | 0
+  sandwich      | "part of the sandwich"     | 3           | 150
+}
+
+table things_in(season: Season) -> List<Thing> {
+  :spring => [:rock, :pondweed, :puddle, :nest, :slipway, :postman]
+  :summer => [:rock, :pondweed, :shade, :snail, :slipway, :postman]
+  :autumn => [:rock, :pondweed, :puddle, :glove, :windfall, :stubble]
+  :winter => [:outflow, :green, :lounger, :puddle, :snail]
+}
+
+pub type Subject = thing(Thing) | spouse(GooseId)
+
+pub fn Subject.stakes(self) -> Int {
+  match self {
+    :thing(thing) => thing.stakes
+    :spouse(_) => 3
+  }
+}
+
+pub data Quarrel {
+  claimant: GooseId,
+  respondent: GooseId,
+  subject: Subject,
+  facts: Facts,
+  date: Date,
+}
+
+pub fn Quarrel.party(self, side: Side) -> GooseId {
+  if side is :claimant { @claimant } else { @respondent }
+}
+
+const circumstances: List<Reason> = [:first, :sitting, :bitten, :please]
+
+// The bird with the higher measure has the reason on its side.
+fn measure(goose: Goose, reason: Reason) -> Int {
+  match reason {
+    :older => -goose.hatch_year
+    :heavier => goose.grams
+    :louder => goose.decibels
+    :eggs => goose.eggs
+    :goslings => goose.goslings
+    :limp => if goose.has_limp { 1 } else { 0 }
+    :flooded => if goose.is_flooded { 1 } else { 0 }
+    :guest => if goose.is_guest { 1 } else { 0 }
+    :turn => if goose.lost_last_time { 1 } else { 0 }
+    :first | :sitting | :bitten | :please => 0
+  }
+}
+
+// Each bird gets one circumstance of its own, so that there's something to be said for either.
+fn gather_facts(claimant: Goose, respondent: Goose, edit rng: Rng) -> Facts {
+  var facts = Facts {}
+  for reason in Reason.all {
+    lead = measure(claimant, reason) - measure(respondent, reason)
+    if lead > 0 {
+      facts.by_reason[reason] = Fact { side: :claimant, margin: lead }
+    }
+
+    if lead < 0 {
+      facts.by_reason[reason] = Fact { side: :respondent, margin: -lead }
+    }
+  }
+
+  drawn = rng.sample(circumstances, 2)
+  for at, side in Side.all {
+    facts.by_reason[drawn[at]] = Fact { side, margin: rng.between(1, 9) }
+  }
+
+  facts
+}
+
+pub fn stage(
+  flock: Flock,
+  claimant: GooseId,
+  respondent: GooseId,
+  subject: Subject,
+  date: Date,
+  edit rng: Rng,
+) -> Quarrel {
+  facts = gather_facts(flock.geese[claimant], flock.geese[respondent], edit rng)
+  Quarrel { claimant, respondent, subject, facts, date }
+}
+
+pub fn draw_over(thing: Thing, flock: Flock, date: Date, edit rng: Rng) -> Quarrel {
+  pair = rng.sample(flock.residents(), 2)
+  stage(flock, pair[0], pair[1], :thing(thing), date, edit rng)
+}
+
+// An unmarried adult claims a bird of the other sex, from its mate or else from another suitor.
+// Returns none if the flock has no three such birds.
+fn draw_courtship(flock: Flock, date: Date, edit rng: Rng) -> Quarrel? {
+  adults = flock.residents().filter(id => flock.geese[id].hatch_year < date.year)
+  singles = adults.filter(id => flock.geese[id].mate is none)
+  suitor = try rng.choice(singles)
+  sex = flock.geese[suitor].sex
+  prize = try rng.choice(adults.filter(id => flock.geese[id].sex != sex))
+  other_suitors = singles.filter(id => id != suitor and flock.geese[id].sex == sex)
+  rival = try (flock.geese[prize].mate else rng.choice(other_suitors))
+  stage(flock, suitor, rival, :spouse(prize), date, edit rng)
+}
+
+pub fn draw(flock: Flock, date: Date, edit rng: Rng) -> Quarrel {
+  courtship_odds = if date.season is :spring { 4 } else { 12 }
+  if rng.below(courtship_odds) == 0 and draw_courtship(flock, date, edit rng) is some(quarrel) {
+    return quarrel
+  }
+
+  things = things_in(date.season)
+  thing = things[rng.below(things.size)]
+  draw_over(thing, flock, date, edit rng)
+}

@@ -1,0 +1,30 @@
+import random
+
+test "the facts compare the two birds, and leave out whatever is level" {
+  plain = Goose { name: "A", sex: :male, hatch_year: 0, grams: 3500, decibels: 90, creed: :older }
+  mother = Goose { ..plain, hatch_year: -3, grams: 3499, eggs: 4 }
+  var rng = random.new(1)
+  facts = gather_facts(mother, plain, edit rng)
+  expect facts.by_reason.get(:older) == Fact { side: :claimant, margin: 3 }
+  expect facts.by_reason.get(:eggs) == Fact { side: :claimant, margin: 4 }
+  expect facts.by_reason.get(:heavier) == Fact { side: :respondent, margin: 1 }
+  expect facts.by_reason.size == 3 + 2
+}
+
+test "a quarrel is between two birds, and each has something to plead" (seed: u16, season: Season) {
+  var rng = random.new(seed)
+  flock = Flock(edit rng)
+  for _ in 0..20 {
+    quarrel = draw(flock, Date { season }, edit rng)
+    expect quarrel.claimant != quarrel.respondent
+    expect Side.all.all(side => not quarrel.facts.reasons_for(side).is_empty())
+    if quarrel.subject is :spouse(prize) {
+      expect Side.all.all(side => flock.geese[quarrel.party(side)].sex != flock.geese[prize].sex)
+    }
+  }
+}
+
+test "autumn is followed by winter, and then by the next year" {
+  expect Date { season: :autumn }.next().text() == "winter of year 1"
+  expect Date { season: :winter }.next().text() == "spring of year 2"
+}
