@@ -1,4 +1,6 @@
+import ./calendar { Date }
 import ./evidence { Fact, Facts, Reason }
+import ./quarrels { Quarrel }
 
 // If a reason is in both lists, it goes to the respondent.
 pub fn facts_of(for_claimant: [Reason], for_respondent: [Reason]) -> Facts {
@@ -12,4 +14,10 @@ pub fn facts_of(for_claimant: [Reason], for_respondent: [Reason]) -> Facts {
   }
 
   facts
+}
+
+// Maud claims the sunny rock from Pickle.
+pub fn quarrel_of(for_claimant: [Reason], for_respondent: [Reason]) -> Quarrel {
+  facts = facts_of(for_claimant, for_respondent)
+  Quarrel { claimant: 0, respondent: 1, subject: :thing(:rock), facts, date: Date {} }
 }

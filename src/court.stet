@@ -1,0 +1,105 @@
+// The court record: the lawbook, every case, and every verdict. Only this module can write in it.
+import ./calendar { Date }
+import ./evidence { Reason, Side }
+import ./flock { GooseId }
+import ./law { Decision, Lawbook }
+import ./quarrels { Quarrel }
+
+// An index in `Court.cases`, and one in `Lawbook.rulings`. The player sees both counted from 1.
+pub type CaseId = Size
+pub type RulingId = Size
+
+// `new_ruling` is none if the geese reached the verdict by themselves.
+pub data Verdict { decision: Decision, date: Date, new_ruling: RulingId? }
+
+pub data Case { quarrel: Quarrel, verdicts: List<Verdict> = [], is_waiting: Bool = true }
+
+pub type Court { pub readonly book: Lawbook, pub readonly cases: List<Case> }
+  // Every verdict that was ever given can be traced to the player's rulings.
+  claim every case in @cases {
+    every verdict in case.verdicts { is_traceable(@book, case.quarrel, verdict.decision) }
+  }
+
+// The reason is true of the winner, and the verdict cites at least one ruling, all for that reason.
+spec fn is_traceable(book: Lawbook, quarrel: Quarrel, decision: Decision) -> Bool {
+  quarrel.facts.favors(decision.reason, decision.winner)
+    and decision.grounds.size > 0
+    and every at in decision.grounds {
+      at < book.rulings.size and book.rulings[at].reason == decision.reason
+    }
+}
+
+pub fn Court.new() -> Court { Court { book: Lawbook(), cases: [] } }
+
+pub fn Case.winner(self, verdict: Verdict) -> GooseId { @quarrel.party(verdict.decision.winner) }
+
+pub fn Case.loser(self, verdict: Verdict) -> GooseId {
+  @quarrel.party(verdict.decision.winner.other())
+}
+
+pub fn Court.file(edit self, take quarrel: Quarrel) { @cases.push(Case { quarrel }) }
+
+// Cases are heard in the order that they were filed.
+pub fn Court.next_case(self) -> CaseId? {
+  claim (result is none) == @cases.all(case => not case.is_waiting)
+
+  @cases.find_where(case => case.is_waiting)
+}
+
+// The geese try the case themselves. Returns false if it has to go to the player.
+pub fn Court.apply_law(edit self, id: CaseId, date: Date) -> Bool {
+  require id < @cases.size
+
+  claim @book == old @book
+  claim result == any reason: Reason {
+    any side: Side { law.settles(@book, @cases[id].quarrel.facts, reason, side) }
+  }
+
+  claim if result { @has_lawful_verdict(id) } else { identical(self, old self) }
+
+  decision = @book.decide(@cases[id].quarrel.facts) else return false
+  @cases[id].verdicts.push(Verdict { decision, date, new_ruling: none })
+  @cases[id].is_waiting = false
+  true
+}
+
+// The case is closed, and its latest verdict is the one that the laws give today.
+spec fn Court.has_lawful_verdict(self, id: CaseId) -> Bool {
+  not @cases[id].is_waiting
+    and @cases[id].verdicts.last() is some(verdict)
+    and law.settles(
+      @book,
+      @cases[id].quarrel.facts,
+      verdict.decision.reason,
+      verdict.decision.winner,
+    )
+}
+
+// The player decides a case that the laws can't. The verdict comes from applying the new ruling,
+// exactly as the geese will from now on.
+pub fn Court.rule(edit self, id: CaseId, winner: Side, reason: Reason, date: Date) {
+  require id < @cases.size
+  require @book.decide(@cases[id].quarrel.facts) is none
+  require @book.allows(@cases[id].quarrel.facts, winner, reason)
+
+  claim @has_lawful_verdict(id)
+  claim @cases[id].verdicts.last() is some(verdict)
+    and verdict.decision.winner == winner
+    and verdict.decision.reason == reason
+
+  @book.add_ruling(@cases[id].quarrel.facts, winner, reason)
+  decision = @book.decide(@cases[id].quarrel.facts) else panic("a ruling settles its own case")
+  @cases[id].verdicts.push(Verdict { decision, date, new_ruling: @book.rulings.size - 1 })
+  @cases[id].is_waiting = false
+}
+
+// Returns the case in which the player made this ruling, and the verdict that it gave.
+pub fn Court.origin(self, ruling: RulingId) -> (CaseId, Verdict) {
+  for id, case in @cases {
+    for verdict in case.verdicts {
+      if verdict.new_ruling == ruling { return (id, verdict) }
+    }
+  }
+
+  panic("every ruling is made in a case")
+}
