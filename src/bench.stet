@@ -1,0 +1,53 @@
+// What the player sees of a case that needs a ruling.
+import ./court { CaseId }
+import ./evidence { Side }
+import ./game { Choice, Game }
+import ./page { Page }
+import ./record
+
+fn why_it_is_here(game: Game, id: CaseId) -> Text {
+  quarrel = game.court.cases[id].quarrel
+  if Side.all.all(side => game.court.book.laws_for(quarrel.facts, side).is_empty()) {
+    return "No law fits."
+  }
+
+  camps = Side.all.map(side => {
+    laws = game.court.book.laws_for(quarrel.facts, side)
+    "{record.quoted(laws)} for {game.flock.name(quarrel.party(side))}"
+  })
+
+  "Your laws disagree: {camps.join(", but ")}."
+}
+
+fn show_plea(edit page: Page, game: Game, id: CaseId, plea: Choice) {
+  quarrel = game.court.cases[id].quarrel
+  book = game.court.book
+  number = if game.choices(id).find(plea) is some(at) { "{at + 1}" } else { "-" }
+  standing = if book.bar(quarrel.facts, plea.winner, plea.reason) is some(bar) {
+    " (barred: {record.cite([bar])} put {record.quoted([book.rulings[bar].reason])} above it)"
+  } else if book.source(plea.reason) is not none {
+    " (law)"
+  } else {
+    ""
+  }
+
+  page.item(
+    "  {number.pad_start(2)}  {plea.reason.name.pad_end(9)} ",
+    "{record.fact_text(game.flock, quarrel, plea.reason)}{standing}",
+  )
+}
+
+pub fn show_case(edit page: Page, game: Game, id: CaseId) {
+  quarrel = game.court.cases[id].quarrel
+  page.gap()
+  page.say("CASE {id + 1}: {record.case_title(game, id)}")
+  page.say(record.remark(game, id))
+  page.say(why_it_is_here(game, id))
+  for winner in Side.all {
+    page.gap()
+    page.say("For {game.flock.name(quarrel.party(winner))}:")
+    for reason in quarrel.facts.reasons_for(winner) {
+      show_plea(edit page, game, id, Choice { winner, reason })
+    }
+  }
+}
