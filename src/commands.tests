@@ -1,0 +1,12 @@
+import random
+
+fn parsed(line: Str) -> Command? {
+  var rng = random.new(1)
+  parse(line, Flock(edit rng))
+}
+
+expect parsed(" 3 ") == :pick(3)
+expect parsed("eggs") == :give(:eggs, none)
+expect parsed("Pickle, FIRST!") == :give(:first, 1)
+expect parsed("?") == :help
+expect parsed("swan first") is none and parsed("maud charming") is none and parsed("") is none

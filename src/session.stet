@@ -1,0 +1,121 @@
+// The conversation with the player: a line comes in, and a page goes out.
+import ./bench
+import ./commands { Command }
+import ./evidence { Reason }
+import ./flock { GooseId }
+import ./game { Game }
+import ./page { Page }
+import ./record
+
+pub type Session { game: Game, seed: Int, pub readonly has_quit: Bool = false }
+
+pub fn Session.new(seed: Int) -> Session { Session { game: Game(seed), seed } }
+
+pub fn Session.open(edit self) -> Page {
+  var page = Page {}
+  page.say("GOOSE LAW (pond {@seed})")
+  page.gap()
+  page.say(introduction)
+  @tell_news(edit page)
+  @prompt(edit page)
+  page
+}
+
+const introduction = """
+  You have been appointed to the bench, which is by the bins. Whatever reason you give for a ruling becomes law, and the geese will apply it to everything.
+  """
+
+pub fn Session.respond(edit self, line: Str) -> Page {
+  var page = Page {}
+  if commands.parse(line, @game.flock) is some(command) {
+    @obey(edit page, command)
+  } else if not line.is_blank() {
+    page.say("The clerk didn't follow that. Type help for the commands.")
+  }
+
+  if not @has_quit { @prompt(edit page) }
+  page
+}
+
+fn Session.obey(edit self, edit page: Page, command: Command) {
+  match command {
+    :pick(number) => @pick(edit page, number)
+    :give(reason, winner) => @give(edit page, reason, winner)
+    :next => @go_on(edit page)
+    :look => @look(edit page)
+    :help => show_help(edit page)
+    :quit => {
+      page.say("The court rises.")
+      @has_quit = true
+    }
+  }
+}
+
+fn Session.pick(edit self, edit page: Page, number: Int) {
+  id = @game.case_at_bench() else return page.say("No case is before the court.")
+  choices = @game.choices(id)
+  if not 1 <= number <= choices.size { return page.say("No choice has that number.") }
+
+  @game.rule(choices[number - 1])
+  @tell_news(edit page)
+}
+
+fn Session.give(edit self, edit page: Page, reason: Reason, named: GooseId?) {
+  id = @game.case_at_bench() else return page.say("No case is before the court.")
+  quarrel = @game.court.cases[id].quarrel
+  fact =
+    quarrel.facts.by_reason.get(reason) else return page.say("That reason favors neither party.")
+  favored = quarrel.party(fact.side)
+  if named is some(winner) and winner != favored {
+    return page.say("That reason favors {@game.flock.name(favored)}.")
+  }
+
+  if @game.court.book.bar(quarrel.facts, fact.side, reason) is some(bar) {
+    return page.say("That reason is barred here by {record.cite([bar])}.")
+  }
+
+  @game.rule(game.Choice { winner: fact.side, reason })
+  @tell_news(edit page)
+}
+
+fn Session.go_on(edit self, edit page: Page) {
+  if @game.case_at_bench() is not none { return page.say("The parties are still waiting.") }
+
+  @game.next_season()
+  @tell_news(edit page)
+}
+
+fn Session.tell_news(edit self, edit page: Page) {
+  for news in @game.take_news() {
+    match news {
+      :season_began(date) => page.heading(date.text().upper_ascii())
+      :verdict(id, hearing) => record.announce_verdict(edit page, @game, id, hearing)
+    }
+  }
+
+  @look(edit page)
+}
+
+fn Session.look(self, edit page: Page) {
+  if @game.case_at_bench() is some(id) { bench.show_case(edit page, @game, id) }
+}
+
+fn Session.prompt(self, edit page: Page) {
+  page.gap()
+  if @game.case_at_bench() is some(id) {
+    page.say("> Your ruling in case {id + 1}? Type a number, or help.")
+  } else {
+    page.say("> The court is in recess. Type next for {@game.date.next().season.name}, or help.")
+  }
+}
+
+const help: List<(Text, Text)> = [
+  ("2", "Rule by choice 2. Its word works too, as in: maud older"),
+  ("next", "Go on to the next season."),
+  ("look", "Show the case or the report again."),
+  ("quit", "Leave. The game isn't saved."),
+]
+
+fn show_help(edit page: Page) {
+  for (command, meaning) in help { page.item("  {command.pad_end(18)}", meaning) }
+}
