@@ -9,8 +9,24 @@ import ./quarrels { Quarrel }
 pub type CaseId = Size
 pub type RulingId = Size
 
-// `new_ruling` is none if the geese reached the verdict by themselves.
-pub data Verdict { decision: Decision, date: Date, new_ruling: RulingId? }
+// How the holder of a grudge came into the case.
+pub type Role = loser | mate | onlooker
+
+// A grudge is kept inside the verdict that caused it, and is against that verdict's winner, so
+// there can't be one without a ruling behind it.
+pub data Grudge {
+  holder: GooseId,
+  role: Role,
+  is_principled: Bool,  // The reason that the holder believes in was on the losing side.
+  weight: Int,          // Before any fading.
+}
+
+pub data Verdict {
+  decision: Decision,
+  date: Date,
+  new_ruling: RulingId?,  // This is none if the geese reached the verdict by themselves.
+  grudges: List<Grudge> = [],
+}
 
 pub data Case { quarrel: Quarrel, verdicts: List<Verdict> = [], is_waiting: Bool = true }
 
@@ -91,6 +107,12 @@ pub fn Court.rule(edit self, id: CaseId, winner: Side, reason: Reason, date: Dat
   decision = @book.decide(@cases[id].quarrel.facts) else panic("a ruling settles its own case")
   @cases[id].verdicts.push(Verdict { decision, date, new_ruling: @book.rulings.size - 1 })
   @cases[id].is_waiting = false
+}
+
+// Enters a grudge against the latest verdict in a case.
+pub fn Court.enter_grudge(edit self, id: CaseId, grudge: Grudge) {
+  latest = @cases[id].verdicts.size - 1
+  @cases[id].verdicts[latest].grudges.push(grudge)
 }
 
 // Returns the case in which the player made this ruling, and the verdict that it gave.

@@ -5,6 +5,7 @@ import ./calendar { Date }
 import ./court { CaseId, Court }
 import ./evidence { Reason, Side }
 import ./flock { Flock }
+import ./grudges { Ledger }
 import ./quarrels
 
 pub type News =
@@ -34,6 +35,8 @@ pub fn Game.take_news(edit self) -> List<News> { replace(edit @news, []) }
 
 // Returns none between seasons.
 pub fn Game.case_at_bench(self) -> CaseId? { @court.next_case() }
+
+pub fn Game.ledger(self) -> Ledger { Ledger(@court, @flock, @date.year) }
 
 // The pond grows more litigious every year, so that no flock lasts forever.
 fn quarrels_per_season(year: Int) -> Int { 3 + year / 2 }
@@ -66,6 +69,11 @@ fn Game.enforce(edit self, id: CaseId) {
   latest = case.verdicts.size - 1
   winner = case.winner(case.verdicts[latest])
   loser = case.loser(case.verdicts[latest])
+  decision = case.verdicts[latest].decision
+  for grudge in grudges.provoked(@flock, case, decision.winner, decision.reason) {
+    @court.enter_grudge(id, grudge)
+  }
+
   @flock.geese[winner].lost_last_time = false
   @flock.geese[loser].lost_last_time = true
   match case.quarrel.subject {

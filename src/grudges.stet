@@ -1,0 +1,75 @@
+// Who resents a verdict, and who can still bear to fly behind whom. Chance has no part in either.
+import ./court { Case, CaseId, Court, Grudge, Role }
+import ./evidence { Reason, Side }
+import ./flock { Flock, GooseId }
+
+// A goose won't follow one against whom its grudges add up to this.
+pub const breaking_point = 3
+
+fn grudge_of(id: GooseId, flock: Flock, case: Case, winner: Side, reason: Reason) -> Grudge? {
+  goose = flock.geese[id]
+  if id == case.quarrel.party(winner) or goose.creed == reason { return none }
+
+  loser = case.quarrel.party(winner.other())
+  role: Role = if id == loser { :loser } else if goose.mate == loser { :mate } else { :onlooker }
+  hurt = match role {
+    :loser => case.quarrel.subject.stakes()
+    :mate => 1
+    :onlooker => 0
+  }
+
+  is_principled = case.quarrel.facts.favors(goose.creed, winner.other())
+  weight = if is_principled { hurt + 1 } else { hurt }
+  if weight == 0 { none } else { Grudge { holder: id, role, is_principled, weight } }
+}
+
+// Returns the grudges that this verdict would cause.
+pub fn provoked(flock: Flock, case: Case, winner: Side, reason: Reason) -> List<Grudge>
+    uses nothing {
+  flock.residents().filter_map(id => grudge_of(id, flock, case, winner, reason))
+}
+
+// `weight` is what's left of the grudge today.
+pub data Entry { grudge: Grudge, against: GooseId, case: CaseId, weight: Int }
+
+// The grudges that still count. It's worked out from the court record, and never stored.
+pub data Ledger { entries: List<Entry> }
+
+// A grudge loses a point each spring, and lapses if either bird retires.
+pub fn Ledger.new(court: Court, flock: Flock, year: Int) -> Ledger uses nothing {
+  claim every entry in result.entries { is_on_record(court, entry) }
+
+  var entries = List<Entry>()
+  for id, case in court.cases {
+    verdict = case.verdicts.last() else continue
+    against = case.winner(verdict)
+    for grudge in verdict.grudges {
+      weight = grudge.weight - (year - verdict.date.year)
+      has_lapsed = flock.geese[grudge.holder].is_retired or flock.geese[against].is_retired
+      if weight > 0 and not has_lapsed { entries.push(Entry { grudge, against, case: id, weight }) }
+    }
+  }
+
+  Ledger { entries }
+}
+
+// The entry names a case whose latest verdict caused the grudge, and was won by the bird it's
+// against.
+spec fn is_on_record(court: Court, entry: Entry) -> Bool {
+  entry.case < court.cases.size
+    and court.cases[entry.case].verdicts.last() is some(verdict)
+    and verdict.grudges.has(entry.grudge)
+    and court.cases[entry.case].quarrel.party(verdict.decision.winner) == entry.against
+}
+
+pub fn Ledger.between(self, holder: GooseId, against: GooseId) -> List<Entry> {
+  @entries.filter(entry => entry.grudge.holder == holder and entry.against == against)
+}
+
+pub fn Ledger.total(self, holder: GooseId, against: GooseId) -> Int {
+  @between(holder, against).sum(entry => entry.weight)
+}
+
+pub fn Ledger.will_follow(self, follower: GooseId, ahead: GooseId) -> Bool {
+  @total(follower, ahead) < breaking_point
+}

@@ -1,0 +1,48 @@
+import random
+import ./calendar { Date }
+import ./helpers { quarrel_of }
+
+// Everyone believes in `creed`. Maud (0) is married to Hector (3).
+fn flock_believing(creed: Reason) -> Flock {
+  var rng = random.new(1)
+  var flock = Flock(edit rng)
+  for edit goose in flock.geese { goose.creed = creed }
+  flock
+}
+
+// Pickle (1) takes the sunny rock from Maud, because he was there first.
+fn weights_after_rock(flock: Flock) -> List<(GooseId, Int)> {
+  case = Case { quarrel: quarrel_of([:older], [:first, :please]) }
+  provoked(flock, case, :respondent, :first).map(grudge => (grudge.holder, grudge.weight))
+}
+
+test "the loser resents the winner by what was at stake, and so, a little, does her mate" {
+  expect weights_after_rock(flock_believing(:please)) == [(0, 2), (3, 1)]
+}
+
+test "nobody resents the reason that they believe in" {
+  expect weights_after_rock(flock_believing(:first)).is_empty()
+}
+
+test "everyone but the winner minds when the reason that they believe in loses" {
+  expect weights_after_rock(flock_believing(:older))
+    == [(0, 3), (2, 1), (3, 2), (4, 1), (5, 1), (6, 1)]
+}
+
+test "grudges add up, go one way, fade each year and lapse on retirement" {
+  var flock = flock_believing(:please), court = Court()
+  for id in 0..2 {
+    court.file(quarrel_of([:older], [:first]))
+    if not court.apply_law(id, Date {}) { court.rule(id, :respondent, :first, Date {}) }
+    for grudge in provoked(flock, court.cases[id], :respondent, :first) {
+      court.enter_grudge(id, grudge)
+    }
+  }
+
+  expect [1, 2, 3, 9].map(year => Ledger(court, flock, year).total(0, 1)) == [4, 2, 0, 0]
+  expect not Ledger(court, flock, 1).will_follow(0, 1) and Ledger(court, flock, 1).will_follow(1, 0)
+  expect Ledger(court, flock, 2).will_follow(0, 1)
+
+  flock.geese[1].is_retired = true
+  expect Ledger(court, flock, 1).entries.is_empty()
+}
