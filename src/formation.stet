@@ -1,0 +1,67 @@
+// Forming the V. A V is a list of birds: the leader, and then the left and right arms by turns, so
+// that the arms never differ by more than one bird.
+import ./flock { GooseId }
+
+// The first bird of each pair won't fly behind the second.
+pub type Refusals = Set<(GooseId, GooseId)>
+
+// Only birds of the flock fly, each in one place, and none behind a bird that it refuses.
+pub spec fn is_v(line: [GooseId], birds: [GooseId], refusals: Refusals) -> Bool {
+  every at in 0..line.size {
+    birds.has(line[at])
+      and (every earlier in 0..at { line[earlier] != line[at] })
+      and if at > 0 {
+        not refusals.has((line[at], line[if at <= 2 { 0 } else { at - 2 }]))
+      }
+  }
+}
+
+// Returns a V with as many of the birds as any V could take.
+pub fn largest_v(birds: [GooseId], refusals: Refusals) -> List<GooseId> uses nothing {
+  claim is_v(result, birds, refusals)
+  claim every other: List<GooseId> {
+    if is_v(other, birds, refusals) { result.size >= min(other.size, birds.size) }
+  }
+
+  extend([], birds, refusals)
+}
+
+fn can_join(bird: GooseId, line: [GooseId], refusals: Refusals) -> Bool {
+  not line.has(bird) and (line.is_empty() or not refusals.has((bird, line[max(line.size - 2, 0)])))
+}
+
+// Tries every order for the rest of the birds, which is affordable only because the pond is small.
+fn extend(line: [GooseId], birds: [GooseId], refusals: Refusals) -> List<GooseId> {
+  proved require is_v(line, birds, refusals)
+
+  claim is_v(result, birds, refusals)
+  claim every other: List<GooseId> {
+    if is_v(other, birds, refusals) and begins_with(other, line) {
+      result.size >= min(other.size, birds.size)
+    }
+  }
+
+  var best = copy line
+  for at, bird in birds {
+    invariant is_v(best, birds, refusals) and best.size >= line.size
+    invariant every other: List<GooseId> {
+      if is_v(other, birds, refusals)
+          and begins_with(other, line)
+          and other.size > line.size
+          and birds[..at].has(other[line.size]) {
+        best.size >= min(other.size, birds.size)
+      }
+    }
+
+    if best.size >= birds.size { return best }
+    if not can_join(bird, line, refusals) { continue }
+    found = extend(line + [bird], birds, refusals)
+    if found.size > best.size { best = found }
+  }
+
+  best
+}
+
+spec fn begins_with(whole: [GooseId], start: [GooseId]) -> Bool {
+  whole.size >= start.size and every at in 0..start.size { whole[at] == start[at] }
+}
