@@ -6,6 +6,7 @@ pub type Command =
   | pick(Int)               // A choice's number, as it was typed.
   | give(Reason, GooseId?)  // A reason, and the winner if one was named.
   | next
+  | fly
   | look
   | help
   | quit
@@ -17,6 +18,7 @@ pub fn parse(line: Str, flock: Flock) -> Command? {
   words = lowered.words().map(word => word.trim_chars(punctuation))
   match words {
     ["next" | "n"] => :next
+    ["fly"] => :fly
     ["look"] => :look
     ["help" | ""] => :help
     ["quit" | "q"] => :quit

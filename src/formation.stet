@@ -19,11 +19,14 @@ pub spec fn is_v(line: [GooseId], birds: [GooseId], refusals: Refusals) -> Bool 
 // Returns a V with as many of the birds as any V could take.
 pub fn largest_v(birds: [GooseId], refusals: Refusals) -> List<GooseId> uses nothing {
   claim is_v(result, birds, refusals)
+  claim result.size < birds.size or every bird in birds { result.has(bird) }
   claim every other: List<GooseId> {
     if is_v(other, birds, refusals) { result.size >= min(other.size, birds.size) }
   }
 
-  extend([], birds, refusals)
+  line = extend([], birds, refusals)
+  proof pigeonhole(line, bird => bird, birds)
+  line
 }
 
 fn can_join(bird: GooseId, line: [GooseId], refusals: Refusals) -> Bool {

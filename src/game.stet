@@ -4,18 +4,24 @@ import random { Rng }
 import ./calendar { Date }
 import ./court { CaseId, Court }
 import ./evidence { Reason, Side }
-import ./flock { Flock }
+import ./flock { Flock, GooseId }
+import ./formation
 import ./grudges { Ledger }
 import ./quarrels
 
 pub type News =
+  | flight(Flight)
   | season_began(Date)
   | verdict(CaseId, Size)  // The second number says which of the case's verdicts.
+
+pub data Flight { v: List<GooseId>, left_behind: List<GooseId> }
 
 pub type Game {
   pub readonly date: Date = Date {},
   pub readonly flock: Flock,
   pub readonly court: Court,
+  pub readonly years_south: Int = 0,  // The score: how many times everyone has made it.
+  pub readonly is_over: Bool = false,
   rng: Rng,
   quarrels_left: Int = 0,
   news: List<News> = [],
@@ -99,8 +105,36 @@ pub fn Game.rule(edit self, choice: Choice) {
   @run_court()
 }
 
+// Returns what would happen if the flock left now.
+pub fn Game.flight(self) -> Flight {
+  claim every at in 1..result.v.size {
+    @ledger().will_follow(result.v[at], result.v[max(at - 2, 0)])
+  }
+
+  claim every id in @flock.residents() { result.v.has(id) != result.left_behind.has(id) }
+  claim every v: List<GooseId> {
+    if v.size == @flock.residents().size
+        and formation.is_v(v, @flock.residents(), @ledger().refusals(@flock.residents())) {
+      result.left_behind.is_empty()
+    }
+  }
+
+  residents = @flock.residents()
+  v = formation.largest_v(residents, @ledger().refusals(residents))
+  Flight { v, left_behind: residents.filter(id => not v.has(id)) }
+}
+
+// Autumn ends with the flight south, and the game ends there unless everyone goes.
 pub fn Game.next_season(edit self) {
-  require @case_at_bench() is none
+  require @case_at_bench() is none and not @is_over
+
+  if @date.season is :autumn {
+    flight = @flight()
+    @is_over = not flight.left_behind.is_empty()
+    @news.push(:flight(flight))
+    if @is_over { return }
+    @years_south += 1
+  }
 
   @date = @date.next()
   @begin_season()

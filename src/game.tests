@@ -40,3 +40,16 @@ test "a husband goes to the winner, and food goes to the waist" {
   game.run_court()
   expect game.flock.geese[0].grams == grams + 150 and not game.flock.geese[0].lost_last_time
 }
+
+test "the game ends on the first autumn that leaves a bird behind" (seed: u8) {
+  var game = Game(seed)
+  while not game.is_over {
+    game.rule_through_season()
+    is_autumn = game.date.season is :autumn
+    is_whole = game.flight().left_behind.is_empty()
+    years = game.years_south
+    game.next_season()
+    expect game.is_over == (is_autumn and not is_whole)
+    expect game.years_south == if is_autumn and is_whole { years + 1 } else { years }
+  }
+}

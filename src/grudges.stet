@@ -2,6 +2,7 @@
 import ./court { Case, CaseId, Court, Grudge, Role }
 import ./evidence { Reason, Side }
 import ./flock { Flock, GooseId }
+import ./formation { Refusals }
 
 // A goose won't follow one against whom its grudges add up to this.
 pub const breaking_point = 3
@@ -72,4 +73,35 @@ pub fn Ledger.total(self, holder: GooseId, against: GooseId) -> Int {
 
 pub fn Ledger.will_follow(self, follower: GooseId, ahead: GooseId) -> Bool {
   @total(follower, ahead) < breaking_point
+}
+
+pub fn Ledger.refusals(self, birds: [GooseId]) -> Refusals {
+  claim every follower in birds {
+    every ahead in birds {
+      result.has((follower, ahead)) == not @will_follow(follower, ahead)
+    }
+  }
+
+  var refusals: Refusals = Set()
+  for at, follower in birds {
+    invariant every (a, b) in refusals { not @will_follow(a, b) }
+    invariant every a in birds[..at] {
+      every b in birds { refusals.has((a, b)) or @will_follow(a, b) }
+    }
+
+    for done, ahead in birds {
+      invariant every (a, b) in refusals { not @will_follow(a, b) }
+      invariant every a in birds[..at] {
+        every b in birds { refusals.has((a, b)) or @will_follow(a, b) }
+      }
+
+      invariant every b in birds[..done] {
+        refusals.has((follower, b)) or @will_follow(follower, b)
+      }
+
+      if not @will_follow(follower, ahead) { refusals.add((follower, ahead)) }
+    }
+  }
+
+  refusals
 }

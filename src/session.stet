@@ -6,6 +6,7 @@ import ./flock { GooseId }
 import ./game { Game }
 import ./page { Page }
 import ./record
+import ./reports
 
 pub type Session { game: Game, seed: Int, pub readonly has_quit: Bool = false }
 
@@ -22,7 +23,7 @@ pub fn Session.open(edit self) -> Page {
 }
 
 const introduction = """
-  You have been appointed to the bench, which is by the bins. Whatever reason you give for a ruling becomes law, and the geese will apply it to everything.
+  You have been appointed to the bench, which is by the bins. Whatever reason you give for a ruling becomes law, and the geese will apply it to everything. Losers hold grudges. In autumn the flock forms its V, and no bird will fly behind one that it can't abide. Get everyone south, for as many years as you can.
   """
 
 pub fn Session.respond(edit self, line: Str) -> Page {
@@ -41,7 +42,8 @@ fn Session.obey(edit self, edit page: Page, command: Command) {
   match command {
     :pick(number) => @pick(edit page, number)
     :give(reason, winner) => @give(edit page, reason, winner)
-    :next => @go_on(edit page)
+    :next => @go_on(edit page, is_flight: false)
+    :fly => @go_on(edit page, is_flight: true)
     :look => @look(edit page)
     :help => show_help(edit page)
     :quit => {
@@ -78,8 +80,16 @@ fn Session.give(edit self, edit page: Page, reason: Reason, named: GooseId?) {
   @tell_news(edit page)
 }
 
-fn Session.go_on(edit self, edit page: Page) {
+// Only `fly` will leave a bird behind, so that a hasty `next` can't end the game.
+fn Session.go_on(edit self, edit page: Page, is_flight: Bool) {
+  if @game.is_over { return page.say("The flock has gone.") }
   if @game.case_at_bench() is not none { return page.say("The parties are still waiting.") }
+
+  is_autumn = @game.date.season is :autumn
+  if is_flight and not is_autumn { return page.say("The flock flies at the end of autumn.") }
+  if is_autumn and not is_flight and not @game.flight().left_behind.is_empty() {
+    return page.say("That would leave a bird behind and end the game. Type fly if you mean it.")
+  }
 
   @game.next_season()
   @tell_news(edit page)
@@ -88,6 +98,7 @@ fn Session.go_on(edit self, edit page: Page) {
 fn Session.tell_news(edit self, edit page: Page) {
   for news in @game.take_news() {
     match news {
+      :flight(flight) => reports.announce_flight(edit page, @game, flight)
       :season_began(date) => page.heading(date.text().upper_ascii())
       :verdict(id, hearing) => record.announce_verdict(edit page, @game, id, hearing)
     }
@@ -97,13 +108,23 @@ fn Session.tell_news(edit self, edit page: Page) {
 }
 
 fn Session.look(self, edit page: Page) {
-  if @game.case_at_bench() is some(id) { bench.show_case(edit page, @game, id) }
+  if @game.case_at_bench() is some(id) {
+    bench.show_case(edit page, @game, id)
+  } else if @game.is_over {
+    reports.show_ending(edit page, @game)
+  } else {
+    reports.show_season(edit page, @game)
+  }
 }
 
 fn Session.prompt(self, edit page: Page) {
   page.gap()
   if @game.case_at_bench() is some(id) {
     page.say("> Your ruling in case {id + 1}? Type a number, or help.")
+  } else if @game.is_over {
+    page.say("> The court has no further business. Type help, or quit.")
+  } else if @game.date.season is :autumn {
+    page.say("> The flock is ready to leave. Type fly, or help.")
   } else {
     page.say("> The court is in recess. Type next for {@game.date.next().season.name}, or help.")
   }
@@ -112,6 +133,7 @@ fn Session.prompt(self, edit page: Page) {
 const help: List<(Text, Text)> = [
   ("2", "Rule by choice 2. Its word works too, as in: maud older"),
   ("next", "Go on to the next season."),
+  ("fly", "Go south at the end of autumn, with whoever can."),
   ("look", "Show the case or the report again."),
   ("quit", "Leave. The game isn't saved."),
 ]

@@ -20,3 +20,20 @@ test "a ruling that doesn't fit the case is refused, and changes nothing" {
   expect session.reply("next").starts_with("The parties are still waiting.")
   expect session.game.court.book.rulings.is_empty() and session.game.case_at_bench() == 0
 }
+
+// Rules by the first choice, until the autumn on which a bird would be left behind.
+fn doomed_session() -> Session {
+  var session = Session(1)
+  loop {
+    while session.game.case_at_bench() is not none { _ = session.respond("1") }
+    if session.reply("next").starts_with("That would leave a bird behind") { return session }
+  }
+}
+
+test "only fly leaves a bird behind, and then the game is over" {
+  var session = doomed_session()
+  expect not session.game.is_over
+  expect session.reply("fly").contains("Left behind:") and session.game.is_over
+  expect session.reply("next").starts_with("The flock has gone.")
+  expect session.reply("1").starts_with("No case is before the court.")
+}

@@ -1,0 +1,25 @@
+test "the V is drawn with each bird behind the one that it follows" {
+  var page = Page {}
+  draw_v(edit page, Game(1).flock, [0, 1, 2, 3])
+  expect page.lines == [
+    "",
+    "                              Maud",
+    "                       Pickle      Agnes",
+    "                    Hector",
+    "",
+  ]
+}
+
+test "a season's report counts each case that the geese settled in it" (seed: u8) {
+  var game = Game(seed)
+  for _ in 0..2 {
+    while game.case_at_bench() is some(id) { game.rule(game.choices(id)[0]) }
+    game.next_season()
+  }
+
+  settled = game.court.cases.count(case => {
+    case.quarrel.date == game.date and case.verdicts.any(verdict => verdict.new_ruling is none)
+  })
+
+  expect tallies(game).values().sum(tally => tally.cases) == settled
+}
