@@ -40,9 +40,20 @@ fn show_plea(edit page: Page, game: Game, id: CaseId, plea: Choice) {
 pub fn show_case(edit page: Page, game: Game, id: CaseId) {
   quarrel = game.court.cases[id].quarrel
   page.gap()
-  page.say("CASE {id + 1}: {record.case_title(game, id)}")
-  page.say(record.remark(game, id))
+  if game.court.cases[id].verdicts.last() is some(earlier) {
+    loser = game.flock.name(game.court.cases[id].loser(earlier))
+    page.say("REHEARING of case {id + 1}: {record.case_title(game, id)}")
+    page.say("The facts are those of the {quarrel.date.text()}. {loser} lost at the last hearing.")
+  } else {
+    page.say("CASE {id + 1}: {record.case_title(game, id)}")
+    page.say(record.remark(game, id))
+  }
+
   page.say(why_it_is_here(game, id))
+  if game.court.book.is_circle(quarrel.facts) {
+    page.say("Your rulings go round in a circle. Any reason may be given, to break it.")
+  }
+
   for winner in Side.all {
     page.gap()
     page.say("For {game.flock.name(quarrel.party(winner))}:")

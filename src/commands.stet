@@ -5,6 +5,11 @@ import ./flock { Flock, GooseId }
 pub type Command =
   | pick(Int)               // A choice's number, as it was typed.
   | give(Reason, GooseId?)  // A reason, and the winner if one was named.
+  | overturn(List<Int>)
+  | repeal(Reason)  // Overturns every ruling that gives the reason.
+  | yes
+  | no
+  | laws
   | next
   | fly
   | look
@@ -19,6 +24,10 @@ pub fn parse(line: Str, flock: Flock) -> Command? {
   match words {
     ["next" | "n"] => :next
     ["fly"] => :fly
+    ["yes" | "y"] => :yes
+    ["no"] => :no
+    ["laws" | "rulings"] => :laws
+    ["overturn", ..] => parse_overturn(words[1..].filter(word => word != "ruling"))
     ["look"] => :look
     ["help" | ""] => :help
     ["quit" | "q"] => :quit
@@ -30,6 +39,13 @@ pub fn parse(line: Str, flock: Flock) -> Command? {
     [name, reason] => :give(try Reason.from_name(reason), try flock.find(name))
     else => none
   }
+}
+
+fn parse_overturn(words: [Str]) -> Command? {
+  if words is [word] and Reason.from_name(word) is some(reason) { return :repeal(reason) }
+
+  numbers = words.filter_map(word => word.to_int())
+  if numbers.size == words.size { :overturn(numbers) } else { none }
 }
 
 const punctuation = ascii_set(",.?!'")

@@ -10,3 +10,8 @@ expect parsed("eggs") == :give(:eggs, none)
 expect parsed("Pickle, FIRST!") == :give(:first, 1)
 expect parsed("?") == :help
 expect parsed("swan first") is none and parsed("maud charming") is none and parsed("") is none
+
+expect parsed("overturn ruling 2") == :overturn([2])
+  and parsed("overturn 2, 5") == :overturn([2, 5])
+
+expect parsed("overturn older") == :repeal(:older) and parsed("overturn 2 swans") is none

@@ -35,6 +35,12 @@ pub type Court { pub readonly book: Lawbook, pub readonly cases: List<Case> }
   claim every case in @cases {
     every verdict in case.verdicts { is_traceable(@book, case.quarrel, verdict.decision) }
   }
+  // No case stays closed on a ruling that has been overturned.
+  claim every case in @cases {
+    case.is_waiting
+      or (case.verdicts.last() is some(verdict)
+        and law.rests_on(@book, verdict.decision.reason, verdict.decision.grounds))
+  }
 
 // The reason is true of the winner, and the verdict cites at least one ruling, all for that reason.
 spec fn is_traceable(book: Lawbook, quarrel: Quarrel, decision: Decision) -> Bool {
@@ -51,6 +57,11 @@ pub fn Case.winner(self, verdict: Verdict) -> GooseId { @quarrel.party(verdict.d
 
 pub fn Case.loser(self, verdict: Verdict) -> GooseId {
   @quarrel.party(verdict.decision.winner.other())
+}
+
+// Says whether a goose has ever lost this case by the ruling, whatever has happened since.
+pub fn Case.was_lost_by(self, ruling: RulingId) -> Bool {
+  @verdicts.any(verdict => verdict.decision.grounds.has(ruling))
 }
 
 pub fn Court.file(edit self, take quarrel: Quarrel) { @cases.push(Case { quarrel }) }
@@ -107,6 +118,28 @@ pub fn Court.rule(edit self, id: CaseId, winner: Side, reason: Reason, date: Dat
   decision = @book.decide(@cases[id].quarrel.facts) else panic("a ruling settles its own case")
   @cases[id].verdicts.push(Verdict { decision, date, new_ruling: @book.rulings.size - 1 })
   @cases[id].is_waiting = false
+}
+
+// Reopens the cases that were lost by the ruling, and no others. Their facts and verdicts stay on
+// the record.
+pub fn Court.overturn(edit self, ruling: RulingId) {
+  require ruling < @book.rulings.size
+
+  claim not @book.rulings[ruling].is_standing
+  claim @cases.size == (old @cases).size
+  claim every id in 0..@cases.size { is_reopened_fairly((old @cases)[id], @cases[id], ruling) }
+
+  @book.overturn(ruling)
+  for edit case in @cases {
+    if case.was_lost_by(ruling) { case.is_waiting = true }
+  }
+}
+
+spec fn is_reopened_fairly(was: Case, now: Case, ruling: RulingId) -> Bool {
+  identical(now.quarrel, was.quarrel)
+    and now.verdicts == was.verdicts
+    and now.is_waiting
+      == (was.is_waiting or any verdict in was.verdicts { verdict.decision.grounds.has(ruling) })
 }
 
 // Enters a grudge against the latest verdict in a case.

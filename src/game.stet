@@ -2,11 +2,11 @@
 // leaves news of what happened.
 import random { Rng }
 import ./calendar { Date }
-import ./court { CaseId, Court }
+import ./court { CaseId, Court, RulingId }
 import ./evidence { Reason, Side }
 import ./flock { Flock, GooseId }
 import ./formation
-import ./grudges { Ledger }
+import ./grudges { Ledger, Outcome }
 import ./quarrels
 
 pub type News =
@@ -44,7 +44,7 @@ pub fn Game.case_at_bench(self) -> CaseId? { @court.next_case() }
 
 pub fn Game.ledger(self) -> Ledger { Ledger(@court, @flock, @date.year) }
 
-// The pond grows more litigious every year, so that no flock lasts forever.
+// The pond grows more litigious as the years pass.
 fn quarrels_per_season(year: Int) -> Int { 3 + year / 2 }
 
 fn Game.begin_season(edit self) {
@@ -73,18 +73,26 @@ fn Game.run_court(edit self) {
 fn Game.enforce(edit self, id: CaseId) {
   case = @court.cases[id]
   latest = case.verdicts.size - 1
-  winner = case.winner(case.verdicts[latest])
-  loser = case.loser(case.verdicts[latest])
-  decision = case.verdicts[latest].decision
-  for grudge in grudges.provoked(@flock, case, decision.winner, decision.reason) {
-    @court.enter_grudge(id, grudge)
+  verdict = case.verdicts[latest]
+  outcome = Outcome {
+    winner: verdict.decision.winner,
+    reason: verdict.decision.reason,
+    is_rehearing: latest > 0,
   }
 
+  for grudge in grudges.provoked(@flock, case.quarrel, outcome) { @court.enter_grudge(id, grudge) }
+
+  winner = case.winner(verdict)
   @flock.geese[winner].lost_last_time = false
-  @flock.geese[loser].lost_last_time = true
+  @flock.geese[case.loser(verdict)].lost_last_time = true
   match case.quarrel.subject {
-    :thing(thing) => @flock.geese[winner].grams += thing.grams
-    :spouse(prize) => @flock.marry(winner, prize)
+    // By the time of a rehearing, the thing has been eaten.
+    :thing(thing) => if latest == 0 { @flock.geese[winner].grams += thing.grams }
+    :spouse(prize) => {
+      is_repeat = latest > 0 and case.winner(case.verdicts[latest - 1]) == winner
+      is_too_late = @flock.geese[winner].is_retired or @flock.geese[prize].is_retired
+      if not is_repeat and not is_too_late { @flock.marry(winner, prize) }
+    }
   }
 
   @news.push(:verdict(id, latest))
@@ -102,6 +110,14 @@ pub fn Game.rule(edit self, choice: Choice) {
   id = @case_at_bench() else panic("a ruling needs a case")
   @court.rule(id, choice.winner, choice.reason, @date)
   @enforce(id)
+  @run_court()
+}
+
+// The rulings all fall before any case is reheard, so that none is reheard under another of them.
+pub fn Game.overturn(edit self, rulings: [RulingId]) {
+  require not @is_over
+
+  for ruling in rulings { @court.overturn(ruling) }
   @run_court()
 }
 

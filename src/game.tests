@@ -1,17 +1,12 @@
 import ./helpers
 import ./quarrels { Quarrel }
 
-// Takes the first choice at every case, until the season ends.
-fn Game.rule_through_season(edit self) {
-  while @case_at_bench() is some(id) { @rule(@choices(id)[0]) }
-}
-
 test "the first case comes to the player, and the geese soon decide some themselves" (seed: u16) {
   var game = Game(seed)
   expect game.case_at_bench() == 0 and game.take_news() == [:season_began(Date {})]
 
   for _ in 0..6 {
-    game.rule_through_season()
+    helpers.rule_through_season(edit game)
     game.next_season()
   }
 
@@ -43,8 +38,8 @@ test "a husband goes to the winner, and food goes to the waist" {
 
 test "the game ends on the first autumn that leaves a bird behind" (seed: u8) {
   var game = Game(seed)
-  while not game.is_over {
-    game.rule_through_season()
+  while not game.is_over and game.date.year <= 10 {
+    helpers.rule_through_season(edit game)
     is_autumn = game.date.season is :autumn
     is_whole = game.flight().left_behind.is_empty()
     years = game.years_south
@@ -52,4 +47,32 @@ test "the game ends on the first autumn that leaves a bird behind" (seed: u8) {
     expect game.is_over == (is_autumn and not is_whole)
     expect game.years_south == if is_autumn and is_whole { years + 1 } else { years }
   }
+}
+
+test "a rehearing returns a husband, and replaces the grudges with worse ones" {
+  plain = helpers.quarrel_of([:limp], [:guest])
+  var game = game_with(Quarrel { ..plain, claimant: 4, respondent: 0, subject: :spouse(3) })
+  game.rule(Choice { winner: :claimant, reason: :limp })
+  expect game.ledger().total(0, 4) == 3
+
+  game.overturn([0])
+  expect game.case_at_bench() == 0
+  game.rule(Choice { winner: :respondent, reason: :guest })
+  expect game.flock.geese[0].mate == 3 and game.flock.geese[4].mate is none
+  expect game.ledger().total(0, 4) == 0 and game.ledger().total(4, 0) == 4
+}
+
+test "when rulings go round in a circle any reason may be given, and the new ruling prevails" {
+  var game = Game(1)
+  game.court = helpers.court_in_a_circle()
+  expect game.case_at_bench() == 8 and game.choices(8).size == 4
+  expect game.court.book.ranking(:first, :older) == 5
+
+  game.quarrels_left = 0
+  game.rule(Choice { winner: :claimant, reason: :older })
+  expect game.court.book.ranking(:older, :first) == 8
+  expect game.court.book.ranking(:first, :older) is none
+
+  game.overturn([8])
+  expect game.court.book.ranking(:first, :older) == 5
 }

@@ -1,33 +1,41 @@
 // Who resents a verdict, and who can still bear to fly behind whom. Chance has no part in either.
-import ./court { Case, CaseId, Court, Grudge, Role }
+import ./court { CaseId, Court, Grudge, Role }
 import ./evidence { Reason, Side }
 import ./flock { Flock, GooseId }
 import ./formation { Refusals }
+import ./quarrels { Quarrel }
 
 // A goose won't follow one against whom its grudges add up to this.
 pub const breaking_point = 3
 
-fn grudge_of(id: GooseId, flock: Flock, case: Case, winner: Side, reason: Reason) -> Grudge? {
-  goose = flock.geese[id]
-  if id == case.quarrel.party(winner) or goose.creed == reason { return none }
+pub data Outcome { winner: Side, reason: Reason, is_rehearing: Bool = false }
 
-  loser = case.quarrel.party(winner.other())
+// It's worse to lose twice, or to have a thing taken back, than to lose it once.
+fn hurt_of_losing(quarrel: Quarrel, is_rehearing: Bool) -> Int {
+  quarrel.subject.stakes() + if is_rehearing { 1 } else { 0 }
+}
+
+fn grudge_of(id: GooseId, flock: Flock, quarrel: Quarrel, outcome: Outcome) -> Grudge? {
+  Outcome { winner, reason, is_rehearing } = outcome
+  goose = flock.geese[id]
+  if id == quarrel.party(winner) or goose.creed == reason { return none }
+
+  loser = quarrel.party(winner.other())
   role: Role = if id == loser { :loser } else if goose.mate == loser { :mate } else { :onlooker }
   hurt = match role {
-    :loser => case.quarrel.subject.stakes()
+    :loser => hurt_of_losing(quarrel, is_rehearing)
     :mate => 1
     :onlooker => 0
   }
 
-  is_principled = case.quarrel.facts.favors(goose.creed, winner.other())
+  is_principled = quarrel.facts.favors(goose.creed, winner.other())
   weight = if is_principled { hurt + 1 } else { hurt }
   if weight == 0 { none } else { Grudge { holder: id, role, is_principled, weight } }
 }
 
 // Returns the grudges that this verdict would cause.
-pub fn provoked(flock: Flock, case: Case, winner: Side, reason: Reason) -> List<Grudge>
-    uses nothing {
-  flock.residents().filter_map(id => grudge_of(id, flock, case, winner, reason))
+pub fn provoked(flock: Flock, quarrel: Quarrel, outcome: Outcome) -> List<Grudge> uses nothing {
+  flock.residents().filter_map(id => grudge_of(id, flock, quarrel, outcome))
 }
 
 // `weight` is what's left of the grudge today.
@@ -36,7 +44,8 @@ pub data Entry { grudge: Grudge, against: GooseId, case: CaseId, weight: Int }
 // The grudges that still count. It's worked out from the court record, and never stored.
 pub data Ledger { entries: List<Entry> }
 
-// A grudge loses a point each spring, and lapses if either bird retires.
+// A grudge loses a point each spring, and lapses if either bird retires. A rehearing wipes out
+// those of the verdict before it.
 pub fn Ledger.new(court: Court, flock: Flock, year: Int) -> Ledger uses nothing {
   claim every entry in result.entries { is_on_record(court, entry) }
 

@@ -10,10 +10,12 @@ fn flock_believing(creed: Reason) -> Flock {
   flock
 }
 
+const pickle_was_first = Outcome { winner: :respondent, reason: :first }
+
 // Pickle (1) takes the sunny rock from Maud, because he was there first.
 fn weights_after_rock(flock: Flock) -> List<(GooseId, Int)> {
-  case = Case { quarrel: quarrel_of([:older], [:first, :please]) }
-  provoked(flock, case, :respondent, :first).map(grudge => (grudge.holder, grudge.weight))
+  quarrel = quarrel_of([:older], [:first, :please])
+  provoked(flock, quarrel, pickle_was_first).map(grudge => (grudge.holder, grudge.weight))
 }
 
 test "the loser resents the winner by what was at stake, and so, a little, does her mate" {
@@ -34,7 +36,7 @@ test "grudges add up, go one way, fade each year and lapse on retirement" {
   for id in 0..2 {
     court.file(quarrel_of([:older], [:first]))
     if not court.apply_law(id, Date {}) { court.rule(id, :respondent, :first, Date {}) }
-    for grudge in provoked(flock, court.cases[id], :respondent, :first) {
+    for grudge in provoked(flock, court.cases[id].quarrel, pickle_was_first) {
       court.enter_grudge(id, grudge)
     }
   }

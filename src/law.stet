@@ -6,15 +6,6 @@ pub data Ruling { reason: Reason, outranks: List<Reason>, is_standing: Bool = tr
 
 // A ruling is known by its index, so an overturned one stays in the book.
 pub type Lawbook { pub readonly rulings: List<Ruling> = [] }
-  // No two laws each outrank the other.
-  claim every a in @rulings {
-    every b in @rulings {
-      not (a.is_standing
-        and b.is_standing
-        and a.outranks.has(b.reason)
-        and b.outranks.has(a.reason))
-    }
-  }
 
 // `grounds` has the ruling that made the reason law, and then those that put it above each law on
 // the losing side.
@@ -22,14 +13,20 @@ pub data Decision { winner: Side, reason: Reason, grounds: List<Size> }
 
 pub fn Lawbook.new() -> Lawbook { Lawbook {} }
 
-// The next three define the law for the claims. The code doesn't call them.
+// The next four define the law for the claims. The code doesn't call them.
 pub spec fn is_law(book: Lawbook, reason: Reason) -> Bool {
   any ruling in book.rulings { ruling.is_standing and ruling.reason == reason }
 }
 
+spec fn ranks(ruling: Ruling, high: Reason, low: Reason) -> Bool {
+  ruling.is_standing and ruling.reason == high and ruling.outranks.has(low)
+}
+
+// Two rulings can rank a pair both ways only if the later one broke a circle, and then it prevails.
 pub spec fn is_above(book: Lawbook, high: Reason, low: Reason) -> Bool {
-  any ruling in book.rulings {
-    ruling.is_standing and ruling.reason == high and ruling.outranks.has(low)
+  any at in 0..book.rulings.size {
+    ranks(book.rulings[at], high, low)
+      and every later in at + 1..book.rulings.size { not ranks(book.rulings[later], low, high) }
   }
 }
 
@@ -47,13 +44,16 @@ pub fn Lawbook.source(self, reason: Reason) -> Size? {
   @rulings.find_where(ruling => ruling.is_standing and ruling.reason == reason)
 }
 
-// Returns the standing ruling that put `high` above `low`.
+fn Ruling.puts(self, high: Reason, low: Reason) -> Bool {
+  @is_standing and @reason == high and @outranks.has(low)
+}
+
+// Returns the ruling by which `high` is above `low`, if it is.
 pub fn Lawbook.ranking(self, high: Reason, low: Reason) -> Size? {
   claim (result is not none) == is_above(self, high, low)
 
-  @rulings.find_where(ruling => {
-    ruling.is_standing and ruling.reason == high and ruling.outranks.has(low)
-  })
+  at = try @rulings.find_last_where(ruling => ruling.puts(high, low) or ruling.puts(low, high))
+  if @rulings[at].puts(high, low) { at } else { none }
 }
 
 pub fn Lawbook.laws_for(self, facts: Facts, side: Side) -> List<Reason> {
@@ -115,26 +115,88 @@ pub proof fn laws_never_settle_a_case_both_ways(book: Lawbook, facts: Facts, a: 
   claim not (settles(book, facts, a, :claimant) and settles(book, facts, b, :respondent))
 }
 
-// Returns a ruling that put one of the other side's laws above this reason. The player would have
-// to overturn that before giving the reason here.
-pub fn Lawbook.bar(self, facts: Facts, winner: Side, reason: Reason) -> Size? {
-  @rulings.find_where(ruling => {
-    ruling.is_standing
-      and facts.favors(ruling.reason, winner.other())
-      and ruling.outranks.has(reason)
+fn Lawbook.objection(self, facts: Facts, winner: Side, reason: Reason) -> Size? {
+  for rival in facts.reasons_for(winner.other()) {
+    if @ranking(rival, reason) is some(ruling) { return ruling }
+  }
+
+  none
+}
+
+// The rulings go round in a circle if every reason in the case is below one on the other side.
+pub fn Lawbook.is_circle(self, facts: Facts) -> Bool {
+  Reason.all.all(reason => {
+    facts.by_reason.get(reason) is not some(fact)
+      or @objection(facts, fact.side, reason) is not none
   })
+}
+
+// Returns a ruling that put one of the other side's laws above this reason. The player would have
+// to overturn that before giving the reason here. A circle bars nothing, or the case could never
+// end.
+pub fn Lawbook.bar(self, facts: Facts, winner: Side, reason: Reason) -> Size? {
+  if @is_circle(facts) { none } else { @objection(facts, winner, reason) }
 }
 
 pub fn Lawbook.allows(self, facts: Facts, winner: Side, reason: Reason) -> Bool {
   facts.favors(reason, winner) and @bar(facts, winner, reason) is none
 }
 
+// Whatever the player has ruled before, a case with any fact in it can be decided.
+pub proof fn there_is_always_a_choice(book: Lawbook, facts: Facts, plea: Reason, side: Side) {
+  require facts.favors(plea, side)
+
+  claim any reason in Reason.all {
+    book.allows(facts, :claimant, reason) or book.allows(facts, :respondent, reason)
+  }
+}
+
 pub fn Lawbook.add_ruling(edit self, facts: Facts, winner: Side, reason: Reason) {
   require @allows(facts, winner, reason)
 
   claim settles(self, facts, reason, winner)
+
+  // It gives no other law a case that it didn't have.
+  claim every other: Reason {
+    every side: Side {
+      if other != reason and settles(self, facts, other, side) {
+        settles(old self, facts, other, side)
+      }
+    }
+  }
+
   claim @rulings.size == (old @rulings).size + 1 and @rulings[..@rulings.size - 1] == old @rulings
 
   outranks = @laws_for(facts, winner.other()).filter(rival => @ranking(reason, rival) is none)
   @rulings.push(Ruling { reason, outranks })
+
+  prove every other: Reason {
+    is_law(self, other) == (other == reason or is_law(old self, other))
+  }
+
+  prove every rival in @rulings[@rulings.size - 1].outranks { is_above(self, reason, rival) }
+  prove every rival: Reason {
+    if rival != reason and is_above(old self, reason, rival) { is_above(self, reason, rival) }
+  }
+
+  prove every high: Reason {
+    every low: Reason {
+      if high != reason and is_above(self, high, low) { is_above(old self, high, low) }
+    }
+  }
+}
+
+pub fn Lawbook.overturn(edit self, id: Size) {
+  require id < @rulings.size
+
+  claim @rulings.size == (old @rulings).size
+  claim every at in 0..@rulings.size {
+    @rulings[at].is_standing == ((old @rulings)[at].is_standing and at != id)
+  }
+
+  @rulings[id].is_standing = false
+}
+
+pub fn Lawbook.standing(self) -> List<Size> {
+  List.filled_by(@rulings.size, id => Size(id)).filter(id => @rulings[id].is_standing)
 }

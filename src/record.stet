@@ -102,7 +102,8 @@ pub fn announce_verdict(edit page: Page, game: Game, id: CaseId, hearing: Size) 
     page.say("The court finds for {winner}: {fact}.")
     page.say("RULING {ruling + 1}: {ruling_text(game, ruling)}.")
   } else {
-    page.say("Case {id + 1}: {case_title(game, id)}.")
+    kind = if hearing == 0 { "Case" } else { "Rehearing of case" }
+    page.say("{kind} {id + 1}: {case_title(game, id)}.")
     page.item("  ", "{winner} wins under {cite(verdict.decision.grounds)}: {fact}.")
   }
 }

@@ -1,3 +1,5 @@
+import ./helpers
+
 test "the V is drawn with each bird behind the one that it follows" {
   var page = Page {}
   draw_v(edit page, Game(1).flock, [0, 1, 2, 3])
@@ -13,7 +15,7 @@ test "the V is drawn with each bird behind the one that it follows" {
 test "a season's report counts each case that the geese settled in it" (seed: u8) {
   var game = Game(seed)
   for _ in 0..2 {
-    while game.case_at_bench() is some(id) { game.rule(game.choices(id)[0]) }
+    helpers.rule_through_season(edit game)
     game.next_season()
   }
 

@@ -1,14 +1,21 @@
 // The conversation with the player: a line comes in, and a page goes out.
 import ./bench
 import ./commands { Command }
+import ./court { RulingId }
 import ./evidence { Reason }
 import ./flock { GooseId }
 import ./game { Game }
 import ./page { Page }
 import ./record
 import ./reports
+import ./statutes
 
-pub type Session { game: Game, seed: Int, pub readonly has_quit: Bool = false }
+pub type Session {
+  game: Game,
+  seed: Int,
+  to_overturn: List<RulingId> = [],  // These fall if the very next line is yes.
+  pub readonly has_quit: Bool = false,
+}
 
 pub fn Session.new(seed: Int) -> Session { Session { game: Game(seed), seed } }
 
@@ -28,7 +35,11 @@ const introduction = """
 
 pub fn Session.respond(edit self, line: Str) -> Page {
   var page = Page {}
-  if commands.parse(line, @game.flock) is some(command) {
+  proposed = replace(edit @to_overturn, [])
+  parsed = commands.parse(line, @game.flock)
+  if not proposed.is_empty() and parsed == :yes {
+    @overturn(edit page, proposed)
+  } else if parsed is some(command) {
     @obey(edit page, command)
   } else if not line.is_blank() {
     page.say("The clerk didn't follow that. Type help for the commands.")
@@ -42,6 +53,13 @@ fn Session.obey(edit self, edit page: Page, command: Command) {
   match command {
     :pick(number) => @pick(edit page, number)
     :give(reason, winner) => @give(edit page, reason, winner)
+    :overturn(numbers) => @propose_by_number(edit page, numbers)
+    :repeal(reason) => {
+      book = @game.court.book
+      @propose(edit page, book.standing().filter(id => book.rulings[id].reason == reason))
+    }
+    :yes | :no => page.say("The law stands as it is.")
+    :laws => statutes.show_laws(edit page, @game)
     :next => @go_on(edit page, is_flight: false)
     :fly => @go_on(edit page, is_flight: true)
     :look => @look(edit page)
@@ -77,6 +95,31 @@ fn Session.give(edit self, edit page: Page, reason: Reason, named: GooseId?) {
   }
 
   @game.rule(game.Choice { winner: fact.side, reason })
+  @tell_news(edit page)
+}
+
+fn Session.propose_by_number(edit self, edit page: Page, numbers: [Int]) {
+  standing = @game.court.book.standing()
+  if numbers.find_where(number => not standing.any(id => id + 1 == number)) is some(at) {
+    return page.say("There is no standing ruling {numbers[at]}.")
+  }
+
+  @propose(edit page, standing.filter(id => numbers.has(id + 1)))
+}
+
+fn Session.propose(edit self, edit page: Page, take rulings: List<RulingId>) {
+  if @game.is_over { return page.say("It is too late. The flock has gone.") }
+  if rulings.is_empty() {
+    return page.say("Name a standing ruling. Type laws to see them.")
+  }
+
+  statutes.show_queue(edit page, @game, rulings)
+  @to_overturn = rulings
+}
+
+fn Session.overturn(edit self, edit page: Page, rulings: [RulingId]) {
+  page.say("OVERTURNED: {record.cite(rulings)}. The queue shuffles forward.")
+  @game.overturn(rulings)
   @tell_news(edit page)
 }
 
@@ -119,7 +162,9 @@ fn Session.look(self, edit page: Page) {
 
 fn Session.prompt(self, edit page: Page) {
   page.gap()
-  if @game.case_at_bench() is some(id) {
+  if not @to_overturn.is_empty() {
+    page.say("> Overturn {record.cite(@to_overturn)}? Type yes or no.")
+  } else if @game.case_at_bench() is some(id) {
     page.say("> Your ruling in case {id + 1}? Type a number, or help.")
   } else if @game.is_over {
     page.say("> The court has no further business. Type help, or quit.")
@@ -134,6 +179,11 @@ const help: List<(Text, Text)> = [
   ("2", "Rule by choice 2. Its word works too, as in: maud older"),
   ("next", "Go on to the next season."),
   ("fly", "Go south at the end of autumn, with whoever can."),
+  ("laws", "List your rulings, and the ill will that rests on each."),
+  (
+    "overturn 3",
+    "Strike out ruling 3, and rehear every case that was lost by it. You see the queue first. You can name several, or a whole reason, as in: overturn older",
+  ),
   ("look", "Show the case or the report again."),
   ("quit", "Leave. The game isn't saved."),
 ]

@@ -1,3 +1,5 @@
+import ./helpers
+
 // Returns the reply with its lines joined, so that a test doesn't depend on where they wrap.
 fn Session.reply(edit self, line: Str) -> Text {
   @respond(line).lines.flat_map(row => row.words().map(word => "{word}")).join(" ")
@@ -25,7 +27,7 @@ test "a ruling that doesn't fit the case is refused, and changes nothing" {
 fn doomed_session() -> Session {
   var session = Session(1)
   loop {
-    while session.game.case_at_bench() is not none { _ = session.respond("1") }
+    helpers.rule_through_season(edit session.game)
     if session.reply("next").starts_with("That would leave a bird behind") { return session }
   }
 }
@@ -35,5 +37,26 @@ test "only fly leaves a bird behind, and then the game is over" {
   expect not session.game.is_over
   expect session.reply("fly").contains("Left behind:") and session.game.is_over
   expect session.reply("next").starts_with("The flock has gone.")
+  expect session.reply("overturn 1").starts_with("It is too late.")
   expect session.reply("1").starts_with("No case is before the court.")
+}
+
+test "a ruling is overturned only if the very next line is yes" {
+  var session = Session(1)
+  case = session.game.court.cases[0]
+  loser = copy session.game.flock.name(case.quarrel.respondent)
+  reason = session.game.choices(0)[0].reason.name
+  _ = session.respond("1")
+  for answer in ["no", "look", "", "honk"] {
+    expect session.reply("overturn 1").contains("{loser} (case")
+    _ = session.respond(answer)
+    expect session.reply("yes").starts_with("The law stands as it is.")
+    expect session.game.court.book.rulings[0].is_standing
+  }
+
+  _ = session.respond("overturn {reason}")
+  expect session.reply("yes").contains("REHEARING of case 1:")
+  expect session.reply("overturn 1").starts_with("There is no standing ruling 1.")
+  expect session.reply("overturn eggs").starts_with("Name a standing ruling.")
+  expect session.reply("1").contains("RULING 2:")
 }

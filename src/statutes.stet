@@ -1,0 +1,56 @@
+// The player's rulings as a list, and what it would take to overturn some.
+import ./court { CaseId, RulingId }
+import ./game { Game }
+import ./page { Page, listed }
+import ./record
+
+pub fn cases_lost_by(game: Game, rulings: [RulingId]) -> List<CaseId> {
+  var cases = List<CaseId>()
+  for id, case in game.court.cases {
+    if rulings.any(ruling => case.was_lost_by(ruling)) { cases.push(id) }
+  }
+
+  cases
+}
+
+pub fn show_laws(edit page: Page, game: Game) {
+  standing = game.court.book.standing()
+  if standing.is_empty() {
+    return page.say("There are no laws. The geese are managing somehow.")
+  }
+
+  ledger = game.ledger()
+  for id in standing {
+    cases = cases_lost_by(game, [id])
+    ill_will = ledger.entries.filter(entry => cases.has(entry.case)).sum(entry => entry.weight)
+    page.item(
+      "{"{id + 1}".pad_start(4)}  ",
+      "{record.ruling_text(game, id)} ({cases.size.with_noun("case", "cases")}, grudges {ill_will})",
+    )
+  }
+}
+
+// Lists each goose who has ever lost by one of the rulings, and in which cases.
+pub fn show_losers(edit page: Page, game: Game, rulings: [RulingId]) {
+  for id, goose in game.flock.geese {
+    lost = cases_lost_by(game, rulings).filter(at => {
+      case = game.court.cases[at]
+      case.verdicts.any(verdict => {
+        case.loser(verdict) == id and verdict.decision.grounds.any(ruling => rulings.has(ruling))
+      })
+    })
+
+    if lost.is_empty() { continue }
+    noun = if lost.size == 1 { "case" } else { "cases" }
+    whereabouts = if goose.is_retired { ", from the vicarage lawn" } else { "" }
+    page.item("  ", "{goose.name} ({noun} {listed(lost.map(at => "{at + 1}"))}){whereabouts}")
+  }
+}
+
+pub fn show_queue(edit page: Page, game: Game, rulings: [RulingId]) {
+  for id in rulings { page.say("Ruling {id + 1}: {record.ruling_text(game, id)}.") }
+  rehearings = cases_lost_by(game, rulings).size.with_noun("rehearing", "rehearings")
+  page.say("A queue is forming, for {rehearings}:")
+  show_losers(edit page, game, rulings)
+  page.say("A rehearing wipes out a case's grudges and makes fresh ones. Its loser minds more.")
+}
