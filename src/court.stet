@@ -10,7 +10,7 @@ pub type CaseId = Size
 pub type RulingId = Size
 
 // How the holder of a grudge came into the case.
-pub type Role = loser | mate | onlooker
+pub type Role = loser | mate | onlooker | heir(mother: GooseId)
 
 // A grudge is kept inside the verdict that caused it, and is against that verdict's winner, so
 // there can't be one without a ruling behind it.

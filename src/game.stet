@@ -2,16 +2,17 @@
 // leaves news of what happened.
 import random { Rng }
 import ./calendar { Date }
-import ./court { CaseId, Court, RulingId }
+import ./court { CaseId, Court, Grudge, RulingId }
 import ./evidence { Reason, Side }
 import ./flock { Flock, GooseId }
 import ./formation
 import ./grudges { Ledger, Outcome }
-import ./quarrels
+import ./quarrels { Thing }
+import ./seasons { Happening }
 
 pub type News =
   | flight(Flight)
-  | season_began(Date)
+  | season_began(Date, List<Happening>)
   | verdict(CaseId, Size)  // The second number says which of the case's verdicts.
 
 pub data Flight { v: List<GooseId>, left_behind: List<GooseId> }
@@ -23,7 +24,7 @@ pub type Game {
   pub readonly years_south: Int = 0,  // The score: how many times everyone has made it.
   pub readonly is_over: Bool = false,
   rng: Rng,
-  quarrels_left: Int = 0,
+  agenda: List<Thing?> = [],  // The season's remaining quarrels, last first. Chance picks a none.
   news: List<News> = [],
 }
 
@@ -34,6 +35,8 @@ pub fn Game.new(seed: Int) -> Game {
   flock = Flock(edit rng)
   var game = Game { flock, court: Court(), rng }
   game.begin_season()
+  game.court.file(quarrels.opening(game.flock))
+  game.run_court()
   game
 }
 
@@ -48,9 +51,21 @@ pub fn Game.ledger(self) -> Ledger { Ledger(@court, @flock, @date.year) }
 fn quarrels_per_season(year: Int) -> Int { 3 + year / 2 }
 
 fn Game.begin_season(edit self) {
-  @news.push(:season_began(@date))
-  @quarrels_left = quarrels_per_season(@date.year)
-  @run_court()
+  happenings = seasons.begin(edit @flock, @date, edit @rng)
+  @agenda = List.filled(quarrels_per_season(@date.year), none)
+  for happening in happenings {
+    for prize in happening.prizes() { @agenda.push(prize) }
+    if happening is :goslings(mother, staying) { @hand_down_grudges(mother, staying) }
+  }
+
+  @news.push(:season_began(@date, happenings))
+}
+
+fn Game.hand_down_grudges(edit self, mother: GooseId, gosling: GooseId) {
+  for entry in @ledger().entries.filter(entry => entry.grudge.holder == mother) {
+    heirloom = Grudge { ..entry.grudge, holder: gosling, role: :heir(mother), is_principled: false }
+    @court.enter_grudge(entry.case, heirloom)
+  }
 }
 
 // Runs until a case needs the player or the season has no more. A quarrel is drawn only when the
@@ -60,9 +75,11 @@ fn Game.run_court(edit self) {
     if @court.next_case() is some(id) {
       if not @court.apply_law(id, @date) { return }
       @enforce(id)
-    } else if @quarrels_left > 0 {
-      @quarrels_left -= 1
-      @court.file(quarrels.draw(@flock, @date, edit @rng))
+    } else if @agenda.pop() is some(planned) {
+      @court.file(match planned {
+        some(thing) => quarrels.draw_over(thing, @flock, @date, edit @rng)
+        none => quarrels.draw(@flock, @date, edit @rng)
+      })
     } else {
       return
     }
@@ -154,4 +171,5 @@ pub fn Game.next_season(edit self) {
 
   @date = @date.next()
   @begin_season()
+  @run_court()
 }

@@ -3,7 +3,8 @@ import ./quarrels { Quarrel }
 
 test "the first case comes to the player, and the geese soon decide some themselves" (seed: u16) {
   var game = Game(seed)
-  expect game.case_at_bench() == 0 and game.take_news() == [:season_began(Date {})]
+  expect game.case_at_bench() == 0
+    and game.take_news() is [:season_began(Date { year: 1, season: :spring }, _)]
 
   for _ in 0..6 {
     helpers.rule_through_season(edit game)
@@ -18,7 +19,7 @@ test "the first case comes to the player, and the geese soon decide some themsel
 fn game_with(quarrel: Quarrel) -> Game {
   var game = Game(1)
   game.court = Court()
-  game.quarrels_left = 0
+  game.agenda = []
   game.court.file(quarrel)
   game
 }
@@ -68,11 +69,30 @@ test "when rulings go round in a circle any reason may be given, and the new rul
   expect game.case_at_bench() == 8 and game.choices(8).size == 4
   expect game.court.book.ranking(:first, :older) == 5
 
-  game.quarrels_left = 0
+  game.agenda = []
   game.rule(Choice { winner: :claimant, reason: :older })
   expect game.court.book.ranking(:older, :first) == 8
   expect game.court.book.ranking(:first, :older) is none
 
   game.overturn([8])
   expect game.court.book.ranking(:first, :older) == 5
+}
+
+test "in the first case she is older and has eggs, and he was there first" (seed: u16) {
+  game = Game(seed)
+  quarrel = game.court.cases[0].quarrel
+  expect game.flock.name(quarrel.claimant) == "Maud"
+    and game.flock.name(quarrel.respondent) == "Pickle"
+  expect quarrel.facts.favors(:older, :claimant) and quarrel.facts.favors(:eggs, :claimant)
+  expect quarrel.facts.favors(:first, :respondent)
+}
+
+test "a gosling takes on its mother's grudges, which still name the case" {
+  var game = game_with(helpers.quarrel_of([:older], [:limp]))
+  game.rule(Choice { winner: :respondent, reason: :limp })
+  gosling = game.flock.add(:male, 1, edit game.rng)
+  game.hand_down_grudges(0, gosling)
+  [entry] = game.ledger().between(gosling, 1) else panic("there should be one grudge")
+  expect entry.case == 0 and entry.grudge.role == :heir(0)
+  expect entry.weight == game.ledger().total(0, 1)
 }

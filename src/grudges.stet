@@ -21,11 +21,12 @@ fn grudge_of(id: GooseId, flock: Flock, quarrel: Quarrel, outcome: Outcome) -> G
   if id == quarrel.party(winner) or goose.creed == reason { return none }
 
   loser = quarrel.party(winner.other())
-  role: Role = if id == loser { :loser } else if goose.mate == loser { :mate } else { :onlooker }
-  hurt = match role {
-    :loser => hurt_of_losing(quarrel, is_rehearing)
-    :mate => 1
-    :onlooker => 0
+  (role, hurt) = if id == loser {
+    (Role.loser, hurt_of_losing(quarrel, is_rehearing))
+  } else if goose.mate == loser {
+    (Role.mate, 1)
+  } else {
+    (Role.onlooker, 0)
   }
 
   is_principled = quarrel.facts.favors(goose.creed, winner.other())

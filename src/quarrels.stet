@@ -72,8 +72,7 @@ fn measure(goose: Goose, reason: Reason) -> Int {
   }
 }
 
-// Each bird gets one circumstance of its own, so that there's something to be said for either.
-fn gather_facts(claimant: Goose, respondent: Goose, edit rng: Rng) -> Facts {
+fn compare(claimant: Goose, respondent: Goose) -> Facts {
   var facts = Facts {}
   for reason in Reason.all {
     lead = measure(claimant, reason) - measure(respondent, reason)
@@ -86,6 +85,12 @@ fn gather_facts(claimant: Goose, respondent: Goose, edit rng: Rng) -> Facts {
     }
   }
 
+  facts
+}
+
+// Each bird gets one circumstance of its own, so that there's something to be said for either.
+fn gather_facts(claimant: Goose, respondent: Goose, edit rng: Rng) -> Facts {
+  var facts = compare(claimant, respondent)
   drawn = rng.sample(circumstances, 2)
   for at, side in Side.all {
     facts.by_reason[drawn[at]] = Fact { side, margin: rng.between(1, 9) }
@@ -94,7 +99,14 @@ fn gather_facts(claimant: Goose, respondent: Goose, edit rng: Rng) -> Facts {
   facts
 }
 
-pub fn stage(
+// Every game begins with Maud v. Pickle.
+pub fn opening(flock: Flock) -> Quarrel {
+  var facts = compare(flock.geese[0], flock.geese[1])
+  facts.by_reason[:first] = Fact { side: :respondent, margin: 2 }
+  Quarrel { claimant: 0, respondent: 1, subject: :thing(:rock), facts, date: Date {} }
+}
+
+fn stage(
   flock: Flock,
   claimant: GooseId,
   respondent: GooseId,

@@ -1,4 +1,5 @@
 // The conversation with the player: a line comes in, and a page goes out.
+import ./almanac
 import ./bench
 import ./commands { Command }
 import ./court { RulingId }
@@ -142,7 +143,12 @@ fn Session.tell_news(edit self, edit page: Page) {
   for news in @game.take_news() {
     match news {
       :flight(flight) => reports.announce_flight(edit page, @game, flight)
-      :season_began(date) => page.heading(date.text().upper_ascii())
+      :season_began(date, happenings) => {
+        page.heading(date.text().upper_ascii())
+        for happening in happenings {
+          page.say(almanac.describe(happening, @game.flock, date.season))
+        }
+      }
       :verdict(id, hearing) => record.announce_verdict(edit page, @game, id, hearing)
     }
   }

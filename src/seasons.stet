@@ -1,0 +1,114 @@
+// What chance brings to the pond. It changes the birds' circumstances and gives them more to
+// quarrel over, and it can't reach the court.
+import random { Rng }
+import ./calendar { Date, Season }
+import ./flock { Flock, GooseId, Sex }
+import ./quarrels { Thing }
+
+pub type Happening =
+  | eggs(mothers: List<GooseId>)
+  | goslings(mother: GooseId, staying: GooseId)
+  | flood(victims: List<GooseId>)
+  | sandwich
+  | dog(victim: GooseId)
+  | stranger(GooseId)
+  | retirement(GooseId)
+  | lull
+
+type Luck = flood | sandwich | dog | stranger | lull
+
+// Each entry is equally likely.
+table luck_in(season: Season) -> List<Luck> {
+  :spring => [:flood, :flood, :sandwich, :dog, :lull]
+  :summer => [:sandwich, :sandwich, :dog, :flood, :lull]
+  :autumn => [:flood, :sandwich, :dog, :stranger, :lull]
+  :winter => [:flood, :sandwich, :stranger, :lull, :lull]
+}
+
+// Returns the subjects of the extra quarrels that this causes.
+pub fn Happening.prizes(self) -> List<Thing> {
+  match self {
+    :flood(_) => [:tussock]
+    :sandwich => [:sandwich, :sandwich]
+    :eggs(_) | :goslings(_, _) | :dog(_) | :stranger(_) | :retirement(_) | :lull => []
+  }
+}
+
+// A flood lasts a season, and everything else until spring.
+fn recover(edit flock: Flock, season: Season) {
+  for edit goose in flock.geese {
+    goose.is_flooded = false
+    if season is :spring {
+      goose.goslings = 0
+      goose.has_limp = false
+      goose.is_guest = false
+    }
+  }
+}
+
+fn lay_eggs(edit flock: Flock, edit rng: Rng, edit happenings: List<Happening>) {
+  mothers = flock.residents().filter(id => {
+    flock.geese[id].sex is :female and flock.geese[id].mate is not none
+  })
+
+  for id in mothers { flock.geese[id].eggs = rng.between(2, 6) }
+  if not mothers.is_empty() { happenings.push(:eggs(mothers)) }
+}
+
+fn welcome(
+  edit flock: Flock,
+  hatch_year: Int,
+  edit rng: Rng,
+  edit happenings: List<Happening>,
+) -> GooseId {
+  if flock.make_room() is some(eldest) { happenings.push(:retirement(eldest)) }
+  sex: Sex = if rng.below(2) == 0 { :female } else { :male }
+  flock.add(sex, hatch_year, edit rng)
+}
+
+// Eggs don't outlast the spring. In most summers one clutch hatches, and one gosling of it stays.
+fn hatch(edit flock: Flock, year: Int, edit rng: Rng, edit happenings: List<Happening>) {
+  mothers = flock.residents().filter(id => flock.geese[id].eggs > 0)
+  if rng.below(4) > 0 and rng.choice(mothers) is some(mother) {
+    brood = flock.geese[mother].eggs
+    flock.geese[mother].goslings = brood
+    if flock.geese[mother].mate is some(father) { flock.geese[father].goslings = brood }
+    staying = welcome(edit flock, year, edit rng, edit happenings)
+    happenings.push(:goslings(mother, staying))
+  }
+
+  for edit goose in flock.geese { goose.eggs = 0 }
+}
+
+fn try_luck(edit flock: Flock, date: Date, edit rng: Rng, edit happenings: List<Happening>) {
+  lucks = luck_in(date.season)
+  match lucks[rng.below(lucks.size)] {
+    :flood => {
+      victims = rng.sample(flock.residents(), 3)
+      for id in victims { flock.geese[id].is_flooded = true }
+      happenings.push(:flood(victims))
+    }
+    :dog => {
+      victim = rng.choice(flock.residents()) else panic("the pond is never empty")
+      flock.geese[victim].has_limp = true
+      happenings.push(:dog(victim))
+    }
+    :stranger => {
+      hatch_year = date.year - rng.between(1, 4)
+      stranger = welcome(edit flock, hatch_year, edit rng, edit happenings)
+      flock.geese[stranger].is_guest = true
+      happenings.push(:stranger(stranger))
+    }
+    :sandwich => happenings.push(:sandwich)
+    :lull => happenings.push(:lull)
+  }
+}
+
+pub fn begin(edit flock: Flock, date: Date, edit rng: Rng) -> List<Happening> {
+  var happenings = List<Happening>()
+  recover(edit flock, date.season)
+  if date.season is :spring { lay_eggs(edit flock, edit rng, edit happenings) }
+  if date.season is :summer { hatch(edit flock, date.year, edit rng, edit happenings) }
+  try_luck(edit flock, date, edit rng, edit happenings)
+  happenings
+}
