@@ -2,7 +2,18 @@
 import ./evidence { Reason }
 import ./flock { Flock, GooseId }
 
+// Numbers are as they were typed, and haven't been checked.
+pub type Question =
+  | latest
+  | case(Int)
+  | ruling(Int)
+  | reason(Reason)
+  | goose(GooseId)
+  | pair(GooseId, GooseId)
+  | v
+
 pub type Command =
+  | why(Question)
   | pick(Int)               // A choice's number, as it was typed.
   | give(Reason, GooseId?)  // A reason, and the winner if one was named.
   | overturn(List<Int>)
@@ -28,6 +39,8 @@ pub fn parse(line: Str, flock: Flock) -> Command? {
     ["no"] => :no
     ["laws" | "rulings"] => :laws
     ["overturn", ..] => parse_overturn(words[1..].filter(word => word != "ruling"))
+    ["why", ..] => :why(try parse_question(words[1..], flock))
+    ["v"] => :why(:v)
     ["look"] => :look
     ["help" | ""] => :help
     ["quit" | "q"] => :quit
@@ -37,6 +50,22 @@ pub fn parse(line: Str, flock: Flock) -> Command? {
       :give(try Reason.from_name(word), none)
     }
     [name, reason] => :give(try Reason.from_name(reason), try flock.find(name))
+    else => none
+  }
+}
+
+fn parse_question(words: [Str], flock: Flock) -> Question? {
+  match words {
+    [] => :latest
+    ["v"] => :v
+    ["case", number] => :case(try number.to_int())
+    ["ruling" | "law", number] => :ruling(try number.to_int())
+    [one, other] => :pair(try flock.find(one), try flock.find(other))
+    [word] => {
+      if word.to_int() is some(number) { return :case(number) }
+      if Reason.from_name(word) is some(reason) { return :reason(reason) }
+      :goose(try flock.find(word))
+    }
     else => none
   }
 }

@@ -15,3 +15,7 @@ expect parsed("overturn ruling 2") == :overturn([2])
   and parsed("overturn 2, 5") == :overturn([2, 5])
 
 expect parsed("overturn older") == :repeal(:older) and parsed("overturn 2 swans") is none
+expect parsed("why?") == :why(:latest) and parsed("why V") == :why(:v)
+expect parsed("why 4") == :why(:case(4)) and parsed("why ruling 4") == :why(:ruling(4))
+expect parsed("why eggs") == :why(:reason(:eggs)) and parsed("why maud") == :why(:goose(0))
+expect parsed("why pickle maud") == :why(:pair(1, 0)) and parsed("why me") is none

@@ -2,6 +2,7 @@ import ./calendar { Date }
 import ./court { Court }
 import ./evidence { Fact, Facts, Reason }
 import ./game { Game }
+import ./page { Page }
 import ./quarrels { Quarrel }
 
 // If a reason is in both lists, it goes to the respondent.
@@ -42,4 +43,9 @@ pub fn court_in_a_circle() -> Court {
 
   court.file(quarrel_of([:older, :eggs], [:first, :please]))
   court
+}
+
+// Joins a page's lines, so that a test doesn't depend on where they wrap.
+pub fn prose(page: Page) -> Text {
+  page.lines.flat_map(line => line.words().map(word => "{word}")).join(" ")
 }

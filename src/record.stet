@@ -80,11 +80,13 @@ pub fn fact_text(flock: Flock, quarrel: Quarrel, reason: Reason) -> Text {
 
 pub fn quoted(reasons: [Reason]) -> Text { listed(reasons.map(reason => "'{reason.name}'")) }
 
-// Returns "ruling 3" or "rulings 1 and 4".
-pub fn cite(rulings: [RulingId]) -> Text {
-  noun = if rulings.size == 1 { "ruling" } else { "rulings" }
-  "{noun} {listed(rulings.sorted().map(id => "{id + 1}"))}"
+// Returns "case 3" or "cases 1 and 4", counting from 1 and naming each once.
+pub fn numbered(noun: Str, ids: [Size]) -> Text {
+  numbers = Set.of(ids).keys().sorted().map(id => "{id + 1}")
+  "{noun}{if numbers.size == 1 { "" } else { "s" }} {listed(numbers)}"
 }
+
+pub fn cite(rulings: [RulingId]) -> Text { numbered("ruling", rulings) }
 
 pub fn ruling_text(game: Game, id: RulingId) -> Text {
   ruling = game.court.book.rulings[id]

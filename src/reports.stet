@@ -69,7 +69,7 @@ pub fn show_refusals(edit page: Page, game: Game) {
 }
 
 // Draws the V from above, with the leader at the top.
-fn draw_v(edit page: Page, flock: Flock, v: [GooseId]) {
+pub fn draw_v(edit page: Page, flock: Flock, v: [GooseId]) {
   center = 32
   page.gap()
   leader = flock.name(v[0])

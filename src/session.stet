@@ -1,8 +1,8 @@
 // The conversation with the player: a line comes in, and a page goes out.
 import ./almanac
 import ./bench
-import ./commands { Command }
-import ./court { RulingId }
+import ./commands { Command, Question }
+import ./court { CaseId, RulingId }
 import ./evidence { Reason }
 import ./flock { GooseId }
 import ./game { Game }
@@ -10,10 +10,12 @@ import ./page { Page }
 import ./record
 import ./reports
 import ./statutes
+import ./why
 
 pub type Session {
   game: Game,
   seed: Int,
+  latest_case: CaseId = 0,           // The case whose verdict was announced last.
   to_overturn: List<RulingId> = [],  // These fall if the very next line is yes.
   pub readonly has_quit: Bool = false,
 }
@@ -52,6 +54,7 @@ pub fn Session.respond(edit self, line: Str) -> Page {
 
 fn Session.obey(edit self, edit page: Page, command: Command) {
   match command {
+    :why(question) => @answer(edit page, question)
     :pick(number) => @pick(edit page, number)
     :give(reason, winner) => @give(edit page, reason, winner)
     :overturn(numbers) => @propose_by_number(edit page, numbers)
@@ -69,6 +72,25 @@ fn Session.obey(edit self, edit page: Page, command: Command) {
       page.say("The court rises.")
       @has_quit = true
     }
+  }
+}
+
+fn Session.answer(self, edit page: Page, question: Question) {
+  court = @game.court
+  match question {
+    :latest if @game.is_over => why.explain_v(edit page, @game)
+    :latest => why.explain_case(edit page, @game, @latest_case)
+    :case(number) if 1 <= number <= court.cases.size =>
+      why.explain_case(edit page, @game, number - 1)
+    :case(number) => page.say("There is no case {number}.")
+    :ruling(number) if 1 <= number <= court.book.rulings.size => {
+      why.explain_ruling(edit page, @game, number - 1)
+    }
+    :ruling(number) => page.say("There is no ruling {number}.")
+    :reason(reason) => why.explain_reason(edit page, @game, reason)
+    :goose(id) => why.explain_goose(edit page, @game, id)
+    :pair(one, other) => why.explain_pair(edit page, @game, one, other)
+    :v => why.explain_v(edit page, @game)
   }
 }
 
@@ -149,7 +171,10 @@ fn Session.tell_news(edit self, edit page: Page) {
           page.say(almanac.describe(happening, @game.flock, date.season))
         }
       }
-      :verdict(id, hearing) => record.announce_verdict(edit page, @game, id, hearing)
+      :verdict(id, hearing) => {
+        record.announce_verdict(edit page, @game, id, hearing)
+        @latest_case = id
+      }
     }
   }
 
@@ -173,7 +198,7 @@ fn Session.prompt(self, edit page: Page) {
   } else if @game.case_at_bench() is some(id) {
     page.say("> Your ruling in case {id + 1}? Type a number, or help.")
   } else if @game.is_over {
-    page.say("> The court has no further business. Type help, or quit.")
+    page.say("> The court has no further business. Ask why, or quit.")
   } else if @game.date.season is :autumn {
     page.say("> The flock is ready to leave. Type fly, or help.")
   } else {
@@ -185,6 +210,10 @@ const help: List<(Text, Text)> = [
   ("2", "Rule by choice 2. Its word works too, as in: maud older"),
   ("next", "Go on to the next season."),
   ("fly", "Go south at the end of autumn, with whoever can."),
+  ("why", "Trace the latest verdict back to your rulings."),
+  ("why 12", "The same for case 12. Also: why ruling 3, or why older"),
+  ("why maud", "Trace Maud's grudges. For just one feud: why maud pickle"),
+  ("why v", "Draw today's best V, and trace every refusal to follow."),
   ("laws", "List your rulings, and the ill will that rests on each."),
   (
     "overturn 3",

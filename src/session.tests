@@ -1,9 +1,6 @@
 import ./helpers
 
-// Returns the reply with its lines joined, so that a test doesn't depend on where they wrap.
-fn Session.reply(edit self, line: Str) -> Text {
-  @respond(line).lines.flat_map(row => row.words().map(word => "{word}")).join(" ")
-}
+fn Session.reply(edit self, line: Str) -> Text { helpers.prose(@respond(line)) }
 
 test "a ruling can be given by number or in words" {
   var by_number = Session(1), in_words = Session(1)
@@ -59,4 +56,22 @@ test "a ruling is overturned only if the very next line is yes" {
   expect session.reply("overturn 1").starts_with("There is no standing ruling 1.")
   expect session.reply("overturn eggs").starts_with("Name a standing ruling.")
   expect session.reply("1").contains("RULING 2:")
+}
+
+test "a bare why explains the latest verdict, or the V once the game is over" {
+  var session = Session(1)
+  expect session.reply("why").starts_with("Case 1: Maud v. Pickle")
+  for line in ["why 0", "why case 99"] {
+    expect session.reply(line).starts_with("There is no case")
+  }
+
+  expect session.reply("why ruling 1").starts_with("There is no ruling 1.")
+
+  _ = session.respond("older")
+  latest = session.game.case_at_bench() else session.game.court.cases.size
+  expect session.reply("why").starts_with("Case {latest}:")
+
+  var doomed = doomed_session()
+  _ = doomed.respond("fly")
+  expect doomed.reply("why").contains("That leaves out")
 }

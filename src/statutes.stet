@@ -1,7 +1,7 @@
 // The player's rulings as a list, and what it would take to overturn some.
 import ./court { CaseId, RulingId }
 import ./game { Game }
-import ./page { Page, listed }
+import ./page { Page }
 import ./record
 
 pub fn cases_lost_by(game: Game, rulings: [RulingId]) -> List<CaseId> {
@@ -41,9 +41,8 @@ pub fn show_losers(edit page: Page, game: Game, rulings: [RulingId]) {
     })
 
     if lost.is_empty() { continue }
-    noun = if lost.size == 1 { "case" } else { "cases" }
     whereabouts = if goose.is_retired { ", from the vicarage lawn" } else { "" }
-    page.item("  ", "{goose.name} ({noun} {listed(lost.map(at => "{at + 1}"))}){whereabouts}")
+    page.item("  ", "{goose.name} ({record.numbered("case", lost)}){whereabouts}")
   }
 }
 

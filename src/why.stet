@@ -1,0 +1,200 @@
+// Answers to "why". Each one ends at the player's own rulings, and says when they were made.
+import ./court { CaseId, Grudge, RulingId, Verdict }
+import ./evidence { Reason, Side }
+import ./flock { GooseId }
+import ./game { Game }
+import ./grudges { Entry }
+import ./page { Page, listed }
+import ./record
+import ./reports
+import ./statutes
+
+fn show_origin(edit page: Page, game: Game, id: RulingId) {
+  (case, verdict) = game.court.origin(id)
+  winner = game.flock.name(game.court.cases[case].winner(verdict))
+  fate = if game.court.book.rulings[id].is_standing { "" } else { " You have since overturned it." }
+  page.item(
+    "  Ruling {id + 1}: ",
+    "{record.ruling_text(game, id)}. You made it in the {verdict.date.text()}, finding for {winner} in case {case + 1} ({record.case_title(game, case)}).{fate}",
+  )
+}
+
+fn show_origins(edit page: Page, game: Game, rulings: [RulingId]) {
+  if rulings.is_empty() { return }
+
+  page.gap()
+  page.say("In your own words:")
+  for id in Set.of(rulings).keys().sorted() { show_origin(edit page, game, id) }
+}
+
+fn grievance(game: Game, id: CaseId, verdict: Verdict, grudge: Grudge) -> Text {
+  case = game.court.cases[id]
+  holder = game.flock.geese[grudge.holder]
+  loser = game.flock.name(case.loser(verdict))
+  prize = record.subject_title(game.flock, case.quarrel.subject)
+  injury = match grudge.role {
+    :loser => "lost {prize}"
+    :mate => "was married to {loser}, who lost {prize}"
+    :onlooker => "saw {loser} lose {prize}"
+    :heir(mother) => "heard from {game.flock.name(mother)} how {loser} lost {prize}"
+  }
+
+  if not grudge.is_principled { return injury }
+  "{injury} despite {record.quoted([holder.creed])}, in which {holder.sex.they} believes"
+}
+
+fn show_verdict(edit page: Page, game: Game, id: CaseId, hearing: Size) {
+  case = game.court.cases[id]
+  verdict = case.verdicts[hearing]
+  winner = game.flock.name(case.winner(verdict))
+  judge = if verdict.new_ruling is none { "the geese" } else { "you" }
+  occasion = if hearing == 0 { "In" } else { "At a rehearing in" }
+  fact = record.fact_text(game.flock, case.quarrel, verdict.decision.reason)
+  page.gap()
+  page.say(
+    "{occasion} the {verdict.date.text()}, {judge} found for {winner} under {record.cite(verdict.decision.grounds)}: {fact}."
+  )
+
+  if verdict.grudges.is_empty() { return page.say("Nobody minded.") }
+  is_wiped_out = hearing + 1 < case.verdicts.size
+  page.say(if is_wiped_out { "Grudges, since wiped out:" } else { "Grudges, before any fading:" })
+  for grudge in verdict.grudges {
+    holder = game.flock.name(grudge.holder)
+    page.item("  {grudge.weight}  ", "{holder} {grievance(game, id, verdict, grudge)}.")
+  }
+}
+
+pub fn explain_case(edit page: Page, game: Game, id: CaseId) {
+  case = game.court.cases[id]
+  page.say("Case {id + 1}: {record.case_title(game, id)}.")
+  for side in Side.all {
+    pleas = case.quarrel.facts.reasons_for(side)
+      .map(reason => { record.fact_text(game.flock, case.quarrel, reason) })
+
+    page.item("  For {game.flock.name(case.quarrel.party(side))}: ", "{pleas.join("; ")}.")
+  }
+
+  for hearing in 0..case.verdicts.size { show_verdict(edit page, game, id, hearing) }
+  var rulings = case.verdicts.flat_map(verdict => verdict.decision.grounds)
+  if case.is_waiting {
+    page.gap()
+    page.say("It is waiting to be heard.")
+    for side in Side.all {
+      book = game.court.book
+      rulings.extend(book.laws_for(case.quarrel.facts, side).filter_map(law => book.source(law)))
+    }
+  }
+
+  show_origins(edit page, game, rulings)
+}
+
+pub fn explain_ruling(edit page: Page, game: Game, id: RulingId) {
+  show_origin(edit page, game, id)
+  page.say("Those who have lost by it:")
+  statutes.show_losers(edit page, game, [id])
+}
+
+pub fn explain_reason(edit page: Page, game: Game, reason: Reason) {
+  book = game.court.book
+  status = if book.source(reason) is none { "not law" } else { "law" }
+  page.say("It is {status} that {reason.law}.")
+  show_origins(edit page, game, book.standing().filter(id => {
+    book.rulings[id].reason == reason or book.rulings[id].outranks.has(reason)
+  }))
+}
+
+fn verdict_behind(game: Game, entry: Entry) -> Verdict {
+  game.court.cases[entry.case].verdicts.last() else panic("a grudge comes from a verdict")
+}
+
+// Lists one bird's grudges against another, and returns the rulings behind them.
+fn show_feud(edit page: Page, game: Game, holder: GooseId, against: GooseId) -> List<RulingId> {
+  ledger = game.ledger()
+  entries = ledger.between(holder, against)
+  if entries.is_empty() { return [] }
+
+  stance = if ledger.will_follow(holder, against) { "resents" } else { "won't follow" }
+  total = ledger.total(holder, against)
+  page.say("{game.flock.name(holder)} {stance} {game.flock.name(against)} (grudges {total}):")
+  for entry in entries {
+    verdict = verdict_behind(game, entry)
+    faded = if entry.weight < entry.grudge.weight {
+      " It has faded from {entry.grudge.weight}."
+    } else {
+      ""
+    }
+
+    page.item(
+      "  {entry.weight}  ",
+      "Case {entry.case + 1}, under {record.cite(verdict.decision.grounds)}: {game.flock.geese[holder].sex.they} {grievance(game, entry.case, verdict, entry.grudge)}.{faded}",
+    )
+  }
+
+  entries.flat_map(entry => verdict_behind(game, entry).decision.grounds)
+}
+
+pub fn explain_pair(edit page: Page, game: Game, one: GooseId, other: GooseId) {
+  rulings = show_feud(edit page, game, one, other) + show_feud(edit page, game, other, one)
+  if rulings.is_empty() { page.say("There is no grudge between them.") }
+  show_origins(edit page, game, rulings)
+}
+
+fn show_history(edit page: Page, game: Game, goose: GooseId) {
+  var won = List<Text>(), lost = List<Text>(), awarded = List<Text>()
+  for id, case in game.court.cases {
+    verdict = case.verdicts.last() else continue
+    if case.winner(verdict) == goose { won.push("{id + 1}") }
+    if case.loser(verdict) == goose { lost.push("{id + 1}") }
+    if case.quarrel.subject == :spouse(goose) { awarded.push("{id + 1}") }
+  }
+
+  for (label, cases) in [("won", won), ("lost", lost), ("awarded in", awarded)] {
+    if not cases.is_empty() { page.item("  Cases {label}: ", listed(cases)) }
+  }
+}
+
+pub fn explain_goose(edit page: Page, game: Game, id: GooseId) {
+  goose = game.flock.geese[id]
+  page.say("{goose.name} believes that {goose.creed.law}.")
+  show_history(edit page, game, id)
+  page.gap()
+  if goose.is_retired {
+    return page.say("{goose.name} has retired, and is above such things.")
+  }
+
+  var rulings = List<RulingId>()
+  for other in game.flock.residents() { rulings += show_feud(edit page, game, id, other) }
+  if rulings.is_empty() {
+    page.say("{goose.name} holds no grudges, and feels rather left out.")
+  }
+
+  show_origins(edit page, game, rulings)
+}
+
+// A bird is left out because of the whole flock's refusals, so all of them are traced.
+pub fn explain_v(edit page: Page, game: Game) {
+  flight = game.flight()
+  page.say("The clerk has tried every order, and can do no better than this:")
+  reports.draw_v(edit page, game.flock, flight.v)
+  if not flight.left_behind.is_empty() {
+    page.say("That leaves out {reports.names(game.flock, flight.left_behind)}.")
+  }
+
+  ledger = game.ledger()
+  residents = game.flock.residents()
+  var rulings = List<RulingId>()
+  for follower in residents {
+    for ahead in residents.filter(ahead => not ledger.will_follow(follower, ahead)) {
+      entries = ledger.between(follower, ahead)
+      cases = record.numbered("case", entries.map(entry => entry.case))
+      grounds = entries.flat_map(entry => verdict_behind(game, entry).decision.grounds)
+      page.item(
+        "  {game.flock.name(follower)} won't follow ",
+        "{game.flock.name(ahead)}: {cases}, under {record.cite(grounds)}.",
+      )
+      rulings += grounds
+    }
+  }
+
+  show_origins(edit page, game, rulings)
+}
