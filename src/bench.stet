@@ -2,6 +2,7 @@
 import ./court { CaseId }
 import ./evidence { Side }
 import ./game { Choice, Game }
+import ./grudges { Outcome, breaking_point }
 import ./page { Page }
 import ./record
 
@@ -17,6 +18,30 @@ fn why_it_is_here(game: Game, id: CaseId) -> Text {
   })
 
   "Your laws disagree: {camps.join(", but ")}."
+}
+
+// Says who would resent the winner and by how much, and marks each who would stop following.
+fn ill_will(game: Game, id: CaseId, plea: Choice) -> Text {
+  case = game.court.cases[id]
+  outcome = Outcome {
+    winner: plea.winner,
+    reason: plea.reason,
+    is_rehearing: not case.verdicts.is_empty(),
+  }
+
+  provoked = grudges.provoked(game.flock, case.quarrel, outcome)
+  if provoked.is_empty() { return "nobody would mind" }
+
+  ledger = game.ledger()
+  winner = case.quarrel.party(plea.winner)
+  reactions = provoked.map(grudge => {
+    others = ledger.between(grudge.holder, winner).filter(entry => entry.case != id)
+    before = others.sum(entry => entry.weight)
+    mark = if before < breaking_point <= before + grudge.weight { "!" } else { "" }
+    "{game.flock.name(grudge.holder)} +{grudge.weight}{mark}"
+  })
+
+  reactions.join(", ")
 }
 
 fn show_plea(edit page: Page, game: Game, id: CaseId, plea: Choice) {
@@ -35,6 +60,7 @@ fn show_plea(edit page: Page, game: Game, id: CaseId, plea: Choice) {
     "  {number.pad_start(2)}  {plea.reason.name.pad_end(9)} ",
     "{record.fact_text(game.flock, quarrel, plea.reason)}{standing}",
   )
+  if game.choices(id).has(plea) { page.item("                  -> ", ill_will(game, id, plea)) }
 }
 
 pub fn show_case(edit page: Page, game: Game, id: CaseId) {

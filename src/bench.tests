@@ -7,3 +7,16 @@ test "a case lists each choice under its number" {
     expect page.lines.any(line => line.starts_with("   {at + 1}  {choice.reason.name} "))
   }
 }
+
+test "the grudges that a choice is shown with are those that it causes" (seed: u8, pick: u8) {
+  var game = Game(seed)
+  choices = game.choices(0)
+  choice = choices[Int(pick) % choices.size]
+  shown = ill_will(game, 0, choice)
+  game.rule(choice)
+  caused = game.court.cases[0].verdicts[0].grudges.map(grudge => {
+    "{game.flock.name(grudge.holder)} +{grudge.weight}{if grudge.weight >= 3 { "!" } else { "" }}"
+  })
+
+  expect shown == if caused.is_empty() { "nobody would mind" } else { caused.join(", ") }
+}

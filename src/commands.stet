@@ -21,6 +21,8 @@ pub type Command =
   | yes
   | no
   | laws
+  | flock
+  | grudges
   | next
   | fly
   | look
@@ -41,6 +43,8 @@ pub fn parse(line: Str, flock: Flock) -> Command? {
     ["overturn", ..] => parse_overturn(words[1..].filter(word => word != "ruling"))
     ["why", ..] => :why(try parse_question(words[1..], flock))
     ["v"] => :why(:v)
+    ["flock" | "geese"] => :flock
+    ["grudges"] => :grudges
     ["look"] => :look
     ["help" | ""] => :help
     ["quit" | "q"] => :quit

@@ -6,9 +6,11 @@ import ./court { CaseId, RulingId }
 import ./evidence { Reason }
 import ./flock { GooseId }
 import ./game { Game }
+import ./grudges
 import ./page { Page }
 import ./record
 import ./reports
+import ./roster
 import ./statutes
 import ./why
 
@@ -63,6 +65,8 @@ fn Session.obey(edit self, edit page: Page, command: Command) {
       @propose(edit page, book.standing().filter(id => book.rulings[id].reason == reason))
     }
     :yes | :no => page.say("The law stands as it is.")
+    :flock => roster.show_flock(edit page, @game)
+    :grudges => roster.show_grudges(edit page, @game)
     :laws => statutes.show_laws(edit page, @game)
     :next => @go_on(edit page, is_flight: false)
     :fly => @go_on(edit page, is_flight: true)
@@ -214,6 +218,8 @@ const help: List<(Text, Text)> = [
   ("why 12", "The same for case 12. Also: why ruling 3, or why older"),
   ("why maud", "Trace Maud's grudges. For just one feud: why maud pickle"),
   ("why v", "Draw today's best V, and trace every refusal to follow."),
+  ("flock", "List the geese, and what each believes in."),
+  ("grudges", "Show who resents whom, and how much."),
   ("laws", "List your rulings, and the ill will that rests on each."),
   (
     "overturn 3",
@@ -225,4 +231,10 @@ const help: List<(Text, Text)> = [
 
 fn show_help(edit page: Page) {
   for (command, meaning) in help { page.item("  {command.pad_end(18)}", meaning) }
+  page.gap()
+  page.say(customs)
 }
+
+const customs = """
+  A loser resents the winner by 1 to 3, according to the stakes, and the loser's mate resents the winner by 1. Each goose believes in one reason. It never resents a verdict given for that reason, and resents by 1 more whoever wins against it, even in someone else's case. At {grudges.breaking_point}, a goose won't fly directly behind the one that it resents. Each grudge fades by 1 every spring.
+  """

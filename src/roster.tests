@@ -1,0 +1,18 @@
+import ./helpers
+
+test "the tables have a row for each bird, and mark a refusal" {
+  var game = Game(1)
+  var roll = Page {}
+  show_flock(edit roll, game)
+  expect roll.lines.size == 8 and roll.lines[1].words().list().first_items(2) == ["Maud", "6"]
+
+  while game.ledger().refusals(game.flock.residents()).is_empty() {
+    if game.case_at_bench() is none { game.next_season() }
+    helpers.rule_through_season(edit game)
+  }
+
+  var matrix = Page {}
+  show_grudges(edit matrix, game)
+  marks = matrix.lines.sum(line => line.words().list().count(word => word.ends_with("!")))
+  expect marks == game.ledger().refusals(game.flock.residents()).size
+}
