@@ -36,7 +36,7 @@ fn ill_will(game: Game, id: CaseId, plea: Choice) -> Text {
   winner = case.quarrel.party(plea.winner)
   reactions = provoked.map(grudge => {
     others = ledger.between(grudge.holder, winner).filter(entry => entry.case != id)
-    before = others.sum(entry => entry.weight)
+    before = others.sum(entry => entry.grudge.weight)
     mark = if before < breaking_point <= before + grudge.weight { "!" } else { "" }
     "{game.flock.name(grudge.holder)} +{grudge.weight}{mark}"
   })

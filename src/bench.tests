@@ -15,7 +15,7 @@ test "the grudges that a choice is shown with are those that it causes" (seed: u
   shown = ill_will(game, 0, choice)
   game.rule(choice)
   caused = game.court.cases[0].verdicts[0].grudges.map(grudge => {
-    "{game.flock.name(grudge.holder)} +{grudge.weight}{if grudge.weight >= 3 { "!" } else { "" }}"
+    "{game.flock.name(grudge.holder)} +{grudge.weight}{if grudge.weight >= 2 { "!" } else { "" }}"
   })
 
   expect shown == if caused.is_empty() { "nobody would mind" } else { caused.join(", ") }

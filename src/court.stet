@@ -18,7 +18,7 @@ pub data Grudge {
   holder: GooseId,
   role: Role,
   is_principled: Bool,  // The reason that the holder believes in was on the losing side.
-  weight: Int,          // Before any fading.
+  weight: Int,
 }
 
 pub data Verdict {

@@ -16,6 +16,8 @@ pub table Reason | law: Str {
   sitting        | "the bird who is sitting on it prevails"
   bitten         | "the bird who was bitten prevails"
   please         | "the bird who said please prevails"
+  witness        | "the bird with a witness prevails"
+  upset          | "the bird who is more upset prevails"
 }
 
 pub type Side = claimant | respondent
@@ -25,7 +27,7 @@ pub table Side.other(self) -> Side {
   :respondent => :claimant
 }
 
-// The margin is for the record alone. One gram is as good in law as a thousand.
+// The margin is for the record alone. One second is as good in law as nine.
 pub data Fact { side: Side, margin: Int }
 
 // A reason has no entry if it doesn't tell the two birds apart.

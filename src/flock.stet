@@ -2,7 +2,7 @@
 import random { Rng }
 import ./evidence { Reason }
 
-pub const pond_capacity = 10
+pub const pond_capacity = 8
 
 pub table Sex | they: Str | them: Str | their: Str | spouse: Str {
   female      | "she"     | "her"     | "her"      | "wife"
@@ -16,7 +16,7 @@ pub data Goose {
   name: Text,
   sex: Sex,
   hatch_year: Int,
-  grams: Int,
+  ounces: Int,
   decibels: Int,
   creed: Reason,  // The one reason that this goose believes in.
   mate: GooseId? = none,
@@ -28,6 +28,9 @@ pub data Goose {
   lost_last_time: Bool = false,
   is_retired: Bool = false,
 }
+
+// The court's scales show only whole pounds.
+pub fn Goose.pounds(self) -> Int { @ounces / 16 }
 
 pub data Flock { geese: List<Goose> = [] }
 
@@ -42,18 +45,30 @@ const male_names: List<Text> = [
 ]
 
 // Nobody believes in a reason that hardly ever comes up.
-const creeds: List<Reason> = [:older, :heavier, :louder, :turn, :first, :sitting, :bitten, :please]
+const creeds: List<Reason> = [
+  :older,
+  :heavier,
+  :louder,
+  :turn,
+  :first,
+  :sitting,
+  :bitten,
+  :please,
+  :witness,
+  :upset,
+]
 
-// The founders always have the same names, ages and marriages. The rest is left to chance.
+// The founders always have the same names, ages and marriages. They come from just two clutches, so
+// that a first ruling on age can't settle every later case without the player.
 pub fn Flock.new(edit rng: Rng) -> Flock {
   var flock = Flock {}
   maud = flock.add(:female, -5, edit rng)
   _ = flock.add(:male, -2, edit rng)
-  agnes = flock.add(:female, -3, edit rng)
-  hector = flock.add(:male, -4, edit rng)
+  agnes = flock.add(:female, -2, edit rng)
+  hector = flock.add(:male, -5, edit rng)
   _ = flock.add(:female, -2, edit rng)
-  clive = flock.add(:male, -3, edit rng)
-  _ = flock.add(:female, -1, edit rng)
+  clive = flock.add(:male, -2, edit rng)
+  _ = flock.add(:female, -2, edit rng)
   flock.marry(maud, hector)
   flock.marry(agnes, clive)
   flock
@@ -67,12 +82,14 @@ fn Flock.unused_name(self, sex: Sex) -> Text {
   if used < names.size { name } else { "{name}{used / names.size + 1}" }
 }
 
+pub fn natural_ounces(edit rng: Rng) -> Int { rng.between(8 * 16, 9 * 16 + 8) }
+
 pub fn Flock.add(edit self, sex: Sex, hatch_year: Int, edit rng: Rng) -> GooseId {
   name = @unused_name(sex)
-  grams = rng.between(3300, 3700)
-  decibels = rng.between(88, 91)
+  ounces = natural_ounces(edit rng)
+  decibels = rng.between(90, 91)
   creed = creeds[rng.below(creeds.size)]
-  @geese.push(Goose { name, sex, hatch_year, grams, decibels, creed })
+  @geese.push(Goose { name, sex, hatch_year, ounces, decibels, creed })
   @geese.size - 1
 }
 

@@ -19,7 +19,7 @@ test "the eldest retires from a full pond, and no name is used twice" {
     expect flock.residents().size == min(7 + year, pond_capacity)
   }
 
-  expect retired.first_items(3).join(" ") == "Maud Hector Agnes"
+  expect retired.first_items(3).join(" ") == "Maud Hector Pickle"
   expect flock.geese.all(goose => goose.mate is none)
   for id, goose in flock.geese { expect flock.find(goose.name) == id }
 }

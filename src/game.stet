@@ -45,10 +45,10 @@ pub fn Game.take_news(edit self) -> List<News> { replace(edit @news, []) }
 // Returns none between seasons.
 pub fn Game.case_at_bench(self) -> CaseId? { @court.next_case() }
 
-pub fn Game.ledger(self) -> Ledger { Ledger(@court, @flock, @date.year) }
+pub fn Game.ledger(self) -> Ledger { Ledger(@court, @flock) }
 
 // The pond grows more litigious as the years pass.
-fn quarrels_per_season(year: Int) -> Int { 3 + year / 2 }
+fn quarrels_per_season(year: Int) -> Int { 4 + year / 2 }
 
 fn Game.begin_season(edit self) {
   happenings = seasons.begin(edit @flock, @date, edit @rng)
@@ -104,7 +104,7 @@ fn Game.enforce(edit self, id: CaseId) {
   @flock.geese[case.loser(verdict)].lost_last_time = true
   match case.quarrel.subject {
     // By the time of a rehearing, the thing has been eaten.
-    :thing(thing) => if latest == 0 { @flock.geese[winner].grams += thing.grams }
+    :thing(thing) => if latest == 0 { @flock.geese[winner].ounces += thing.ounces }
     :spouse(prize) => {
       is_repeat = latest > 0 and case.winner(case.verdicts[latest - 1]) == winner
       is_too_late = @flock.geese[winner].is_retired or @flock.geese[prize].is_retired

@@ -31,10 +31,10 @@ test "a husband goes to the winner, and food goes to the waist" {
   expect game.flock.geese[4].mate == 3 and game.flock.geese[0].mate is none
   expect game.flock.geese[0].lost_last_time
 
-  grams = game.flock.geese[0].grams
+  ounces = game.flock.geese[0].ounces
   game.court.file(Quarrel { ..plain, subject: :thing(:sandwich) })
   game.run_court()
-  expect game.flock.geese[0].grams == grams + 150 and not game.flock.geese[0].lost_last_time
+  expect game.flock.geese[0].ounces == ounces + 8 and not game.flock.geese[0].lost_last_time
 }
 
 test "the game ends on the first autumn that leaves a bird behind" (seed: u8) {
@@ -54,13 +54,13 @@ test "a rehearing returns a husband, and replaces the grudges with worse ones" {
   plain = helpers.quarrel_of([:limp], [:guest])
   var game = game_with(Quarrel { ..plain, claimant: 4, respondent: 0, subject: :spouse(3) })
   game.rule(Choice { winner: :claimant, reason: :limp })
-  expect game.ledger().total(0, 4) == 3
+  expect game.ledger().total(0, 4) == 2
 
   game.overturn([0])
   expect game.case_at_bench() == 0
   game.rule(Choice { winner: :respondent, reason: :guest })
   expect game.flock.geese[0].mate == 3 and game.flock.geese[4].mate is none
-  expect game.ledger().total(0, 4) == 0 and game.ledger().total(4, 0) == 4
+  expect game.ledger().total(0, 4) == 0 and game.ledger().total(4, 0) == 3
 }
 
 test "when rulings go round in a circle any reason may be given, and the new ruling prevails" {
@@ -94,5 +94,38 @@ test "a gosling takes on its mother's grudges, which still name the case" {
   game.hand_down_grudges(0, gosling)
   [entry] = game.ledger().between(gosling, 1) else panic("there should be one grudge")
   expect entry.case == 0 and entry.grudge.role == :heir(0)
-  expect entry.weight == game.ledger().total(0, 1)
+  expect entry.grudge.weight == game.ledger().total(0, 1)
+}
+
+// Returns the years that each of the first 30 ponds lasts, fewest first.
+fn scores(pick: fn(Game, CaseId) -> Choice) -> List<Int> {
+  List
+    .filled_by(30, seed => {
+      var game = Game(seed)
+      while not game.is_over and game.date.year <= 20 {
+        if game.case_at_bench() is some(id) {
+          game.rule(pick(game, id))
+        } else {
+          game.next_season()
+        }
+      }
+
+      game.years_south
+    })
+    .sorted()
+}
+
+fn kindest_choice(game: Game, id: CaseId) -> Choice {
+  game.choices(id).min_by(choice => {
+    outcome = Outcome { winner: choice.winner, reason: choice.reason }
+    grudges.provoked(game.flock, game.court.cases[id].quarrel, outcome).sum(grudge => grudge.weight)
+  }) else panic("there's always a choice")
+}
+
+test "a careless judge lasts a few years, and one who minds the grudges lasts longer" {
+  set_time_limit(120s)
+  careless = scores((game, id) => game.choices(id)[0])
+  careful = scores(kindest_choice)
+  expect careless[0] >= 1 and 2 <= careless[15] <= 5
+  expect careful[15] > careless[15] and careful[15] <= 10
 }

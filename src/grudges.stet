@@ -6,7 +6,7 @@ import ./formation { Refusals }
 import ./quarrels { Quarrel }
 
 // A goose won't follow one against whom its grudges add up to this.
-pub const breaking_point = 3
+pub const breaking_point = 2
 
 pub data Outcome { winner: Side, reason: Reason, is_rehearing: Bool = false }
 
@@ -39,15 +39,13 @@ pub fn provoked(flock: Flock, quarrel: Quarrel, outcome: Outcome) -> List<Grudge
   flock.residents().filter_map(id => grudge_of(id, flock, quarrel, outcome))
 }
 
-// `weight` is what's left of the grudge today.
-pub data Entry { grudge: Grudge, against: GooseId, case: CaseId, weight: Int }
+pub data Entry { grudge: Grudge, against: GooseId, case: CaseId }
 
 // The grudges that still count. It's worked out from the court record, and never stored.
 pub data Ledger { entries: List<Entry> }
 
-// A grudge loses a point each spring, and lapses if either bird retires. A rehearing wipes out
-// those of the verdict before it.
-pub fn Ledger.new(court: Court, flock: Flock, year: Int) -> Ledger uses nothing {
+// Geese don't forget. A grudge lasts until its case is reheard, or either bird retires.
+pub fn Ledger.new(court: Court, flock: Flock) -> Ledger uses nothing {
   claim every entry in result.entries { is_on_record(court, entry) }
 
   var entries = List<Entry>()
@@ -55,9 +53,8 @@ pub fn Ledger.new(court: Court, flock: Flock, year: Int) -> Ledger uses nothing 
     verdict = case.verdicts.last() else continue
     against = case.winner(verdict)
     for grudge in verdict.grudges {
-      weight = grudge.weight - (year - verdict.date.year)
       has_lapsed = flock.geese[grudge.holder].is_retired or flock.geese[against].is_retired
-      if weight > 0 and not has_lapsed { entries.push(Entry { grudge, against, case: id, weight }) }
+      if not has_lapsed { entries.push(Entry { grudge, against, case: id }) }
     }
   }
 
@@ -78,7 +75,7 @@ pub fn Ledger.between(self, holder: GooseId, against: GooseId) -> List<Entry> {
 }
 
 pub fn Ledger.total(self, holder: GooseId, against: GooseId) -> Int {
-  @between(holder, against).sum(entry => entry.weight)
+  @between(holder, against).sum(entry => entry.grudge.weight)
 }
 
 pub fn Ledger.will_follow(self, follower: GooseId, ahead: GooseId) -> Bool {

@@ -31,7 +31,7 @@ test "everyone but the winner minds when the reason that they believe in loses" 
     == [(0, 3), (2, 1), (3, 2), (4, 1), (5, 1), (6, 1)]
 }
 
-test "grudges add up, go one way, fade each year and lapse on retirement" {
+test "grudges add up, go one way, and lapse on retirement" {
   var flock = flock_believing(:please), court = Court()
   for id in 0..2 {
     court.file(quarrel_of([:older], [:first]))
@@ -41,10 +41,10 @@ test "grudges add up, go one way, fade each year and lapse on retirement" {
     }
   }
 
-  expect [1, 2, 3, 9].map(year => Ledger(court, flock, year).total(0, 1)) == [4, 2, 0, 0]
-  expect not Ledger(court, flock, 1).will_follow(0, 1) and Ledger(court, flock, 1).will_follow(1, 0)
-  expect Ledger(court, flock, 2).will_follow(0, 1)
+  ledger = Ledger(court, flock)
+  expect ledger.total(0, 1) == 4 and ledger.total(3, 1) == 2
+  expect not ledger.will_follow(3, 1) and ledger.will_follow(1, 3)
 
   flock.geese[1].is_retired = true
-  expect Ledger(court, flock, 1).entries.is_empty()
+  expect Ledger(court, flock).entries.is_empty()
 }

@@ -5,25 +5,25 @@ import ./calendar { Date, Season }
 import ./evidence { Fact, Facts, Reason, Side }
 import ./flock { Flock, Goose, GooseId }
 
-// `stakes` is how much it hurts to lose the thing, and `grams` is what the winner gains by eating
+// `stakes` is how much it hurts to lose the thing, and `ounces` is what the winner gains by eating
 // it.
-pub table Thing | title: Str                 | stakes: Int | grams: Int {
+pub table Thing | title: Str                 | stakes: Int | ounces: Int {
   rock          | "the sunny rock"           | 2           | 0
-  pondweed      | "some pondweed"            | 1           | 30
+  pondweed      | "some pondweed"            | 1           | 2
   puddle        | "a puddle"                 | 1           | 0
-  nest          | "the good nest site"       | 3           | 0
+  nest          | "the good nest site"       | 2           | 0
   slipway       | "right of way on the bank" | 1           | 0
   postman       | "first go at the postman"  | 2           | 0
   shade         | "the shade of the willow"  | 2           | 0
-  snail         | "a snail"                  | 1           | 15
+  snail         | "a snail"                  | 1           | 1
   glove         | "a lost glove"             | 1           | 0
-  windfall      | "a windfall apple"         | 2           | 80
-  stubble       | "the barley stubble"       | 2           | 60
+  windfall      | "a windfall apple"         | 2           | 4
+  stubble       | "the barley stubble"       | 2           | 3
   outflow       | "the warm outflow pipe"    | 2           | 0
-  green         | "the eighteenth green"     | 1           | 40
+  green         | "the eighteenth green"     | 1           | 2
   lounger       | "a sun lounger"            | 2           | 0
-  tussock       | "the last dry tussock"     | 3           | 0
-  sandwich      | "part of the sandwich"     | 3           | 150
+  tussock       | "the last dry tussock"     | 2           | 0
+  sandwich      | "part of the sandwich"     | 2           | 8
 }
 
 table things_in(season: Season) -> List<Thing> {
@@ -38,7 +38,7 @@ pub type Subject = thing(Thing) | spouse(GooseId)
 pub fn Subject.stakes(self) -> Int {
   match self {
     :thing(thing) => thing.stakes
-    :spouse(_) => 3
+    :spouse(_) => 2
   }
 }
 
@@ -54,13 +54,13 @@ pub fn Quarrel.party(self, side: Side) -> GooseId {
   if side is :claimant { @claimant } else { @respondent }
 }
 
-const circumstances: List<Reason> = [:first, :sitting, :bitten, :please]
+const circumstances: List<Reason> = [:first, :sitting, :bitten, :please, :witness, :upset]
 
 // The bird with the higher measure has the reason on its side.
 fn measure(goose: Goose, reason: Reason) -> Int {
   match reason {
     :older => -goose.hatch_year
-    :heavier => goose.grams
+    :heavier => goose.pounds()
     :louder => goose.decibels
     :eggs => goose.eggs
     :goslings => goose.goslings
@@ -68,7 +68,7 @@ fn measure(goose: Goose, reason: Reason) -> Int {
     :flooded => if goose.is_flooded { 1 } else { 0 }
     :guest => if goose.is_guest { 1 } else { 0 }
     :turn => if goose.lost_last_time { 1 } else { 0 }
-    :first | :sitting | :bitten | :please => 0
+    :first | :sitting | :bitten | :please | :witness | :upset => 0
   }
 }
 

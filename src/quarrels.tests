@@ -1,14 +1,25 @@
 import random
 
 test "the facts compare the two birds, and leave out whatever is level" {
-  plain = Goose { name: "A", sex: :male, hatch_year: 0, grams: 3500, decibels: 90, creed: :older }
-  mother = Goose { ..plain, hatch_year: -3, grams: 3499, eggs: 4 }
+  plain = Goose {
+    name: "A",
+    sex: :male,
+    hatch_year: 0,
+    ounces: 9 * 16,
+    decibels: 90,
+    creed: :older,
+  }
+
+  mother = Goose { ..plain, hatch_year: -3, ounces: 9 * 16 - 1, eggs: 4 }
   var rng = random.new(1)
   facts = gather_facts(mother, plain, edit rng)
   expect facts.by_reason.get(:older) == Fact { side: :claimant, margin: 3 }
   expect facts.by_reason.get(:eggs) == Fact { side: :claimant, margin: 4 }
   expect facts.by_reason.get(:heavier) == Fact { side: :respondent, margin: 1 }
   expect facts.by_reason.size == 3 + 2
+
+  // Less than a pound doesn't show on the scales.
+  expect compare(plain, Goose { ..plain, ounces: 9 * 16 + 15 }).by_reason.is_empty()
 }
 
 test "a quarrel is between two birds, and each has something to plead" (seed: u16, season: Season) {

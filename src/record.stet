@@ -61,7 +61,7 @@ pub fn fact_text(flock: Flock, quarrel: Quarrel, reason: Reason) -> Text {
   it = if quarrel.subject is :spouse(prize) { flock.geese[prize].sex.them } else { "it" }
   predicate: Text = match reason {
     :older => "is older, by {margin.with_noun("year", "years")}"
-    :heavier => "is heavier, by {margin.with_noun("gram", "grams")}"
+    :heavier => "is heavier, by {margin.with_noun("pound", "pounds")}"
     :louder => "is louder, by {margin.with_noun("decibel", "decibels")}"
     :eggs => "has {margin.with_noun("more egg", "more eggs")}"
     :goslings => "has {margin.with_noun("more gosling", "more goslings")}"
@@ -73,6 +73,8 @@ pub fn fact_text(flock: Flock, quarrel: Quarrel, reason: Reason) -> Text {
     :sitting => "is sitting on {it}"
     :bitten => "was bitten, {times(margin)}"
     :please => "said please, {times(margin)}"
+    :witness => "has {margin.with_noun("witness", "witnesses")}, from among the moorhens"
+    :upset => "is more upset, by {margin} percent"
   }
 
   "{flock.geese[quarrel.party(fact.side)].sex.they} {predicate}"

@@ -21,7 +21,7 @@ fn particulars(goose: Goose) -> Text {
 }
 
 pub fn show_flock(edit page: Page, game: Game) {
-  var rows: List<List<Text>> = [["", "age", "g", "dB", "believes", "mate", "can plead"]]
+  var rows: List<List<Text>> = [["", "age", "lb", "dB", "believes", "mate", "can plead"]]
   for id in game.flock.residents() {
     goose = game.flock.geese[id]
     mate = if goose.mate is some(mate) { game.flock.name(mate) } else { "" }
@@ -29,7 +29,7 @@ pub fn show_flock(edit page: Page, game: Game) {
     rows.push([
       goose.name,
       "{age}",
-      "{goose.grams}",
+      "{goose.pounds()}",
       "{goose.decibels}",
       goose.creed.name,
       mate,

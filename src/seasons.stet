@@ -2,7 +2,7 @@
 // quarrel over, and it can't reach the court.
 import random { Rng }
 import ./calendar { Date, Season }
-import ./flock { Flock, GooseId, Sex }
+import ./flock { Flock, GooseId, Sex, natural_ounces }
 import ./quarrels { Thing }
 
 pub type Happening =
@@ -35,10 +35,11 @@ pub fn Happening.prizes(self) -> List<Thing> {
 }
 
 // A flood lasts a season, and everything else until spring.
-fn recover(edit flock: Flock, season: Season) {
+fn recover(edit flock: Flock, season: Season, edit rng: Rng) {
   for edit goose in flock.geese {
     goose.is_flooded = false
     if season is :spring {
+      goose.ounces = natural_ounces(edit rng)
       goose.goslings = 0
       goose.has_limp = false
       goose.is_guest = false
@@ -106,7 +107,7 @@ fn try_luck(edit flock: Flock, date: Date, edit rng: Rng, edit happenings: List<
 
 pub fn begin(edit flock: Flock, date: Date, edit rng: Rng) -> List<Happening> {
   var happenings = List<Happening>()
-  recover(edit flock, date.season)
+  recover(edit flock, date.season, edit rng)
   if date.season is :spring { lay_eggs(edit flock, edit rng, edit happenings) }
   if date.season is :summer { hatch(edit flock, date.year, edit rng, edit happenings) }
   try_luck(edit flock, date, edit rng, edit happenings)

@@ -236,5 +236,5 @@ fn show_help(edit page: Page) {
 }
 
 const customs = """
-  A loser resents the winner by 1 to 3, according to the stakes, and the loser's mate resents the winner by 1. Each goose believes in one reason. It never resents a verdict given for that reason, and resents by 1 more whoever wins against it, even in someone else's case. At {grudges.breaking_point}, a goose won't fly directly behind the one that it resents. Each grudge fades by 1 every spring.
+  A loser resents the winner by 1 or 2, according to the stakes, and the loser's mate resents the winner by 1. Each goose believes in one reason. It never resents a verdict given for that reason, and resents by 1 more whoever wins against it, even in someone else's case. At {grudges.breaking_point}, a goose won't fly directly behind the one that it resents. A grudge lasts until its case is reheard, or either bird retires.
   """

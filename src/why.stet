@@ -57,7 +57,7 @@ fn show_verdict(edit page: Page, game: Game, id: CaseId, hearing: Size) {
 
   if verdict.grudges.is_empty() { return page.say("Nobody minded.") }
   is_wiped_out = hearing + 1 < case.verdicts.size
-  page.say(if is_wiped_out { "Grudges, since wiped out:" } else { "Grudges, before any fading:" })
+  page.say(if is_wiped_out { "Grudges, since wiped out:" } else { "Grudges:" })
   for grudge in verdict.grudges {
     holder = game.flock.name(grudge.holder)
     page.item("  {grudge.weight}  ", "{holder} {grievance(game, id, verdict, grudge)}.")
@@ -118,15 +118,9 @@ fn show_feud(edit page: Page, game: Game, holder: GooseId, against: GooseId) -> 
   page.say("{game.flock.name(holder)} {stance} {game.flock.name(against)} (grudges {total}):")
   for entry in entries {
     verdict = verdict_behind(game, entry)
-    faded = if entry.weight < entry.grudge.weight {
-      " It has faded from {entry.grudge.weight}."
-    } else {
-      ""
-    }
-
     page.item(
-      "  {entry.weight}  ",
-      "Case {entry.case + 1}, under {record.cite(verdict.decision.grounds)}: {game.flock.geese[holder].sex.they} {grievance(game, entry.case, verdict, entry.grudge)}.{faded}",
+      "  {entry.grudge.weight}  ",
+      "Case {entry.case + 1}, under {record.cite(verdict.decision.grounds)}: {game.flock.geese[holder].sex.they} {grievance(game, entry.case, verdict, entry.grudge)}.",
     )
   }
 
