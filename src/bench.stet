@@ -87,4 +87,11 @@ pub fn show_case(edit page: Page, game: Game, id: CaseId) {
       show_plea(edit page, game, id, Choice { winner, reason })
     }
   }
+
+  if game.court.book.rulings.is_empty() {
+    page.gap()
+    page.say(
+      "Each arrow shows who would resent the winner, and by how much. A ! marks a bird who would reach {breaking_point}, and refuse to fly behind the winner."
+    )
+  }
 }

@@ -2,6 +2,7 @@
 import ./court { RulingId }
 import ./flock { Flock, GooseId }
 import ./game { Flight, Game }
+import ./grudges { Ledger }
 import ./page { Page, listed }
 import ./record
 
@@ -51,20 +52,35 @@ fn show_worst_hit(edit page: Page, game: Game) {
   }
 }
 
-pub fn show_refusals(edit page: Page, game: Game) {
+// Names whichever are fewer: the birds that a goose refuses, or those that it will still follow.
+fn stance(game: Game, ledger: Ledger, follower: GooseId) -> Text? {
+  others = game.flock.residents().filter(id => id != follower)
+  refused = others.filter(ahead => not ledger.will_follow(follower, ahead))
+  tolerated = others.filter(ahead => ledger.will_follow(follower, ahead))
+  if refused.is_empty() { return none }
+  if tolerated.is_empty() { return "will follow nobody, and could only lead" }
+  if tolerated.size < refused.size { return "will follow only {names(game.flock, tolerated)}" }
+  "won't follow {names(game.flock, refused)}"
+}
+
+fn show_refusals(edit page: Page, game: Game) {
   ledger = game.ledger()
   residents = game.flock.residents()
   if ledger.refusals(residents).is_empty() { return page.say("Everyone is on honking terms.") }
 
-  page.say("Who won't fly behind whom:")
+  page.say("Who will fly behind whom:")
   for follower in residents {
-    refused = residents.filter(ahead => not ledger.will_follow(follower, ahead))
-    if not refused.is_empty() {
-      page.item(
-        "  {game.flock.name(follower).pad_end(9)} won't follow ",
-        names(game.flock, refused),
-      )
+    if stance(game, ledger, follower) is some(text) {
+      page.item("  {game.flock.name(follower).pad_end(9)} ", text)
     }
+  }
+
+  shunned = residents.filter(ahead => {
+    residents.all(follower => follower == ahead or not ledger.will_follow(follower, ahead))
+  })
+
+  if not shunned.is_empty() {
+    page.say("Nobody will follow {names(game.flock, shunned)}. A V has two tips for such birds.")
   }
 }
 
@@ -85,14 +101,14 @@ pub fn draw_v(edit page: Page, flock: Flock, v: [GooseId]) {
   page.gap()
 }
 
-pub fn show_forecast(edit page: Page, game: Game) {
+fn show_forecast(edit page: Page, game: Game) {
   flight = game.flight()
   if flight.left_behind.is_empty() {
     return page.say("If the flock left today, everyone could go.")
   }
 
   page.say(
-    "If the flock left today, the best V would leave {names(game.flock, flight.left_behind)} behind."
+    "If the flock left today, the best V would leave {names(game.flock, flight.left_behind)} behind. Ask why v, and consider what you might overturn."
   )
 }
 

@@ -47,10 +47,32 @@ pub fn show_losers(edit page: Page, game: Game, rulings: [RulingId]) {
   }
 }
 
+// What the remaining laws would make of the rehearings, before any new ruling.
+data Outlook { upheld: Int = 0, reversed: Int = 0, returned: Int = 0 }
+
+fn outlook(game: Game, rulings: [RulingId]) -> Outlook {
+  var book = copy game.court.book, counts = Outlook {}
+  for id in rulings { book.overturn(id) }
+  for id in cases_lost_by(game, rulings) {
+    case = game.court.cases[id]
+    match book.decide(case.quarrel.facts)?.winner {
+      none => counts.returned += 1
+      some(winner) if case.verdicts.last()?.decision.winner == winner => counts.upheld += 1
+      some(_) => counts.reversed += 1
+    }
+  }
+
+  counts
+}
+
 pub fn show_queue(edit page: Page, game: Game, rulings: [RulingId]) {
   for id in rulings { page.say("Ruling {id + 1}: {record.ruling_text(game, id)}.") }
   rehearings = cases_lost_by(game, rulings).size.with_noun("rehearing", "rehearings")
   page.say("A queue is forming, for {rehearings}:")
   show_losers(edit page, game, rulings)
-  page.say("A rehearing wipes out a case's grudges and makes fresh ones. Its loser minds more.")
+  counts = outlook(game, rulings)
+  page.say(
+    "Your other laws would reverse {counts.reversed}, uphold {counts.upheld} and send {counts.returned} back to you."
+  )
+  page.say("A rehearing replaces a case's grudges, and its loser resents it by 1 more.")
 }

@@ -1,0 +1,22 @@
+import ./helpers
+
+test "the outlook is what the rehearings come to, if none returns to the player" (seed: u8) {
+  var game = Game(seed)
+  for _ in 0..2 {
+    helpers.rule_through_season(edit game)
+    game.next_season()
+  }
+
+  helpers.rule_through_season(edit game)
+  for ruling in game.court.book.standing() {
+    promised = outlook(game, [ruling])
+    var after = copy game
+    after.overturn([ruling])
+    expect (promised.returned == 0) == (after.case_at_bench() is none)
+    if promised.returned > 0 { continue }
+
+    reheard = after.court.cases.filter(case => case.verdicts.size == 2)
+    reversed = reheard.count(case => case.winner(case.verdicts[0]) != case.winner(case.verdicts[1]))
+    expect promised == Outlook { reversed, upheld: reheard.size - reversed }
+  }
+}
