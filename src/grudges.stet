@@ -34,8 +34,11 @@ fn grudge_of(id: GooseId, flock: Flock, quarrel: Quarrel, outcome: Outcome) -> G
   if weight == 0 { none } else { Grudge { holder: id, role, is_principled, weight } }
 }
 
-// Returns the grudges that this verdict would cause.
+// Returns the grudges that this verdict would cause. A bird who has retired can still win a
+// rehearing, and nobody troubles to resent that.
 pub fn provoked(flock: Flock, quarrel: Quarrel, outcome: Outcome) -> List<Grudge> uses nothing {
+  if flock.geese[quarrel.party(outcome.winner)].is_retired { return [] }
+
   flock.residents().filter_map(id => grudge_of(id, flock, quarrel, outcome))
 }
 

@@ -48,3 +48,9 @@ test "grudges add up, go one way, and lapse on retirement" {
   flock.geese[1].is_retired = true
   expect Ledger(court, flock).entries.is_empty()
 }
+
+test "nobody resents a winner who has retired" {
+  var flock = flock_believing(:older)
+  flock.geese[1].is_retired = true
+  expect weights_after_rock(flock).is_empty()
+}
