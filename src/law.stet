@@ -200,3 +200,7 @@ pub fn Lawbook.overturn(edit self, id: Size) {
 pub fn Lawbook.standing(self) -> List<Size> {
   List.filled_by(@rulings.size, id => Size(id)).filter(id => @rulings[id].is_standing)
 }
+
+pub fn Lawbook.standing_for(self, reason: Reason) -> List<Size> {
+  @standing().filter(id => @rulings[id].reason == reason)
+}

@@ -60,10 +60,7 @@ fn Session.obey(edit self, edit page: Page, command: Command) {
     :pick(number) => @pick(edit page, number)
     :give(reason, winner) => @give(edit page, reason, winner)
     :overturn(numbers) => @propose_by_number(edit page, numbers)
-    :repeal(reason) => {
-      book = @game.court.book
-      @propose(edit page, book.standing().filter(id => book.rulings[id].reason == reason))
-    }
+    :repeal(reason) => @propose(edit page, @game.court.book.standing_for(reason))
     :yes | :no => page.say("The law stands as it is.")
     :flock => roster.show_flock(edit page, @game)
     :grudges => roster.show_grudges(edit page, @game)

@@ -65,8 +65,21 @@ fn outlook(game: Game, rulings: [RulingId]) -> Outlook {
   counts
 }
 
+// A reason stays law for as long as any standing ruling gives it.
+fn show_survivors(edit page: Page, game: Game, rulings: [RulingId]) {
+  book = game.court.book
+  for reason in Set.of(rulings.map(id => book.rulings[id].reason)) {
+    survivors = book.standing_for(reason).filter(id => not rulings.has(id))
+    if survivors.is_empty() { continue }
+    page.say(
+      "{record.quoted([reason])} would still be law, by {record.cite(survivors)}. To be rid of it, type: overturn {reason.name}"
+    )
+  }
+}
+
 pub fn show_queue(edit page: Page, game: Game, rulings: [RulingId]) {
   for id in rulings { page.say("Ruling {id + 1}: {record.ruling_text(game, id)}.") }
+  show_survivors(edit page, game, rulings)
   rehearings = cases_lost_by(game, rulings).size.with_noun("rehearing", "rehearings")
   page.say("A queue is forming, for {rehearings}:")
   show_losers(edit page, game, rulings)

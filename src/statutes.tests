@@ -20,3 +20,21 @@ test "the outlook is what the rehearings come to, if none returns to the player"
     expect promised == Outlook { reversed, upheld: reheard.size - reversed }
   }
 }
+
+test "the player is told if a reason would outlive the ruling" {
+  var game = Game(1)
+  while game.court.book.standing_for(:older).size < 2 {
+    if game.case_at_bench() is some(id) {
+      game.rule(game.choices(id)[0])
+    } else {
+      game.next_season()
+    }
+  }
+
+  both = game.court.book.standing_for(:older)
+  var one = Page {}, all = Page {}
+  show_queue(edit one, game, both[..1])
+  show_queue(edit all, game, both)
+  expect helpers.prose(one).contains("'older' would still be law, by ruling {both[1] + 1}.")
+  expect not helpers.prose(all).contains("still be law")
+}
