@@ -214,7 +214,7 @@ const help: List<(Text, Text)> = [
   ("why", "Trace the latest verdict back to your rulings."),
   ("why 12", "The same for case 12. Also: why ruling 3, or why older"),
   ("why maud", "Trace Maud's grudges. For just one feud: why maud pickle"),
-  ("why v", "Draw today's best V, and trace every refusal to follow."),
+  ("why v", "Draw today's best V, and trace why anyone is left out."),
   ("flock", "List the geese, and what each believes in."),
   ("grudges", "Show who resents whom, and how much."),
   ("laws", "List your rulings, and the ill will that rests on each."),

@@ -57,7 +57,7 @@ fn show_verdict(edit page: Page, game: Game, id: CaseId, hearing: Size) {
 
   if verdict.grudges.is_empty() { return page.say("Nobody minded.") }
   is_wiped_out = hearing + 1 < case.verdicts.size
-  page.say(if is_wiped_out { "Grudges, since wiped out:" } else { "Grudges:" })
+  page.say(if is_wiped_out { "Grudges, since wiped out:" } else { "Grudges that it caused:" })
   for grudge in verdict.grudges {
     holder = game.flock.name(grudge.holder)
     page.item("  {grudge.weight}  ", "{holder} {grievance(game, id, verdict, grudge)}.")
@@ -165,30 +165,27 @@ pub fn explain_goose(edit page: Page, game: Game, id: GooseId) {
   show_origins(edit page, game, rulings)
 }
 
-// A bird is left out because of the whole flock's refusals, so all of them are traced.
+// Traces the refusals by and of each bird who is left out. The whole flock's would fill three
+// screens.
 pub fn explain_v(edit page: Page, game: Game) {
   flight = game.flight()
   page.say("The clerk has tried every order, and can do no better than this:")
   reports.draw_v(edit page, game.flock, flight.v)
-  if not flight.left_behind.is_empty() {
-    page.say("That leaves out {reports.names(game.flock, flight.left_behind)}.")
-  }
+  if flight.left_behind.is_empty() { return page.say("Everyone can bear the bird ahead.") }
 
+  page.say("That leaves out {reports.names(game.flock, flight.left_behind)}.")
   ledger = game.ledger()
-  residents = game.flock.residents()
   var rulings = List<RulingId>()
-  for follower in residents {
-    for ahead in residents.filter(ahead => not ledger.will_follow(follower, ahead)) {
-      entries = ledger.between(follower, ahead)
-      cases = record.numbered("case", entries.map(entry => entry.case))
-      grounds = entries.flat_map(entry => verdict_behind(game, entry).decision.grounds)
-      page.item(
-        "  {game.flock.name(follower)} won't follow ",
-        "{game.flock.name(ahead)}: {cases}, under {record.cite(grounds)}.",
-      )
-      rulings += grounds
-    }
+  for (follower, ahead) in ledger.refusals(game.flock.residents()) {
+    if not flight.left_behind.any(id => id == follower or id == ahead) { continue }
+    entries = ledger.between(follower, ahead)
+    cases = record.numbered("case", entries.map(entry => entry.case))
+    grounds = entries.flat_map(entry => verdict_behind(game, entry).decision.grounds)
+    feud = "{game.flock.name(follower)} won't follow {game.flock.name(ahead)}"
+    page.item("  - ", "{feud}: {cases}, under {record.cite(grounds)}.")
+    rulings += grounds
   }
 
+  page.say("The others' refusals rule out the remaining places. Ask why and a name for those.")
   show_origins(edit page, game, rulings)
 }

@@ -26,7 +26,7 @@ fn names_origins(page: Page, rulings: [RulingId]) -> Bool {
   not rulings.is_empty() and rulings.all(id => text.contains("Ruling {id + 1}: the"))
 }
 
-test "every verdict, grudge and refusal of a game is traced to each ruling behind it" (seed: u8) {
+test "every verdict and grudge of a game is traced to each ruling behind it" (seed: u8) {
   set_time_limit(120s)
   var game = Game(seed)
   for season in 0..7 {
@@ -45,15 +45,30 @@ test "every verdict, grudge and refusal of a game is traced to each ruling behin
   }
 
   ledger = game.ledger()
-  var v = Page {}
-  explain_v(edit v, game)
   for holder in game.flock.residents() {
     var page = Page {}
     explain_goose(edit page, game, holder)
     for entry in ledger.entries.filter(entry => entry.grudge.holder == holder) {
       grounds = verdict_behind(game, entry).decision.grounds
       expect prose(page).contains("Case {entry.case + 1}, under") and names_origins(page, grounds)
-      expect ledger.will_follow(holder, entry.against) or names_origins(v, grounds)
+    }
+  }
+}
+
+test "each refusal by or of a bird who was left behind is traced" (seed: u8) {
+  var game = Game(seed)
+  while not game.is_over {
+    helpers.rule_through_season(edit game)
+    game.next_season()
+  }
+
+  var page = Page {}
+  explain_v(edit page, game)
+  ledger = game.ledger()
+  for id in game.flight().left_behind {
+    for entry in ledger.entries.filter(entry => entry.grudge.holder == id or entry.against == id) {
+      expect ledger.will_follow(entry.grudge.holder, entry.against)
+        or names_origins(page, verdict_behind(game, entry).decision.grounds)
     }
   }
 }
