@@ -7,6 +7,7 @@ import ./evidence { Reason, Side }
 import ./flock { Flock, GooseId }
 import ./formation
 import ./grudges { Ledger, Outcome }
+import ./law
 import ./quarrels { Thing }
 import ./seasons { Happening }
 
@@ -71,6 +72,14 @@ fn Game.hand_down_grudges(edit self, mother: GooseId, gosling: GooseId) {
 // Runs until a case needs the player or the season has no more. A quarrel is drawn only when the
 // one before it is settled, since a verdict changes the facts of the next.
 fn Game.run_court(edit self) {
+  claim if @case_at_bench() is some(id) {
+    every reason: Reason {
+      every side: Side {
+        not law.settles(@court.book, @court.cases[id].quarrel.facts, reason, side)
+      }
+    }
+  }
+
   loop {
     if @court.next_case() is some(id) {
       if not @court.apply_law(id, @date) { return }
@@ -125,6 +134,8 @@ pub fn Game.choices(self, id: CaseId) -> List<Choice> {
 
 pub fn Game.rule(edit self, choice: Choice) {
   id = @case_at_bench() else panic("a ruling needs a case")
+
+  // allow(slow-guard): it reads the lawbook once for each ruling that a person types.
   @court.rule(id, choice.winner, choice.reason, @date)
   @enforce(id)
   @run_court()

@@ -110,6 +110,26 @@ pub fn Lawbook.decide(self, facts: Facts) -> Decision? uses nothing {
   none
 }
 
+// Only which way each fact points can matter. Its margin can't, and nor can who brought the case.
+pub proof fn like_cases_have_like_winners(book: Lawbook, one: Facts, mirrored: Facts, twin: Facts) {
+  require every reason: Reason {
+    every side: Side {
+      twin.favors(reason, side) == one.favors(reason, side)
+        and mirrored.favors(reason, side.other()) == one.favors(reason, side)
+    }
+  }
+
+  claim book.decide(twin)?.winner == book.decide(one)?.winner
+  claim book.decide(mirrored)?.winner == book.decide(one).map(decision => decision.winner.other())
+
+  prove every reason: Reason {
+    every side: Side {
+      settles(book, twin, reason, side) == settles(book, one, reason, side)
+        and settles(book, mirrored, reason, side.other()) == settles(book, one, reason, side)
+    }
+  }
+}
+
 // The order in which the geese read the laws can't change who wins.
 pub proof fn laws_never_settle_a_case_both_ways(book: Lawbook, facts: Facts, a: Reason, b: Reason) {
   claim not (settles(book, facts, a, :claimant) and settles(book, facts, b, :respondent))

@@ -75,3 +75,73 @@ test "a bare why explains the latest verdict, or the V once the game is over" {
   _ = doomed.respond("fly")
   expect doomed.reply("why").contains("That leaves out")
 }
+
+type Move =
+  | rule(u8)
+  | next
+  | fly
+  | overturn(u8)
+  | why(u8)
+  | why_ruling(u8)
+  | why_pair(u8, u8)
+  | ask(Word)
+
+table Word | line: Str {
+  why      | "why"
+  v        | "why v"
+  older    | "why older"
+  maud     | "why maud"
+  laws     | "laws"
+  flock    | "flock"
+  grudges  | "grudges"
+  look     | "look"
+  help     | "help"
+}
+
+fn Session.lines_for(self, move: Move) -> List<Text> {
+  geese = @game.flock.geese
+  match move {
+    :rule(number) => ["{number % 4 + 1}"]
+    :next => ["1", "2", "1", "1", "next"]
+    :fly => ["fly"]
+    :overturn(number) => ["overturn {number % 12}", "yes"]
+    :why(number) => ["why {number}"]
+    :why_ruling(number) => ["why ruling {number % 12}"]
+    :why_pair(a, b) => ["why {geese[Int(a) % geese.size].name} {geese[Int(b) % geese.size].name}"]
+    :ask(word) => [word.line]
+  }
+}
+
+test "any moves, early or late in a game, get an answer that fits the terminal and ends in a prompt" (
+  seed: u8,
+  seasons_first: u8,
+  moves: List<Move>,
+) {
+  set_time_limit(120s)
+  var session = Session(seed)
+  for _ in 0..seasons_first % 20 {
+    helpers.rule_through_season(edit session.game)
+    if not session.game.is_over { session.game.next_season() }
+  }
+
+  for move in moves {
+    for line in session.lines_for(move) {
+      page = session.respond(line)
+      expect page.lines.all(row => row.size < 80 and not row.contains("\n"))
+      expect page.lines.last() is some(last) and last.starts_with("> ")
+    }
+  }
+}
+
+test "any text gets an answer" (line: Text) {
+  var session = Session(1)
+  expect not session.respond(line).lines.is_empty()
+}
+
+test "asking questions doesn't change what chance brings" (seed: u8, word: Word) {
+  var quiet = Session(seed), curious = Session(seed)
+  for line in "1 1 1 next ".repeat(4).words() {
+    _ = curious.respond(word.line)
+    expect quiet.respond(line) == curious.respond(line)
+  }
+}
