@@ -1,0 +1,22 @@
+#!/bin/sh
+# Gives the built program, $PROGRAM, far more than a person would type.
+set -eu
+
+# A whole game, and then every question about it.
+{
+  for _ in $(seq 3000); do printf '1\nnext\n'; done
+  echo fly
+  for number in $(seq 500); do printf 'why %s\nwhy ruling %s\n' "$number" "$number"; done
+  printf 'why v\nlaws\nflock\ngrudges\nquit\n'
+} | "$PROGRAM" --seed 7 > game
+grep -q '^THE END' game
+grep -q '^That leaves out ' game
+tail -n 1 game | grep -q '^The court rises'
+
+# A judge who changes her mind a thousand times about the first case.
+for _ in $(seq 1000); do printf 'older\noverturn older\nyes\n'; done | "$PROGRAM" --seed 7 > dither
+test "$(grep -c '^OVERTURNED' dither)" = 1000
+
+# One line of ten megabytes.
+head -c 10000000 /dev/zero | tr '\0' h | "$PROGRAM" > honk
+grep -q "The clerk didn't follow that" honk
