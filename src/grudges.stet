@@ -94,11 +94,6 @@ pub fn Ledger.refusals(self, birds: [GooseId]) -> Refusals {
 
   var refusals: Refusals = Set()
   for at, follower in birds {
-    invariant every (a, b) in refusals { not @will_follow(a, b) }
-    invariant every a in birds[..at] {
-      every b in birds { refusals.has((a, b)) or @will_follow(a, b) }
-    }
-
     for done, ahead in birds {
       invariant every (a, b) in refusals { not @will_follow(a, b) }
       invariant every a in birds[..at] {
