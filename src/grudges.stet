@@ -50,12 +50,20 @@ pub data Ledger { entries: List<Entry> }
 // Geese don't forget. A grudge lasts until its case is reheard, or either bird retires.
 pub fn Ledger.new(court: Court, flock: Flock) -> Ledger uses nothing {
   claim every entry in result.entries { is_on_record(court, entry) }
+  claim every id in 0..court.cases.size { counts_case(result.entries, court, flock, id) }
 
   var entries = List<Entry>()
   for id, case in court.cases {
+    invariant every done in 0..id { counts_case(entries, court, flock, done) }
+
     verdict = case.verdicts.last() else continue
     against = case.winner(verdict)
-    for grudge in verdict.grudges {
+    for at, grudge in verdict.grudges {
+      invariant every done in 0..id { counts_case(entries, court, flock, done) }
+      invariant every held in verdict.grudges[..at] {
+        counts(entries, flock, Entry { grudge: held, against, case: id })
+      }
+
       has_lapsed = flock.geese[grudge.holder].is_retired or flock.geese[against].is_retired
       if not has_lapsed { entries.push(Entry { grudge, against, case: id }) }
     }
@@ -71,6 +79,22 @@ spec fn is_on_record(court: Court, entry: Entry) -> Bool {
     and court.cases[entry.case].verdicts.last() is some(verdict)
     and verdict.grudges.has(entry.grudge)
     and court.cases[entry.case].quarrel.party(verdict.decision.winner) == entry.against
+}
+
+spec fn counts(entries: [Entry], flock: Flock, entry: Entry) -> Bool {
+  entries.has(entry) or any id in [entry.grudge.holder, entry.against] {
+    id < flock.geese.size and flock.geese[id].is_retired
+  }
+}
+
+// No grudge of the case's latest verdict is left out, unless one of the birds has retired.
+spec fn counts_case(entries: [Entry], court: Court, flock: Flock, id: CaseId) -> Bool {
+  if id < court.cases.size and court.cases[id].verdicts.last() is some(verdict) {
+    against = court.cases[id].quarrel.party(verdict.decision.winner)
+    every grudge in verdict.grudges { counts(entries, flock, Entry { grudge, against, case: id }) }
+  } else {
+    true
+  }
 }
 
 pub fn Ledger.between(self, holder: GooseId, against: GooseId) -> List<Entry> {
