@@ -21,3 +21,26 @@
    reopened.
 6. No bird flies behind a goose that it won't tolerate, and nobody is left behind if some V could
    take everyone.
+
+## Other rules
+- Ranks don't chain. Putting 'older' above 'first' and 'first' above 'eggs' leaves 'older' against
+  'eggs' to the player.
+- A reason is barred in a case if a ruling put one of the other side's laws above it. If that would
+  bar every reason, the rulings go round in a circle: any may be given, and the new ruling prevails
+  over the old one on that pair, with no rehearings.
+- If several laws would settle a case, the one with the earliest standing ruling is cited. A goose
+  loses "by" that ruling, and by those that ranked its reason above her laws.
+- A reason stays law while any standing ruling gives it.
+- A rehearing uses the facts on the record and today's laws, and comes before any newer case. It
+  replaces the case's grudges, and its loser resents it by 1 more. A husband or a wife changes hands if
+  the verdict is reversed and neither newlywed has retired. Food isn't given back.
+- A grudge lasts until its case is reheard or either bird retires. A gosling who stays takes on its
+  mother's.
+- The pond holds eight. When another bird arrives at a full pond, the eldest retires.
+- A season has four quarrels in year 1, and one more in each even year. A flood adds one and a sandwich
+  two. The court sits in winter too, in the south.
+- Age counts in whole years and weight in whole pounds. Food that's won adds weight until spring.
+- The V has one leader and two arms that differ by at most one bird. If several Vs are equally large,
+  the places nearest the front go to the birds who have been in the flock longest.
+- `next` won't leave a bird behind. Only `fly` will.
+- The end of input leaves the game, as `quit` does.
