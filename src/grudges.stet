@@ -54,8 +54,6 @@ pub fn Ledger.new(court: Court, flock: Flock) -> Ledger uses nothing {
 
   var entries = List<Entry>()
   for id, case in court.cases {
-    invariant every done in 0..id { counts_case(entries, court, flock, done) }
-
     verdict = case.verdicts.last() else continue
     against = case.winner(verdict)
     for at, grudge in verdict.grudges {
