@@ -8,10 +8,10 @@ test "the first case comes to the player, and the geese soon decide some themsel
 
   for _ in 0..6 {
     helpers.rule_through_season(edit game)
-    game.next_season()
+    if not game.is_over { game.next_season() }
   }
 
-  expect game.date == Date { year: 2, season: :autumn }
+  expect game.date == Date { year: if game.is_over { 1 } else { 2 }, season: :autumn }
   expect game.court.cases.any(case => case.verdicts.any(verdict => verdict.new_ruling is none))
 }
 
@@ -128,4 +128,14 @@ test "a careless judge lasts a few years, and one who minds the grudges lasts lo
   careful = scores(kindest_choice)
   expect careless[0] >= 1 and 2 <= careless[15] <= 5
   expect careful[15] > careless[15] and careful[15] <= 10
+}
+
+test "a careless judge on an unlucky pond can lose in the first autumn" {
+  var game = Game(13165)
+  for _ in 0..3 {
+    helpers.rule_through_season(edit game)
+    game.next_season()
+  }
+
+  expect game.is_over and game.years_south == 0
 }
