@@ -1,13 +1,7 @@
 # Notes
 
 ## Open questions about the spec
-- **What does a ruling add when two laws disagree?** The spec doesn't say. Here it puts the chosen
-  reason above each law on the losing side, so that the same clash never returns.
-- **Does a goose queue again for a case that has been reheard since?** The spec says "every goose
-  who ever lost by it", so yes, even if she has since won it or has left the flock.
-- **Does the game go on after a bird is left behind?** Here it ends, and the score is the number of
-  autumns on which everyone flew. You can still ask why.
-- **Is a game saved?** The spec doesn't ask for it, so no.
+None.
 
 ## Rules that must always hold
 1. The same facts under the same laws always give the same verdict. Chance changes only the
@@ -23,6 +17,8 @@
    take everyone.
 
 ## Other rules
+- A ruling on a clash puts its reason above each law on the losing side, so that the same clash never
+  returns.
 - Ranks don't chain. Putting 'older' above 'first' and 'first' above 'eggs' leaves 'older' against
   'eggs' to the player.
 - A reason is barred in a case if a ruling put one of the other side's laws above it. If that would
@@ -31,6 +27,8 @@
 - If several laws would settle a case, the one with the earliest standing ruling is cited. A goose
   loses "by" that ruling, and by those that ranked its reason above her laws.
 - A reason stays law while any standing ruling gives it.
+- A goose queues for every case that she ever lost by an overturned ruling, even if it has been reheard
+  since, or she has left the flock.
 - A rehearing uses the facts on the record and today's laws, and comes before any newer case. It
   replaces the case's grudges, and its loser resents it by 1 more. A husband or a wife changes hands if
   the verdict is reversed and neither newlywed has retired. Food isn't given back.
@@ -43,4 +41,5 @@
 - The V has one leader and two arms that differ by at most one bird. If several Vs are equally large,
   the places nearest the front go to the birds who have been in the flock longest.
 - `next` won't leave a bird behind. Only `fly` will.
-- The end of input leaves the game, as `quit` does.
+- The game ends on the first autumn that leaves a bird behind. You can still ask why.
+- The end of input leaves the game, as `quit` does. A game isn't saved.
