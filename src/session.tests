@@ -145,3 +145,46 @@ test "asking questions doesn't change what chance brings" (seed: u8, word: Word)
     expect quiet.respond(line) == curious.respond(line)
   }
 }
+
+// Plays the moves in a pond, and returns the session and all that it said.
+fn play(pond: Int, moves: Str) -> (Session, Text) {
+  var session = Session(pond)
+  var transcript = helpers.prose(session.open())
+  for move in moves.words() { transcript.add(" {session.reply(move)}") }
+  (session, transcript)
+}
+
+// Returns the lines of `why NAME` that give each feud's total, and each grudge's weight and case.
+fn Session.feuds(edit self, name: Str) -> Text {
+  lines = @respond("why {name}").lines.filter(line => {
+    line.contains("(grudges ") or line.contains(", under ruling")
+  })
+
+  lines.map(line => "{line.cut(':').0.trim().replace("  ", " ")}").join("; ")
+}
+
+test "a gosling doesn't resent verdicts for the reason that it believes in, though its mother does" {
+  var (session, transcript) = play(49, "1 1 next")
+  expect session.reply("why dot").contains("Dot holds no grudges")
+  expect session.feuds("agnes")
+    == "Agnes won't follow Maud (grudges 3); 2 Case 3, under ruling 1; 1 Case 5, under ruling 1"
+
+  expect transcript.contains("Dot believes in 'older'") and not transcript.contains("taught all")
+}
+
+test "a gosling who passes over some of its mother's grudges takes on the rest" {
+  var (session, transcript) = play(281, "1 1 next")
+  expect session.feuds("norbert")
+    == "Norbert resents Winifred (grudges 1); 1 Case 6, under ruling 2"
+
+  expect transcript.contains("Norbert believes in 'older'")
+    and not transcript.contains("taught all")
+}
+
+test "a gosling with none to pass over is taught all its mother's grudges" {
+  var (session, transcript) = play(207, "1 next")
+  expect session.feuds("norbert")
+    == "Norbert resents Maud (grudges 1); 1 Case 2, under ruling 1; Norbert won't follow Hector (grudges 2); 1 Case 3, under ruling 1; 1 Case 4, under ruling 1"
+
+  expect transcript.contains("believes in 'please', and has been taught all his mother's grudges.")
+}
