@@ -28,6 +28,7 @@ pub type Game {
   agenda: List<Thing?> = [],  // The season's remaining quarrels, last first. Chance picks a none.
   news: List<News> = [],
 }
+  claim grudges.respects_creeds(@court, @flock)
 
 pub data Choice { winner: Side, reason: Reason }
 

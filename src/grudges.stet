@@ -42,6 +42,19 @@ pub fn provoked(flock: Flock, quarrel: Quarrel, outcome: Outcome) -> List<Grudge
   flock.residents().filter_map(id => grudge_of(id, flock, quarrel, outcome))
 }
 
+// No goose resents a verdict given for the reason that it believes in, however it came by the
+// grudge.
+pub spec fn respects_creeds(court: Court, flock: Flock) -> Bool {
+  every case in court.cases {
+    every verdict in case.verdicts {
+      every grudge in verdict.grudges {
+        grudge.holder < flock.geese.size
+          and flock.geese[grudge.holder].creed != verdict.decision.reason
+      }
+    }
+  }
+}
+
 pub data Entry { grudge: Grudge, against: GooseId, case: CaseId }
 
 // The grudges that still count. It's worked out from the court record, and never stored.
