@@ -15,6 +15,8 @@ None.
    reopened.
 6. No bird flies behind a goose that it won't tolerate, and nobody is left behind if some V could
    take everyone.
+7. No goose ever resents a verdict given for the reason that it believes in, however it came by its
+   grudges.
 
 ## Other rules
 - A ruling on a clash puts its reason above each law on the losing side, so that the same clash never
@@ -33,7 +35,8 @@ None.
   replaces the case's grudges, and its loser resents it by 1 more. A husband or a wife changes hands if
   the verdict is reversed and neither newlywed has retired. Food isn't given back.
 - A grudge lasts until its case is reheard or either bird retires. A gosling who stays takes on its
-  mother's.
+  mother's, at the same weights, except those from a verdict given for the reason that the gosling
+  believes in. The mother keeps hers. If it passes any over, the news doesn't say it was taught them all.
 - The pond holds eight. When another bird arrives at a full pond, the eldest retires.
 - A season has four quarrels in year 1, and one more in each even year. A flood adds one and a sandwich
   two. The court sits in winter too, in the south.

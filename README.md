@@ -48,6 +48,8 @@ that it resents. Your score is the number of autumns on which the V takes everyo
 - Every verdict on the record cites at least one of your rulings, for a reason that favors its winner.
 - Every grudge that counts belongs to the latest verdict in some case, and is against its winner. Each
   grudge of such a verdict counts, unless one of the two birds has retired.
+- No goose ever holds a grudge from a verdict given for the reason that it believes in, whether its own
+  or inherited.
 - Overturning a ruling reopens every case that was ever lost by it, and no other. No case stays closed
   on an overturned ruling.
 - No bird in the V flies behind one that it won't follow, and if any V could take everyone, nobody is

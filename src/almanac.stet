@@ -26,12 +26,19 @@ table lull_in(season: Season) -> Str {
   :winter => "The south is warm and there is plenty for everyone. This makes no difference."
 }
 
-pub fn describe(happening: Happening, flock: Flock, season: Season) -> Text {
+// `passed_over` counts the grudges of its mother that a gosling didn't take on.
+pub fn describe(happening: Happening, flock: Flock, season: Season, passed_over: Int) -> Text {
   match happening {
     :eggs(mothers) => "Eggs have been laid by {names(flock, mothers)}."
     :goslings(mother, staying) => {
       gosling = flock.geese[staying]
-      "GOSLINGS for {flock.name(mother)}. One of them, {gosling.name}, is staying. {gosling.name} believes in {record.quoted([gosling.creed])}, and has been taught all {gosling.sex.their} mother's grudges."
+      schooling = if passed_over == 0 {
+        "has been taught all {gosling.sex.their} mother's grudges"
+      } else {
+        "takes on only such of {gosling.sex.their} mother's grudges as come from verdicts for other reasons"
+      }
+
+      "GOSLINGS for {flock.name(mother)}. One of them, {gosling.name}, is staying. {gosling.name} believes in {record.quoted([gosling.creed])}, and {schooling}."
     }
     :flood(victims) => "{flood_in(season)} {names(flock, victims)} are flooded out."
     :sandwich => sandwich_in(season)

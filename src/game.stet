@@ -13,7 +13,8 @@ import ./seasons { Happening }
 
 pub type News =
   | flight(Flight)
-  | season_began(Date, List<Happening>)
+  // `passed_over` counts the grudges of its mother that the season's gosling didn't take on.
+  | season_began(Date, List<Happening>, passed_over: Int)
   | verdict(CaseId, Size)  // The second number says which of the case's verdicts.
 
 pub data Flight { v: List<GooseId>, left_behind: List<GooseId> }
@@ -55,19 +56,29 @@ fn quarrels_per_season(year: Int) -> Int { 4 + year / 2 }
 fn Game.begin_season(edit self) {
   happenings = seasons.begin(edit @flock, @date, edit @rng)
   @agenda = List.filled(quarrels_per_season(@date.year), none)
+  var passed_over = 0
   for happening in happenings {
     for prize in happening.prizes() { @agenda.push(prize) }
-    if happening is :goslings(mother, staying) { @hand_down_grudges(mother, staying) }
+    if happening is :goslings(mother, staying) { passed_over = @hand_down_grudges(mother, staying) }
   }
 
-  @news.push(:season_began(@date, happenings))
+  @news.push(:season_began(@date, happenings, passed_over))
 }
 
-fn Game.hand_down_grudges(edit self, mother: GooseId, gosling: GooseId) {
+// Returns how many the gosling passes over, as it believes in the reason for their verdicts.
+fn Game.hand_down_grudges(edit self, mother: GooseId, gosling: GooseId) -> Int {
+  var passed_over = 0
   for entry in @ledger().entries.filter(entry => entry.grudge.holder == mother) {
+    if @court.cases[entry.case].verdicts.last()?.decision.reason == @flock.geese[gosling].creed {
+      passed_over += 1
+      continue
+    }
+
     heirloom = Grudge { ..entry.grudge, holder: gosling, role: :heir(mother), is_principled: false }
     @court.enter_grudge(entry.case, heirloom)
   }
+
+  passed_over
 }
 
 // Runs until a case needs the player or the season has no more. A quarrel is drawn only when the

@@ -4,7 +4,7 @@ import ./quarrels { Quarrel }
 test "the first case comes to the player, and the geese soon decide some themselves" (seed: u16) {
   var game = Game(seed)
   expect game.case_at_bench() == 0
-    and game.take_news() is [:season_began(Date { year: 1, season: :spring }, _)]
+    and game.take_news() is [:season_began(Date { year: 1, season: :spring }, _, 0)]
 
   for _ in 0..6 {
     helpers.rule_through_season(edit game)
@@ -91,7 +91,7 @@ test "a gosling takes on its mother's grudges, which still name the case" {
   var game = game_with(helpers.quarrel_of([:older], [:limp]))
   game.rule(Choice { winner: :respondent, reason: :limp })
   gosling = game.flock.add(:male, 1, edit game.rng)
-  game.hand_down_grudges(0, gosling)
+  expect game.hand_down_grudges(0, gosling) == 0
   [entry] = game.ledger().between(gosling, 1) else panic("there should be one grudge")
   expect entry.case == 0 and entry.grudge.role == :heir(0)
   expect entry.grudge.weight == game.ledger().total(0, 1)

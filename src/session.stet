@@ -166,10 +166,10 @@ fn Session.tell_news(edit self, edit page: Page) {
   for news in @game.take_news() {
     match news {
       :flight(flight) => reports.announce_flight(edit page, @game, flight)
-      :season_began(date, happenings) => {
+      :season_began(date, happenings, passed_over) => {
         page.heading(date.text().upper_ascii())
         for happening in happenings {
-          page.say(almanac.describe(happening, @game.flock, date.season))
+          page.say(almanac.describe(happening, @game.flock, date.season, passed_over))
         }
       }
       :verdict(id, hearing) => {
