@@ -188,3 +188,30 @@ test "a gosling with none to pass over is taught all its mother's grudges" {
 
   expect transcript.contains("believes in 'please', and has been taught all his mother's grudges.")
 }
+
+test "a gosling inherits from a mother who retires as it hatches" {
+  var (session, transcript) = play(1403, "1 1 1 next next 1 fly 1 1 next next")
+  expect transcript.contains("Maud, as eldest, retires to the vicarage lawn. GOSLINGS for Maud.")
+  expect transcript.contains("Dot believes in 'older', and has been taught all her mother's")
+  expect session.feuds("dot")
+    == "Dot resents Hector (grudges 1); 1 Case 20, under ruling 2; Dot won't follow Clive (grudges 4); 2 Case 5, under rulings 2 and 3; 2 Case 11, under rulings 2 and 3; Dot won't follow Winifred (grudges 3); 3 Case 8, under rulings 2 and 3"
+
+  answer = session.reply("why dot")
+  expect answer.contains("Ruling 2: the") and answer.contains("Ruling 3: the")
+
+  // Those grudges end when their cases are reheard.
+  helpers.rule_through_season(edit session.game)
+  session.game.overturn([1])
+  helpers.rule_through_season(edit session.game)
+  expect not session.reply("why dot").contains("heard from Maud")
+}
+
+test "a retiring mother's grudges are passed over like any other's" {
+  var (session, transcript) = play(2261, "1 1 next next 1 1 fly next next")
+  expect transcript.contains("Maud, as eldest, retires to the vicarage lawn. GOSLINGS for Maud.")
+  expect session.feuds("norbert")
+    == "Norbert resents Hector (grudges 1); 1 Case 5, under ruling 1; Norbert resents Dot (grudges 1); 1 Case 20, under ruling 1"
+
+  expect transcript.contains("Norbert believes in 'louder'")
+    and not transcript.contains("taught all")
+}
