@@ -17,6 +17,9 @@ None.
    take everyone.
 7. No goose ever resents a verdict given for the reason that it believes in, however it came by its
    grudges.
+8. A gosling who stays begins with exactly the grudges that its mother held just before it hatched, at
+   the same weights, whether or not she retires to make room. Left out are those that rule 7 forbids it,
+   and those against a bird who retires. The record says nothing untrue about them.
 
 ## Other rules
 - A ruling on a clash puts its reason above each law on the losing side, so that the same clash never
@@ -34,9 +37,10 @@ None.
 - A rehearing uses the facts on the record and today's laws, and comes before any newer case. It
   replaces the case's grudges, and its loser resents it by 1 more. A husband or a wife changes hands if
   the verdict is reversed and neither newlywed has retired. Food isn't given back.
-- A grudge lasts until its case is reheard or either bird retires. A gosling who stays takes on its
-  mother's, at the same weights, except those from a verdict given for the reason that the gosling
-  believes in. The mother keeps hers. If it passes any over, the news doesn't say it was taught them all.
+- A grudge lasts until its case is reheard or either bird retires. So does an inherited one, and the
+  mother keeps hers.
+- The news says that a gosling was taught all its mother's grudges unless it passed one over for its
+  belief. One that only lapses, with a bird who retires as it hatches, doesn't count as passed over.
 - The pond holds eight. When another bird arrives at a full pond, the eldest retires.
 - A season has four quarrels in year 1, and one more in each even year. A flood adds one and a sandwich
   two. The court sits in winter too, in the south.

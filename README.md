@@ -23,7 +23,8 @@ outranks the laws on the losing side. Under each choice you see who would resent
 A loser resents the winner by 1 or 2, according to the stakes, and the loser's mate does by 1. Each
 goose believes in one reason. It never resents a verdict given for that reason, and resents by 1 more
 whoever wins against it, even in someone else's case. At 2, a goose won't fly directly behind the one
-that it resents. Your score is the number of autumns on which the V takes everyone.
+that it resents. A gosling who stays takes on its mother's grudges, except those from verdicts for the
+reason that it believes in. Your score is the number of autumns on which the V takes everyone.
 
 | Type | To |
 |-|-|
@@ -58,7 +59,7 @@ that it resents. Your score is the number of autumns on which the V takes everyo
 ## What's only tested
 
 Reading the facts off the birds, and giving each something to plead. Who resents a verdict, by how
-much, and how that adds up to a refusal. What the seasons bring, who gets the husband, the score and
+much, and how that adds up to a refusal. Which grudges a gosling inherits. What the seasons bring, who gets the husband, the score and
 the end of the game. Reading commands, and all that's printed, including that `why` names each ruling
 behind a verdict or a grudge. Simulated judges check that the game is neither hopeless nor a walkover.
 

@@ -54,28 +54,37 @@ pub fn Game.ledger(self) -> Ledger { Ledger(@court, @flock) }
 fn quarrels_per_season(year: Int) -> Int { 4 + year / 2 }
 
 fn Game.begin_season(edit self) {
+  // A mother may retire to make room for her gosling, so her grudges have to be read first.
+  before = @ledger()
   happenings = seasons.begin(edit @flock, @date, edit @rng)
   @agenda = List.filled(quarrels_per_season(@date.year), none)
   var passed_over = 0
   for happening in happenings {
     for prize in happening.prizes() { @agenda.push(prize) }
-    if happening is :goslings(mother, staying) { passed_over = @hand_down_grudges(mother, staying) }
+    if happening is :goslings(mother, staying) {
+      passed_over = @hand_down_grudges(before, mother, staying)
+    }
   }
 
   @news.push(:season_began(@date, happenings, passed_over))
 }
 
 // Returns how many the gosling passes over, as it believes in the reason for their verdicts.
-fn Game.hand_down_grudges(edit self, mother: GooseId, gosling: GooseId) -> Int {
+fn Game.hand_down_grudges(edit self, before: Ledger, mother: GooseId, gosling: GooseId) -> Int {
   var passed_over = 0
-  for entry in @ledger().entries.filter(entry => entry.grudge.holder == mother) {
+  for entry in before.entries.filter(entry => entry.grudge.holder == mother) {
     if @court.cases[entry.case].verdicts.last()?.decision.reason == @flock.geese[gosling].creed {
       passed_over += 1
-      continue
-    }
+    } else if not @flock.geese[entry.against].is_retired {
+      heirloom = Grudge {
+        ..entry.grudge,
+        holder: gosling,
+        role: :heir(mother),
+        is_principled: false,
+      }
 
-    heirloom = Grudge { ..entry.grudge, holder: gosling, role: :heir(mother), is_principled: false }
-    @court.enter_grudge(entry.case, heirloom)
+      @court.enter_grudge(entry.case, heirloom)
+    }
   }
 
   passed_over

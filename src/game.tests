@@ -92,7 +92,7 @@ test "a gosling takes on its mother's grudges, which still name the case" {
   var game = game_with(helpers.quarrel_of([:older], [:limp]))
   game.rule(Choice { winner: :respondent, reason: :limp })
   gosling = game.flock.add(:male, 1, edit game.rng)
-  expect game.hand_down_grudges(0, gosling) == 0
+  expect game.hand_down_grudges(game.ledger(), 0, gosling) == 0
   [entry] = game.ledger().between(gosling, 1) else panic("there should be one grudge")
   expect entry.case == 0 and entry.grudge.role == :heir(0)
   expect entry.grudge.weight == game.ledger().total(0, 1)
