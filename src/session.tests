@@ -215,3 +215,22 @@ test "a retiring mother's grudges are passed over like any other's" {
   expect transcript.contains("Norbert believes in 'louder'")
     and not transcript.contains("taught all")
 }
+
+test "a gander is never awarded his mother, nor she him" {
+  var (session, transcript) = play(102, "1 1 next 1 next fly next")
+  expect transcript.contains("GOSLINGS for Maud. One of them, Norbert, is staying.")
+
+  maud = 0
+  norbert = session.game.flock.find("Norbert") else panic("he has hatched")
+  while not session.game.is_over {
+    expect session.game.flock.geese[norbert].mate != maud
+    helpers.rule_through_season(edit session.game)
+    session.game.next_season()
+  }
+
+  for case in session.game.court.cases {
+    parties = [case.quarrel.claimant, case.quarrel.respondent]
+    expect not (parties.has(norbert) and case.quarrel.subject == :spouse(maud))
+    expect not (parties.has(maud) and case.quarrel.subject == :spouse(norbert))
+  }
+}
