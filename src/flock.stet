@@ -32,7 +32,10 @@ pub data Goose {
 // The court's scales show only whole pounds.
 pub fn Goose.pounds(self) -> Int { @ounces / 16 }
 
-pub data Flock { geese: List<Goose> = [] }
+pub data Flock {
+  geese: List<Goose> = [],
+  parents: Map<GooseId, List<GooseId>> = Map(),  // Founders and strangers have no entry.
+}
 
 const female_names: List<Text> = [
   "Maud", "Agnes", "Beryl", "Winifred", "Dot", "Enid", "Gertrude", "Hilda", "Ivy", "Joyce",
@@ -95,6 +98,8 @@ pub fn Flock.add(edit self, sex: Sex, hatch_year: Int, edit rng: Rng) -> GooseId
 
 // Returns the geese who live on the pond now.
 pub fn Flock.residents(self) -> List<GooseId> {
+  claim every id in result { id < @geese.size }
+
   var residents = List<GooseId>()
   for id, goose in @geese {
     if not goose.is_retired { residents.push(id) }
@@ -107,6 +112,26 @@ pub fn Flock.name(self, id: GooseId) -> Str { @geese[id].name }
 
 pub fn Flock.find(self, name: Str) -> GooseId? {
   @geese.find_where(goose => goose.name.equals_no_case_ascii(name))
+}
+
+fn Flock.parents_of(self, id: GooseId) -> List<GooseId> { @parents.get(id) else [] }
+
+// Says whether one is the other's parent, child, brother or sister. One shared parent is enough.
+pub fn Flock.are_kin(self, one: GooseId, other: GooseId) -> Bool {
+  @parents_of(one).has(other)
+    or @parents_of(other).has(one)
+    or @parents_of(one).any(parent => @parents_of(other).has(parent))
+}
+
+// Both birds have hatched already, so no later hatching can make them kin.
+pub spec fn Flock.are_unrelated(self, one: GooseId, other: GooseId) -> Bool {
+  one < @geese.size and other < @geese.size and not @are_kin(one, other)
+}
+
+pub spec fn Flock.has_no_married_kin(self) -> Bool {
+  every id, goose in @geese {
+    if goose.mate is some(mate) { @are_unrelated(id, mate) }
+  }
 }
 
 fn Flock.part(edit self, id: GooseId) {

@@ -30,6 +30,8 @@ pub type Game {
   news: List<News> = [],
 }
   claim grudges.respects_creeds(@court, @flock)
+  claim every case in @court.cases { case.quarrel.is_decent(@flock) }
+  claim @flock.has_no_married_kin()
 
 pub data Choice { winner: Side, reason: Reason }
 

@@ -54,6 +54,13 @@ pub fn Quarrel.party(self, side: Side) -> GooseId {
   if side is :claimant { @claimant } else { @respondent }
 }
 
+// A husband or a wife is no kin to either party, so any verdict, at any hearing, may marry them.
+pub spec fn Quarrel.is_decent(self, flock: Flock) -> Bool {
+  if @subject is :spouse(prize) {
+    flock.are_unrelated(prize, @claimant) and flock.are_unrelated(prize, @respondent)
+  }
+}
+
 const circumstances: List<Reason> = [:first, :sitting, :bitten, :please, :witness, :upset]
 
 // The bird with the higher measure has the reason on its side.
@@ -126,6 +133,8 @@ pub fn draw_over(thing: Thing, flock: Flock, date: Date, edit rng: Rng) -> Quarr
 // An unmarried adult claims a bird of the other sex, from its mate or else from another suitor.
 // Returns none if the flock has no three such birds.
 fn draw_courtship(flock: Flock, date: Date, edit rng: Rng) -> Quarrel? {
+  claim if flock.has_no_married_kin() and result is some(quarrel) { quarrel.is_decent(flock) }
+
   adults = flock.residents().filter(id => flock.geese[id].hatch_year < date.year)
   singles = adults.filter(id => flock.geese[id].mate is none)
   suitor = try rng.choice(singles)
@@ -137,6 +146,8 @@ fn draw_courtship(flock: Flock, date: Date, edit rng: Rng) -> Quarrel? {
 }
 
 pub fn draw(flock: Flock, date: Date, edit rng: Rng) -> Quarrel {
+  claim if flock.has_no_married_kin() { result.is_decent(flock) }
+
   courtship_odds = if date.season is :spring { 4 } else { 12 }
   if rng.below(courtship_odds) == 0 and draw_courtship(flock, date, edit rng) is some(quarrel) {
     return quarrel

@@ -72,9 +72,13 @@ fn hatch(edit flock: Flock, year: Int, edit rng: Rng, edit happenings: List<Happ
   mothers = flock.residents().filter(id => flock.geese[id].eggs > 0)
   if rng.below(4) > 0 and rng.choice(mothers) is some(mother) {
     brood = flock.geese[mother].eggs
-    flock.geese[mother].goslings = brood
-    if flock.geese[mother].mate is some(father) { flock.geese[father].goslings = brood }
+
+    // The father is found first, since the marriage ends if either parent retires to make room.
+    var parents: List<GooseId> = [mother]
+    if flock.geese[mother].mate is some(father) { parents.push(father) }
+    for parent in parents { flock.geese[parent].goslings = brood }
     staying = welcome(edit flock, year, edit rng, edit happenings)
+    flock.parents[staying] = parents
     happenings.push(:goslings(mother, staying))
   }
 
