@@ -20,6 +20,7 @@ None.
 8. A gosling who stays begins with exactly the grudges that its mother held just before it hatched, at
    the same weights, whether or not she retires to make room. Left out are those that rule 7 forbids it,
    and those against a bird who retires. The record says nothing untrue about them.
+9. No bird is ever married to its parent, child, brother or sister, by a first hearing or a rehearing.
 
 ## Other rules
 - A ruling on a clash puts its reason above each law on the losing side, so that the same clash never
@@ -41,6 +42,12 @@ None.
   mother keeps hers.
 - The news says that a gosling was taught all its mother's grudges unless it passed one over for its
   belief. One that only lapses, with a bird who retires as it hatches, doesn't count as passed over.
+- No case is brought over a husband or a wife who is the parent, child, brother or sister of either
+  party. Where none can be brought, the birds quarrel over something else, so the season has as many
+  quarrels. Remoter kin, such as a grandparent, may marry.
+- A gosling's parents are its mother and the mate that she has when it hatches, if any, even if one of
+  them retires to make room. One shared parent makes a brother or sister, retired or not. Founders and
+  strangers have no parents on the pond.
 - The pond holds eight. When another bird arrives at a full pond, the eldest retires.
 - A season has four quarrels in year 1, and one more in each even year. A flood adds one and a sandwich
   two. The court sits in winter too, in the south.

@@ -51,6 +51,9 @@ reason that it believes in. Your score is the number of autumns on which the V t
   grudge of such a verdict counts, unless one of the two birds has retired.
 - No goose ever holds a grudge from a verdict given for the reason that it believes in, whether its own
   or inherited.
+- No case is over a husband or a wife who is kin to either party, and no bird is ever married to its
+  kin, by a first hearing or a rehearing. Working out who is kin (a parent, child, brother or sister) is
+  only tested.
 - Overturning a ruling reopens every case that was ever lost by it, and no other. No case stays closed
   on an overturned ruling.
 - No bird in the V flies behind one that it won't follow, and if any V could take everyone, nobody is

@@ -131,7 +131,8 @@ pub fn draw_over(thing: Thing, flock: Flock, date: Date, edit rng: Rng) -> Quarr
 }
 
 // An unmarried adult claims a bird of the other sex, from its mate or else from another suitor.
-// Returns none if the flock has no three such birds.
+// Neither party may be that bird's kin. Returns none if no such case can be made of the birds
+// drawn.
 fn draw_courtship(flock: Flock, date: Date, edit rng: Rng) -> Quarrel? {
   claim if flock.has_no_married_kin() and result is some(quarrel) { quarrel.is_decent(flock) }
 
@@ -139,9 +140,15 @@ fn draw_courtship(flock: Flock, date: Date, edit rng: Rng) -> Quarrel? {
   singles = adults.filter(id => flock.geese[id].mate is none)
   suitor = try rng.choice(singles)
   sex = flock.geese[suitor].sex
-  prize = try rng.choice(adults.filter(id => flock.geese[id].sex != sex))
-  other_suitors = singles.filter(id => id != suitor and flock.geese[id].sex == sex)
+  prize = try rng.choice(
+    adults.filter(id => flock.geese[id].sex != sex and not flock.are_kin(id, suitor))
+  )
+  other_suitors = singles.filter(
+    id => id != suitor and flock.geese[id].sex == sex and not flock.are_kin(prize, id)
+  )
   rival = try (flock.geese[prize].mate else rng.choice(other_suitors))
+  prove flock.are_unrelated(prize, suitor)
+  prove if flock.has_no_married_kin() { flock.are_unrelated(prize, rival) }
   stage(flock, suitor, rival, :spouse(prize), date, edit rng)
 }
 

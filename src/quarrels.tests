@@ -35,6 +35,20 @@ test "a quarrel is between two birds, and each has something to plead" (seed: u1
   }
 }
 
+test "birds court only outside the family, and if there's nobody else they quarrel over things" {
+  var rng = random.new(1)
+  var flock = Flock(edit rng)
+  for edit goose in flock.geese { goose.mate = none }
+
+  // All but Winifred (6) are Maud's children.
+  for id in 1..6 { flock.parents[id] = [0] }
+  subjects = List.filled_by(200, _ => draw(flock, Date {}, edit rng).subject)
+  expect subjects.has(:spouse(6)) and subjects.all(subject => subject is :thing(_) | :spouse(6))
+
+  flock.parents[6] = [0]
+  for _ in 0..200 { expect draw(flock, Date {}, edit rng).subject is :thing(_) }
+}
+
 test "autumn is followed by winter, and then by the next year" {
   expect Date { season: :autumn }.next().text() == "winter of year 1"
   expect Date { season: :winter }.next().text() == "spring of year 2"
