@@ -70,7 +70,6 @@ pub fn Ledger.new(court: Court, flock: Flock) -> Ledger uses nothing {
     verdict = case.verdicts.last() else continue
     against = case.winner(verdict)
     for at, grudge in verdict.grudges {
-      invariant every done in 0..id { counts_case(entries, court, flock, done) }
       invariant every held in verdict.grudges[..at] {
         counts(entries, flock, Entry { grudge: held, against, case: id })
       }

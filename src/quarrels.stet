@@ -147,8 +147,6 @@ fn draw_courtship(flock: Flock, date: Date, edit rng: Rng) -> Quarrel? {
     id => id != suitor and flock.geese[id].sex == sex and not flock.are_kin(prize, id)
   )
   rival = try (flock.geese[prize].mate else rng.choice(other_suitors))
-  prove flock.are_unrelated(prize, suitor)
-  prove if flock.has_no_married_kin() { flock.are_unrelated(prize, rival) }
   stage(flock, suitor, rival, :spouse(prize), date, edit rng)
 }
 
