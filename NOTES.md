@@ -38,8 +38,8 @@ None.
 - A rehearing uses the facts on the record and today's laws, and comes before any newer case. It
   replaces the case's grudges, and its loser resents it by 1 more. A husband or a wife changes hands if
   the verdict is reversed and neither newlywed has retired. Food isn't given back.
-- A grudge lasts until its case is reheard or either bird retires. So does an inherited one, and the
-  mother keeps hers.
+- A grudge, inherited or not, lasts until its case is reheard or either bird retires. A mother keeps
+  the grudges that she hands down.
 - The news says that a gosling was taught all its mother's grudges unless it passed one over for its
   belief. One that only lapses, with a bird who retires as it hatches, doesn't count as passed over.
 - No case is brought over a husband or a wife who is the parent, child, brother or sister of either

@@ -62,8 +62,9 @@ reason that it believes in. Your score is the number of autumns on which the V t
 ## What's only tested
 
 Reading the facts off the birds, and giving each something to plead. Who resents a verdict, by how
-much, and how that adds up to a refusal. Which grudges a gosling inherits. What the seasons bring, who gets the husband, the score and
-the end of the game. Reading commands, and all that's printed, including that `why` names each ruling
+much, and how that adds up to a refusal. Which grudges a gosling inherits, who its parents are, and
+that birds who aren't kin still court. What the seasons bring, who gets the husband, the score and the
+end of the game. Reading commands, and all that's printed, including that `why` names each ruling
 behind a verdict or a grudge. Simulated judges check that the game is neither hopeless nor a walkover.
 
 That you rule only on a case that the laws can't settle, and only for a reason that isn't barred, is
