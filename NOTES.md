@@ -31,7 +31,8 @@ None.
   bar every reason, the rulings go round in a circle: any may be given, and the new ruling prevails
   over the old one on that pair, with no rehearings.
 - If several laws would settle a case, the one with the earliest standing ruling is cited. A goose
-  loses "by" that ruling, and by those that ranked its reason above her laws.
+  loses "by" that ruling, and by every standing one that ranked its reason above her laws. If circles
+  have left two such rulings on the same pair, she loses by both.
 - A reason stays law while any standing ruling gives it.
 - A goose queues for every case that she ever lost by an overturned ruling, even if it has been reheard
   since, or she has left the flock.

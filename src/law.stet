@@ -7,8 +7,8 @@ pub data Ruling { reason: Reason, outranks: List<Reason>, is_standing: Bool = tr
 // A ruling is known by its index, so an overturned one stays in the book.
 pub type Lawbook { pub readonly rulings: List<Ruling> = [] }
 
-// `grounds` has the ruling that made the reason law, and then those that put it above each law on
-// the losing side.
+// `grounds` has the ruling that made the reason law, and then every standing one that put it above
+// a law on the losing side, oldest first.
 pub data Decision { winner: Side, reason: Reason, grounds: List<Size> }
 
 pub fn Lawbook.new() -> Lawbook { Lawbook {} }
@@ -80,13 +80,13 @@ fn Lawbook.decide_by(self, facts: Facts, reason: Reason) -> Decision? {
   }
 
   winner = (try facts.by_reason.get(reason)).side
-  var grounds: List<Size> = [try @source(reason)]
+  source = try @source(reason)
   rivals = @laws_for(facts, winner.other())
-  for at, rival in rivals {
-    invariant rests_on(self, reason, grounds)
-    invariant every beaten in rivals[..at] { is_above(self, reason, beaten) }
+  if rivals.any(rival => @ranking(reason, rival) is none) { return none }
 
-    grounds.push_unique(try @ranking(reason, rival))
+  var grounds: List<Size> = [source]
+  for at in source + 1..@rulings.size {
+    if rivals.any(rival => @rulings[at].puts(reason, rival)) { grounds.push(at) }
   }
 
   Decision { winner, reason, grounds }

@@ -40,6 +40,28 @@ test "ranks don't chain, and a reason can't be given against a law that outranks
   expect book.allows(facts, :respondent, :please) and not book.allows(facts, :claimant, :please)
 }
 
+test "if two circles leave two rulings that rank the same pair, a verdict cites both" {
+  var book = Lawbook()
+  for reason in [Reason.limp, :older, :first, :eggs, :please, :guest] { book.lay_down(reason, []) }
+  book.lay_down(:first, [:older])  // 6
+  book.lay_down(:eggs, [:first])
+  book.lay_down(:please, [:eggs])
+  book.lay_down(:older, [:please])
+  book.add_ruling(facts_of([:older, :eggs], [:first, :please]), :claimant, :older)  // 10
+
+  book.lay_down(:guest, [:older])
+  book.lay_down(:limp, [:guest])
+  book.lay_down(:first, [:limp])
+  book.add_ruling(facts_of([:first, :guest], [:older, :limp]), :claimant, :first)  // 14
+
+  clash = facts_of([:first], [:older])
+  expect book.decide(clash)?.grounds == [2, 6, 14]
+  book.overturn(10)
+  expect book.decide(clash)?.grounds == [2, 6, 14]
+  book.overturn(14)
+  expect book.decide(clash)?.grounds == [2, 6]
+}
+
 // With so few reasons, generated cases often clash.
 table Common | reason: Reason {
   older      | :older
