@@ -13,7 +13,7 @@ pub data Decision { winner: Side, reason: Reason, grounds: List<Size> }
 
 pub fn Lawbook.new() -> Lawbook { Lawbook {} }
 
-// The next four define the law for the claims. The code doesn't call them.
+// The spec functions here define the law for the claims. The code doesn't call them.
 pub spec fn is_law(book: Lawbook, reason: Reason) -> Bool {
   any ruling in book.rulings { ruling.is_standing and ruling.reason == reason }
 }
@@ -37,9 +37,52 @@ pub spec fn settles(book: Lawbook, facts: Facts, reason: Reason, side: Side) -> 
   }
 }
 
+// The ruling is the earliest standing one that gives this reason.
+spec fn is_source(book: Lawbook, reason: Reason, id: Int) -> Bool {
+  0 <= id < book.rulings.size and every at in 0..id + 1 {
+    (book.rulings[at].is_standing and book.rulings[at].reason == reason) == (at == id)
+  }
+}
+
+// The ruling is standing, and put the reason above a law that favors the loser.
+spec fn beats_loser(book: Lawbook, facts: Facts, reason: Reason, winner: Side, id: Int) -> Bool {
+  0 <= id < book.rulings.size and any rival: Reason {
+    is_law(book, rival)
+      and facts.favors(rival, winner.other())
+      and ranks(book.rulings[id], reason, rival)
+  }
+}
+
+// The grounds begin with the reason's source. They go on to each ruling that put it above one of
+// the loser's laws, in order and once each, and they hold no other.
+spec fn cites_fully(book: Lawbook, facts: Facts, decision: Decision) -> Bool {
+  Decision { winner, reason, grounds } = decision
+  grounds.size > 0
+    and is_source(book, reason, grounds[0])
+    and (every at in 1..grounds.size {
+      grounds[at - 1] < grounds[at] and beats_loser(book, facts, reason, winner, grounds[at])
+    })
+    and every id: Size {
+      if beats_loser(book, facts, reason, winner, id) { grounds.has(id) }
+    }
+}
+
+// This is the one decision that the laws give on these facts. Its reason settles the case, it's
+// fully cited, and no earlier standing ruling gives a reason that would settle the case too.
+pub spec fn is_judgment(book: Lawbook, facts: Facts, decision: Decision) -> Bool {
+  settles(book, facts, decision.reason, decision.winner)
+    and cites_fully(book, facts, decision)
+    and every ruling in book.rulings[..decision.grounds[0]] {
+      every side: Side {
+        not (ruling.is_standing and settles(book, facts, ruling.reason, side))
+      }
+    }
+}
+
 // Returns the earliest standing ruling that gives this reason.
 pub fn Lawbook.source(self, reason: Reason) -> Size? {
   claim (result is not none) == is_law(self, reason)
+  claim if result is some(id) { is_source(self, reason, id) }
 
   @rulings.find_where(ruling => ruling.is_standing and ruling.reason == reason)
 }
@@ -76,6 +119,7 @@ fn Lawbook.decide_by(self, facts: Facts, reason: Reason) -> Decision? {
     some(decision) => decision.reason == reason
       and settles(self, facts, reason, decision.winner)
       and rests_on(self, reason, decision.grounds)
+      and cites_fully(self, facts, decision)
     none => every side: Side { not settles(self, facts, reason, side) }
   }
 
@@ -86,6 +130,15 @@ fn Lawbook.decide_by(self, facts: Facts, reason: Reason) -> Decision? {
 
   var grounds: List<Size> = [source]
   for at in source + 1..@rulings.size {
+    invariant grounds.size > 0 and grounds[0] == source and grounds[grounds.size - 1] < at
+    invariant every i in 1..grounds.size {
+      grounds[i - 1] < grounds[i] and beats_loser(self, facts, reason, winner, grounds[i])
+    }
+
+    invariant every id in 0..at {
+      if beats_loser(self, facts, reason, winner, id) { grounds.has(id) }
+    }
+
     if rivals.any(rival => @rulings[at].puts(reason, rival)) { grounds.push(at) }
   }
 
@@ -96,8 +149,8 @@ fn Lawbook.decide_by(self, facts: Facts, reason: Reason) -> Decision? {
 // the winner, and the one with the earliest standing ruling is cited.
 pub fn Lawbook.decide(self, facts: Facts) -> Decision? uses nothing {
   claim match result {
-    some(decision) => settles(self, facts, decision.reason, decision.winner)
-      and rests_on(self, decision.reason, decision.grounds)
+    some(decision) =>
+      is_judgment(self, facts, decision) and rests_on(self, decision.reason, decision.grounds)
     none => every reason: Reason {
       every side: Side { not settles(self, facts, reason, side) }
     }
@@ -111,7 +164,13 @@ pub fn Lawbook.decide(self, facts: Facts) -> Decision? uses nothing {
 }
 
 // Only which way each fact points can matter. Its margin can't, and nor can who brought the case.
-pub proof fn like_cases_have_like_winners(book: Lawbook, one: Facts, mirrored: Facts, twin: Facts) {
+// Like cases have the same winner and the same reason, and cite the same rulings.
+pub proof fn like_cases_have_like_verdicts(
+  book: Lawbook,
+  one: Facts,
+  mirrored: Facts,
+  twin: Facts,
+) {
   require every reason: Reason {
     every side: Side {
       twin.favors(reason, side) == one.favors(reason, side)
@@ -119,8 +178,9 @@ pub proof fn like_cases_have_like_winners(book: Lawbook, one: Facts, mirrored: F
     }
   }
 
-  claim book.decide(twin)?.winner == book.decide(one)?.winner
-  claim book.decide(mirrored)?.winner == book.decide(one).map(decision => decision.winner.other())
+  claim book.decide(twin) == book.decide(one)
+  claim book.decide(mirrored)
+    == book.decide(one).map(decision => Decision { ..decision, winner: decision.winner.other() })
 
   prove every reason: Reason {
     every side: Side {
@@ -128,6 +188,31 @@ pub proof fn like_cases_have_like_winners(book: Lawbook, one: Facts, mirrored: F
         and settles(book, mirrored, reason, side.other()) == settles(book, one, reason, side)
     }
   }
+
+  if book.decide(one) is some(decision) {
+    if book.decide(twin) is some(other) {
+      prove is_judgment(book, one, other)
+      there_is_one_judgment(book, one, decision, other)
+    }
+
+    if book.decide(mirrored) is some(other) {
+      turned = Decision { ..other, winner: other.winner.other() }
+      prove is_judgment(book, one, turned)
+      there_is_one_judgment(book, one, decision, turned)
+    }
+  }
+}
+
+// So a claim that a decision is the judgment leaves nothing about it open.
+pub proof fn there_is_one_judgment(book: Lawbook, facts: Facts, a: Decision, b: Decision) {
+  require is_judgment(book, facts, a), is_judgment(book, facts, b)
+
+  claim a == b
+
+  prove a.grounds[0] == b.grounds[0]
+  prove a.reason == b.reason and a.winner == b.winner
+
+  same_members_sorted(a.grounds, b.grounds, (x, y) => x < y)
 }
 
 // The order in which the geese read the laws can't change who wins.
