@@ -41,6 +41,34 @@ pub type Court { pub readonly book: Lawbook, pub readonly cases: List<Case> }
       or (case.verdicts.last() is some(verdict)
         and law.rests_on(@book, verdict.decision.reason, verdict.decision.grounds))
   }
+  // Every ruling was made by the player in some case, so `why` can always say where.
+  claim every ruling in 0..@book.rulings.size { was_made_in(@cases, ruling) }
+  // No quarrel or decision is ever rewritten, and a new verdict is the one that the laws then give.
+  claim every method { only_adds_judgments(old self, self) }
+
+spec fn was_made_in(cases: [Case], ruling: Int) -> Bool {
+  any case in cases {
+    any verdict in case.verdicts { verdict.new_ruling is some(made) and made == ruling }
+  }
+}
+
+spec fn only_adds_judgments(was: Court, now: Court) -> Bool {
+  now.cases.size >= was.cases.size and every id, case in now.cases {
+    if id < was.cases.size {
+      identical(case.quarrel, was.cases[id].quarrel)
+        and case.verdicts.size >= was.cases[id].verdicts.size
+        and every at, verdict in case.verdicts {
+          if at < was.cases[id].verdicts.size {
+            verdict.decision == was.cases[id].verdicts[at].decision
+          } else {
+            law.is_judgment(now.book, case.quarrel.facts, verdict.decision)
+          }
+        }
+    } else {
+      case.verdicts.is_empty()
+    }
+  }
+}
 
 // The reason is true of the winner, and the verdict cites at least one ruling, all for that reason.
 spec fn is_traceable(book: Lawbook, quarrel: Quarrel, decision: Decision) -> Bool {
@@ -94,12 +122,7 @@ pub fn Court.apply_law(edit self, id: CaseId, date: Date) -> Bool {
 spec fn Court.has_lawful_verdict(self, id: CaseId) -> Bool {
   not @cases[id].is_waiting
     and @cases[id].verdicts.last() is some(verdict)
-    and law.settles(
-      @book,
-      @cases[id].quarrel.facts,
-      verdict.decision.reason,
-      verdict.decision.winner,
-    )
+    and law.is_judgment(@book, @cases[id].quarrel.facts, verdict.decision)
 }
 
 // The player decides a case that the laws can't. The verdict comes from applying the new ruling,
@@ -113,6 +136,10 @@ pub fn Court.rule(edit self, id: CaseId, winner: Side, reason: Reason, date: Dat
   claim @cases[id].verdicts.last() is some(verdict)
     and verdict.decision.winner == winner
     and verdict.decision.reason == reason
+    and verdict.new_ruling == (old @book).rulings.size
+
+  // The verdict cites the new ruling, so overturning that would reopen the case.
+  claim @cases[id].was_lost_by((old @book).rulings.size)
 
   @book.add_ruling(@cases[id].quarrel.facts, winner, reason)
   decision = @book.decide(@cases[id].quarrel.facts) else panic("a ruling settles its own case")
@@ -150,8 +177,20 @@ pub fn Court.enter_grudge(edit self, id: CaseId, grudge: Grudge) {
 
 // Returns the case in which the player made this ruling, and the verdict that it gave.
 pub fn Court.origin(self, ruling: RulingId) -> (CaseId, Verdict) {
+  require ruling < @book.rulings.size
+
+  claim never panics
+  claim result.0 < @cases.size and @cases[result.0].verdicts.has(result.1)
+  claim result.1.new_ruling == ruling
+
   for id, case in @cases {
-    for verdict in case.verdicts {
+    invariant every earlier in @cases[..id] {
+      every verdict in earlier.verdicts { verdict.new_ruling != ruling }
+    }
+
+    for at, verdict in case.verdicts {
+      invariant every earlier in case.verdicts[..at] { earlier.new_ruling != ruling }
+
       if verdict.new_ruling == ruling { return (id, verdict) }
     }
   }

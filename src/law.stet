@@ -272,6 +272,18 @@ pub fn Lawbook.add_ruling(edit self, facts: Facts, winner: Side, reason: Reason)
 
   claim @rulings.size == (old @rulings).size + 1 and @rulings[..@rulings.size - 1] == old @rulings
 
+  // The new ruling puts its reason above each of the loser's laws that it wasn't above already, and
+  // above nothing else.
+  claim @rulings.last() is some(made)
+    and made.is_standing
+    and made.reason == reason
+    and every rival: Reason {
+      made.outranks.has(rival)
+        == (is_law(old self, rival)
+          and facts.favors(rival, winner.other())
+          and not is_above(old self, reason, rival))
+    }
+
   outranks = @laws_for(facts, winner.other()).filter(rival => @ranking(reason, rival) is none)
   @rulings.push(Ruling { reason, outranks })
 
