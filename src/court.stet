@@ -45,6 +45,18 @@ pub type Court { pub readonly book: Lawbook, pub readonly cases: List<Case> }
   claim every ruling in 0..@book.rulings.size { was_made_in(@cases, ruling) }
   // No quarrel or decision is ever rewritten, and a new verdict is the one that the laws then give.
   claim every method { only_adds_judgments(old self, self) }
+  // Only the oldest waiting case is ever heard, so a reopened one comes before any newer case.
+  claim every method {
+    every id, case in old @cases {
+      if id < @cases.size and @cases[id].verdicts.size > case.verdicts.size {
+        is_first_in_line(old @cases, id)
+      }
+    }
+  }
+
+spec fn is_first_in_line(cases: [Case], id: CaseId) -> Bool {
+  id < cases.size and cases[id].is_waiting and every case in cases[..id] { not case.is_waiting }
+}
 
 spec fn was_made_in(cases: [Case], ruling: Int) -> Bool {
   any case in cases {
@@ -97,6 +109,7 @@ pub fn Court.file(edit self, take quarrel: Quarrel) { @cases.push(Case { quarrel
 // Cases are heard in the order that they were filed.
 pub fn Court.next_case(self) -> CaseId? {
   claim (result is none) == @cases.all(case => not case.is_waiting)
+  claim if result is some(id) { is_first_in_line(@cases, id) }
 
   @cases.find_where(case => case.is_waiting)
 }
@@ -104,13 +117,14 @@ pub fn Court.next_case(self) -> CaseId? {
 // The geese try the case themselves. Returns false if it has to go to the player.
 pub fn Court.apply_law(edit self, id: CaseId, date: Date) -> Bool {
   require id < @cases.size
+  proved require is_first_in_line(@cases, id)
 
   claim @book == old @book
   claim result == any reason: Reason {
     any side: Side { law.settles(@book, @cases[id].quarrel.facts, reason, side) }
   }
 
-  claim if result { @has_lawful_verdict(id) } else { identical(self, old self) }
+  claim if result { hears_only(old self, self, id) } else { identical(self, old self) }
 
   decision = @book.decide(@cases[id].quarrel.facts) else return false
   @cases[id].verdicts.push(Verdict { decision, date, new_ruling: none })
@@ -118,21 +132,34 @@ pub fn Court.apply_law(edit self, id: CaseId, date: Date) -> Bool {
   true
 }
 
-// The case is closed, and its latest verdict is the one that the laws give today.
-spec fn Court.has_lawful_verdict(self, id: CaseId) -> Bool {
-  not @cases[id].is_waiting
-    and @cases[id].verdicts.last() is some(verdict)
-    and law.is_judgment(@book, @cases[id].quarrel.facts, verdict.decision)
+// The case is closed by just one more verdict, which is the one that these laws give.
+spec fn is_heard_once(was: Case, now: Case, book: Lawbook) -> Bool {
+  identical(now.quarrel, was.quarrel)
+    and not now.is_waiting
+    and now.verdicts.size == was.verdicts.size + 1
+    and now.verdicts[..was.verdicts.size] == was.verdicts
+    and law.is_judgment(book, now.quarrel.facts, now.verdicts[was.verdicts.size].decision)
+}
+
+spec fn hears_only(was: Court, now: Court, heard: CaseId) -> Bool {
+  now.cases.size == was.cases.size and every id, case in was.cases {
+    if id == heard {
+      is_heard_once(case, now.cases[id], now.book)
+    } else {
+      identical(now.cases[id], case)
+    }
+  }
 }
 
 // The player decides a case that the laws can't. The verdict comes from applying the new ruling,
 // exactly as the geese will from now on.
 pub fn Court.rule(edit self, id: CaseId, winner: Side, reason: Reason, date: Date) {
   require id < @cases.size
+  proved require is_first_in_line(@cases, id)
   require @book.decide(@cases[id].quarrel.facts) is none
   require @book.allows(@cases[id].quarrel.facts, winner, reason)
 
-  claim @has_lawful_verdict(id)
+  claim hears_only(old self, self, id)
   claim @cases[id].verdicts.last() is some(verdict)
     and verdict.decision.winner == winner
     and verdict.decision.reason == reason
@@ -152,9 +179,9 @@ pub fn Court.rule(edit self, id: CaseId, winner: Side, reason: Reason, date: Dat
 pub fn Court.overturn(edit self, ruling: RulingId) {
   require ruling < @book.rulings.size
 
-  claim not @book.rulings[ruling].is_standing
+  claim law.has_struck_out(old @book, @book, [ruling])
   claim @cases.size == (old @cases).size
-  claim every id in 0..@cases.size { is_reopened_fairly((old @cases)[id], @cases[id], ruling) }
+  claim every id in 0..@cases.size { is_reopened_fairly((old @cases)[id], @cases[id], [ruling]) }
 
   @book.overturn(ruling)
   for edit case in @cases {
@@ -162,15 +189,63 @@ pub fn Court.overturn(edit self, ruling: RulingId) {
   }
 }
 
-spec fn is_reopened_fairly(was: Case, now: Case, ruling: RulingId) -> Bool {
+// The case was waiting already, or a goose has lost it by one of the fallen rulings.
+spec fn is_due(case: Case, fallen: [RulingId]) -> Bool {
+  case.is_waiting or any verdict in case.verdicts {
+    any ruling in fallen { verdict.decision.grounds.has(ruling) }
+  }
+}
+
+pub spec fn is_reopened_fairly(was: Case, now: Case, fallen: [RulingId]) -> Bool {
   identical(now.quarrel, was.quarrel)
     and now.verdicts == was.verdicts
-    and now.is_waiting
-      == (was.is_waiting or any verdict in was.verdicts { verdict.decision.grounds.has(ruling) })
+    and now.is_waiting == is_due(was, fallen)
+}
+
+// The cases that were due have each been heard once, as far as the one that's now at the bench. The
+// rest of them are waiting, and no new case has been filed ahead of them. No other case is touched.
+pub spec fn works_through_queue(was: Court, now: Court, fallen: [RulingId]) -> Bool {
+  bench = now.next_case() else now.cases.size
+  now.cases.size >= was.cases.size
+    and (bench >= was.cases.size or now.cases.size == was.cases.size)
+    and every id, case in was.cases {
+      if id < bench and is_due(case, fallen) {
+        is_heard_once(case, now.cases[id], now.book)
+      } else {
+        is_reopened_fairly(case, now.cases[id], fallen)
+      }
+    }
+}
+
+// Nothing has changed but the grudges of the case's latest verdict.
+pub spec fn changes_only_grudges(was: Court, now: Court, changed: CaseId) -> Bool {
+  identical(now.book, was.book)
+    and now.cases.size == was.cases.size
+    and every id, case in was.cases {
+      if id == changed {
+        differs_in_grudges(case, now.cases[id])
+      } else {
+        identical(now.cases[id], case)
+      }
+    }
+}
+
+spec fn differs_in_grudges(was: Case, now: Case) -> Bool {
+  latest = was.verdicts.size - 1
+  identical(now.quarrel, was.quarrel)
+    and now.is_waiting == was.is_waiting
+    and now.verdicts.size == was.verdicts.size
+    and if latest >= 0 {
+      now.verdicts[..latest] == was.verdicts[..latest]
+        and now.verdicts[latest]
+          == Verdict { ..was.verdicts[latest], grudges: now.verdicts[latest].grudges }
+    }
 }
 
 // Enters a grudge against the latest verdict in a case.
 pub fn Court.enter_grudge(edit self, id: CaseId, grudge: Grudge) {
+  claim changes_only_grudges(old self, self, id)
+
   latest = @cases[id].verdicts.size - 1
   @cases[id].verdicts[latest].grudges.push(grudge)
 }

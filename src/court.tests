@@ -33,5 +33,7 @@ test "overturning reopens every case that was ever lost by the ruling, and no ot
   // The third case no longer rests on the first ruling, but it was once lost by it.
   court.overturn(0)
   expect court.cases.map(case => case.is_waiting) == [true, false, true]
-  expect court.apply_law(2, Date {}) and not court.apply_law(0, Date {})
+  expect not court.apply_law(0, Date {})
+  court.rule(0, :respondent, :please, Date {})
+  expect court.apply_law(2, Date {})
 }

@@ -52,6 +52,17 @@ pub fn Game.case_at_bench(self) -> CaseId? { @court.next_case() }
 
 pub fn Game.ledger(self) -> Ledger { Ledger(@court, @flock) }
 
+// No law settles the case at the bench, if there is one.
+spec fn Game.bench_needs_player(self) -> Bool {
+  if @case_at_bench() is some(id) {
+    every reason: Reason {
+      every side: Side {
+        not law.settles(@court.book, @court.cases[id].quarrel.facts, reason, side)
+      }
+    }
+  }
+}
+
 // The pond grows more litigious as the years pass.
 fn quarrels_per_season(year: Int) -> Int { 4 + year / 2 }
 
@@ -95,15 +106,14 @@ fn Game.hand_down_grudges(edit self, before: Ledger, mother: GooseId, gosling: G
 // Runs until a case needs the player or the season has no more. A quarrel is drawn only when the
 // one before it is settled, since a verdict changes the facts of the next.
 fn Game.run_court(edit self) {
-  claim if @case_at_bench() is some(id) {
-    every reason: Reason {
-      every side: Side {
-        not law.settles(@court.book, @court.cases[id].quarrel.facts, reason, side)
-      }
-    }
-  }
+  claim @bench_needs_player()
+  claim @court.book == old @court.book
+  claim court.works_through_queue(old @court, @court, [])
 
   loop {
+    invariant @court.book == old @court.book
+    invariant court.works_through_queue(old @court, @court, [])
+
     if @court.next_case() is some(id) {
       if not @court.apply_law(id, @date) { return }
       @enforce(id)
@@ -120,6 +130,8 @@ fn Game.run_court(edit self) {
 
 // Carries out the verdict that a case has just been given.
 fn Game.enforce(edit self, id: CaseId) {
+  claim court.changes_only_grudges(old @court, @court, id)
+
   case = @court.cases[id]
   latest = case.verdicts.size - 1
   verdict = case.verdicts[latest]
@@ -156,6 +168,8 @@ pub fn Game.choices(self, id: CaseId) -> List<Choice> {
 }
 
 pub fn Game.rule(edit self, choice: Choice) {
+  claim court.works_through_queue(old @court, @court, [])
+
   id = @case_at_bench() else panic("a ruling needs a case")
 
   // allow(slow-guard): it reads the lawbook once for each ruling that a person types.
@@ -168,7 +182,19 @@ pub fn Game.rule(edit self, choice: Choice) {
 pub fn Game.overturn(edit self, rulings: [RulingId]) {
   require not @is_over
 
-  for ruling in rulings { @court.overturn(ruling) }
+  claim law.has_struck_out(old @court.book, @court.book, rulings)
+  claim court.works_through_queue(old @court, @court, rulings)
+
+  for at, ruling in rulings {
+    invariant law.has_struck_out(old @court.book, @court.book, rulings[..at])
+    invariant @court.cases.size == (old @court).cases.size
+    invariant every id, case in (old @court).cases {
+      court.is_reopened_fairly(case, @court.cases[id], rulings[..at])
+    }
+
+    @court.overturn(ruling)
+  }
+
   @run_court()
 }
 

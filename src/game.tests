@@ -64,6 +64,32 @@ test "a rehearing returns a husband, and replaces the grudges with worse ones" {
   expect game.ledger().total(0, 4) == 0 and game.ledger().total(4, 0) == 3
 }
 
+test "several rulings fall together, and their cases are reheard in order before a newer one" {
+  var game = game_with(helpers.quarrel_of([:older], [:limp]))
+  game.rule(Choice { winner: :claimant, reason: :older })
+  for reason in [Reason.first, :please] {
+    game.court.file(helpers.quarrel_of([reason], [:limp]))
+    game.rule(Choice { winner: :claimant, reason })
+  }
+
+  game.court.file(helpers.quarrel_of([:older, :first, :please], [:limp]))
+  game.court.file(helpers.quarrel_of([:eggs], [:guest]))
+  game.run_court()
+  expect game.case_at_bench() == 4
+
+  game.overturn([1, 0])
+  expect game.court.book.standing() == [2] and game.case_at_bench() == 0
+  expect game.court.cases.map(case => case.is_waiting) == [true, true, false, true, true]
+
+  _ = game.take_news()
+  game.rule(Choice { winner: :respondent, reason: :limp })
+  expect game.take_news() == [:verdict(0, 1), :verdict(1, 1)] and game.case_at_bench() == 3
+
+  game.rule(Choice { winner: :claimant, reason: :please })
+  expect game.court.cases[3].verdicts.map(verdict => verdict.decision.grounds) == [[0], [2, 4]]
+  expect game.case_at_bench() == 4
+}
+
 test "when rulings go round in a circle any reason may be given, and the new ruling prevails" {
   var game = Game(1)
   game.court = helpers.court_in_a_circle()

@@ -306,18 +306,33 @@ pub fn Lawbook.add_ruling(edit self, facts: Facts, winner: Side, reason: Reason)
 pub fn Lawbook.overturn(edit self, id: Size) {
   require id < @rulings.size
 
-  claim @rulings.size == (old @rulings).size
-  claim every at in 0..@rulings.size {
-    @rulings[at].is_standing == ((old @rulings)[at].is_standing and at != id)
-  }
+  claim has_struck_out(old self, self, [id])
 
   @rulings[id].is_standing = false
 }
 
+// Each of the fallen rulings no longer stands, and nothing else in the book has changed.
+pub spec fn has_struck_out(was: Lawbook, now: Lawbook, fallen: [Size]) -> Bool {
+  now.rulings.size == was.rulings.size and every id, ruling in was.rulings {
+    now.rulings[id].is_standing == (ruling.is_standing and not fallen.has(id))
+      and now.rulings[id].reason == ruling.reason
+      and now.rulings[id].outranks == ruling.outranks
+  }
+}
+
 pub fn Lawbook.standing(self) -> List<Size> {
+  claim every id: Size {
+    result.has(id) == (id < @rulings.size and @rulings[id].is_standing)
+  }
+
   List.filled_by(@rulings.size, id => Size(id)).filter(id => @rulings[id].is_standing)
 }
 
 pub fn Lawbook.standing_for(self, reason: Reason) -> List<Size> {
+  claim every id: Size {
+    result.has(id)
+      == (id < @rulings.size and @rulings[id].is_standing and @rulings[id].reason == reason)
+  }
+
   @standing().filter(id => @rulings[id].reason == reason)
 }
