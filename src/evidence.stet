@@ -38,5 +38,7 @@ pub fn Facts.favors(self, reason: Reason, side: Side) -> Bool {
 }
 
 pub fn Facts.reasons_for(self, side: Side) -> List<Reason> {
+  claim every reason: Reason { result.has(reason) == @favors(reason, side) }
+
   Reason.all.filter(reason => @favors(reason, side))
 }

@@ -32,10 +32,18 @@ pub type Game {
   claim grudges.respects_creeds(@court, @flock)
   claim every case in @court.cases { case.quarrel.is_decent(@flock) }
   claim @flock.has_no_married_kin()
+  // After any move, the case that's left for the player is one that the laws can't settle.
+  claim every pub method except [take_news] { @bench_needs_player() }
+  // A ruling falls only when the player overturns it.
+  claim every method except [overturn] {
+    (old @court).book.rulings.is_prefix_of(@court.book.rulings)
+  }
 
 pub data Choice { winner: Side, reason: Reason }
 
 pub fn Game.new(seed: Int) -> Game {
+  claim result.bench_needs_player()
+
   var rng = random.new(seed)
   flock = Flock(edit rng)
   var game = Game { flock, court: Court(), rng }
@@ -161,14 +169,37 @@ fn Game.enforce(edit self, id: CaseId) {
 
 // Returns every way in which the player may decide a waiting case, the claimant's first.
 pub fn Game.choices(self, id: CaseId) -> List<Choice> {
+  require id < @court.cases.size
+
+  claim every choice: Choice {
+    result.has(choice)
+      == (@court.cases[id].quarrel.facts.favors(choice.reason, choice.winner)
+        and not law.is_barred(
+          @court.book,
+          @court.cases[id].quarrel.facts,
+          choice.winner,
+          choice.reason,
+        ))
+  }
+
   facts = @court.cases[id].quarrel.facts
-  Side.all
-    .flat_map(winner => facts.reasons_for(winner).map(reason => Choice { winner, reason }))
-    .filter(choice => @court.book.allows(facts, choice.winner, choice.reason))
+  pleas =
+    Side.all.flat_map(winner => facts.reasons_for(winner).map(reason => Choice { winner, reason }))
+  prove every choice: Choice {
+    if facts.favors(choice.reason, choice.winner) { pleas.has(choice) }
+  }
+
+  pleas.filter(choice => @court.book.allows(facts, choice.winner, choice.reason))
 }
 
 pub fn Game.rule(edit self, choice: Choice) {
   claim court.works_through_queue(old @court, @court, [])
+  claim @court.book.rulings.size == (old @court).book.rulings.size + 1
+  claim (old self).case_at_bench() is some(id)
+    and @court.cases[id].verdicts.last() is some(verdict)
+    and verdict.decision.winner == choice.winner
+    and verdict.decision.reason == choice.reason
+    and verdict.new_ruling == (old @court).book.rulings.size
 
   id = @case_at_bench() else panic("a ruling needs a case")
 

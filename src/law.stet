@@ -220,7 +220,24 @@ pub proof fn laws_never_settle_a_case_both_ways(book: Lawbook, facts: Facts, a: 
   claim not (settles(book, facts, a, :claimant) and settles(book, facts, b, :respondent))
 }
 
+spec fn is_outranked(book: Lawbook, facts: Facts, winner: Side, reason: Reason) -> Bool {
+  any rival: Reason {
+    facts.favors(rival, winner.other()) and is_above(book, rival, reason)
+  }
+}
+
+// A law on the other side is above this reason, and some other reason in the case is free of that.
+pub spec fn is_barred(book: Lawbook, facts: Facts, winner: Side, reason: Reason) -> Bool {
+  is_outranked(book, facts, winner, reason) and any other: Reason {
+    any side: Side {
+      facts.favors(other, side) and not is_outranked(book, facts, side, other)
+    }
+  }
+}
+
 fn Lawbook.objection(self, facts: Facts, winner: Side, reason: Reason) -> Size? {
+  claim (result is not none) == is_outranked(self, facts, winner, reason)
+
   for rival in facts.reasons_for(winner.other()) {
     if @ranking(rival, reason) is some(ruling) { return ruling }
   }
@@ -240,10 +257,19 @@ pub fn Lawbook.is_circle(self, facts: Facts) -> Bool {
 // to overturn that before giving the reason here. A circle bars nothing, or the case could never
 // end.
 pub fn Lawbook.bar(self, facts: Facts, winner: Side, reason: Reason) -> Size? {
+  claim (result is not none) == is_barred(self, facts, winner, reason)
+  claim if result is some(id) {
+    id < @rulings.size
+      and facts.favors(@rulings[id].reason, winner.other())
+      and ranks(@rulings[id], @rulings[id].reason, reason)
+  }
+
   if @is_circle(facts) { none } else { @objection(facts, winner, reason) }
 }
 
 pub fn Lawbook.allows(self, facts: Facts, winner: Side, reason: Reason) -> Bool {
+  claim result == (facts.favors(reason, winner) and not is_barred(self, facts, winner, reason))
+
   facts.favors(reason, winner) and @bar(facts, winner, reason) is none
 }
 
@@ -294,6 +320,13 @@ pub fn Lawbook.add_ruling(edit self, facts: Facts, winner: Side, reason: Reason)
   prove every rival in @rulings[@rulings.size - 1].outranks { is_above(self, reason, rival) }
   prove every rival: Reason {
     if rival != reason and is_above(old self, reason, rival) { is_above(self, reason, rival) }
+  }
+
+  prove every rival: Reason {
+    if is_law(self, rival) and facts.favors(rival, winner.other()) {
+      rival != reason
+        and (@rulings[@rulings.size - 1].outranks.has(rival) or is_above(old self, reason, rival))
+    }
   }
 
   prove every high: Reason {

@@ -7,6 +7,7 @@ import ./evidence { Reason }
 import ./flock { GooseId }
 import ./game { Game }
 import ./grudges
+import ./law
 import ./page { Page }
 import ./record
 import ./reports
@@ -39,6 +40,14 @@ const introduction = """
   """
 
 pub fn Session.respond(edit self, line: Str) -> Page {
+  // Just the rulings that were proposed on the line before fall, and only if this line is yes.
+  claim if not (old @to_overturn).is_empty() and commands.parse(line, (old @game).flock) == :yes {
+    law.has_struck_out((old @game).court.book, @game.court.book, old @to_overturn)
+      and court.works_through_queue((old @game).court, @game.court, old @to_overturn)
+  } else {
+    (old @game).court.book.rulings.is_prefix_of(@game.court.book.rulings)
+  }
+
   var page = Page {}
   proposed = replace(edit @to_overturn, [])
   parsed = commands.parse(line, @game.flock)
