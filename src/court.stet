@@ -21,6 +21,12 @@ pub data Grudge {
   weight: Int,
 }
 
+pub spec fn has_one_each(grudges: [Grudge]) -> Bool {
+  every later in 0..grudges.size {
+    every at in 0..later { grudges[at].holder != grudges[later].holder }
+  }
+}
+
 pub data Verdict {
   decision: Decision,
   date: Date,
@@ -99,6 +105,10 @@ pub fn Case.loser(self, verdict: Verdict) -> GooseId {
   @quarrel.party(verdict.decision.winner.other())
 }
 
+pub spec fn Case.latest_grudges(self) -> [Grudge] {
+  if @verdicts.last() is some(verdict) { verdict.grudges } else { [] }
+}
+
 // Says whether a goose has ever lost this case by the ruling, whatever has happened since.
 pub fn Case.was_lost_by(self, ruling: RulingId) -> Bool {
   @verdicts.any(verdict => verdict.decision.grounds.has(ruling))
@@ -144,7 +154,7 @@ spec fn is_heard_once(was: Case, now: Case, book: Lawbook) -> Bool {
 spec fn hears_only(was: Court, now: Court, heard: CaseId) -> Bool {
   now.cases.size == was.cases.size and every id, case in was.cases {
     if id == heard {
-      is_heard_once(case, now.cases[id], now.book)
+      is_heard_once(case, now.cases[id], now.book) and now.cases[id].latest_grudges().is_empty()
     } else {
       identical(now.cases[id], case)
     }
@@ -244,7 +254,10 @@ spec fn differs_in_grudges(was: Case, now: Case) -> Bool {
 
 // Enters a grudge against the latest verdict in a case.
 pub fn Court.enter_grudge(edit self, id: CaseId, grudge: Grudge) {
+  require id < @cases.size
+
   claim changes_only_grudges(old self, self, id)
+  claim @cases[id].latest_grudges() == (old @cases)[id].latest_grudges() + [grudge]
 
   latest = @cases[id].verdicts.size - 1
   @cases[id].verdicts[latest].grudges.push(grudge)

@@ -96,9 +96,17 @@ pub fn Flock.add(edit self, sex: Sex, hatch_year: Int, edit rng: Rng) -> GooseId
   @geese.size - 1
 }
 
-// Returns the geese who live on the pond now.
+pub spec fn Flock.lives_here(self, id: GooseId) -> Bool {
+  id < @geese.size and not @geese[id].is_retired
+}
+
+// Returns the geese who live on the pond now, in the order that they joined.
 pub fn Flock.residents(self) -> List<GooseId> {
   claim every id in result { id < @geese.size }
+  claim every id: GooseId { result.has(id) == @lives_here(id) }
+  claim every later in 0..result.size {
+    every at in 0..later { result[at] < result[later] }
+  }
 
   var residents = List<GooseId>()
   for id, goose in @geese {
@@ -116,8 +124,17 @@ pub fn Flock.find(self, name: Str) -> GooseId? {
 
 fn Flock.parents_of(self, id: GooseId) -> List<GooseId> { @parents.get(id) else [] }
 
+spec fn is_child(parents: Map<GooseId, List<GooseId>>, child: GooseId, parent: GooseId) -> Bool {
+  parents.get(child) is some(its_own) and its_own.has(parent)
+}
+
 // Says whether one is the other's parent, child, brother or sister. One shared parent is enough.
 pub fn Flock.are_kin(self, one: GooseId, other: GooseId) -> Bool {
+  claim result
+    == (is_child(@parents, one, other) or is_child(@parents, other, one) or any parent: GooseId {
+      is_child(@parents, one, parent) and is_child(@parents, other, parent)
+    })
+
   @parents_of(one).has(other)
     or @parents_of(other).has(one)
     or @parents_of(one).any(parent => @parents_of(other).has(parent))
@@ -142,6 +159,10 @@ fn Flock.part(edit self, id: GooseId) {
 
 // Any earlier marriage of either bird ends.
 pub fn Flock.marry(edit self, one: GooseId, other: GooseId) {
+  claim if (old self).has_no_married_kin() and (old self).are_unrelated(one, other) {
+    @has_no_married_kin()
+  }
+
   @part(one)
   @part(other)
   @geese[one].mate = other

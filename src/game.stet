@@ -118,6 +118,9 @@ fn Game.run_court(edit self) {
   claim @court.book == old @court.book
   claim court.works_through_queue(old @court, @court, [])
 
+  // Every verdict that the geese reach is carried out.
+  claim after Court.apply_law(_, heard, _) returned true { Game.enforce(id: heard) called }
+
   loop {
     invariant @court.book == old @court.book
     invariant court.works_through_queue(old @court, @court, [])
@@ -138,7 +141,10 @@ fn Game.run_court(edit self) {
 
 // Carries out the verdict that a case has just been given.
 fn Game.enforce(edit self, id: CaseId) {
+  proved require id < @court.cases.size and @court.cases[id].latest_grudges().is_empty()
+
   claim court.changes_only_grudges(old @court, @court, id)
+  claim grudges.is_duly_resented(@court.cases[id], old @flock)
 
   case = @court.cases[id]
   latest = case.verdicts.size - 1
@@ -149,7 +155,16 @@ fn Game.enforce(edit self, id: CaseId) {
     is_rehearing: latest > 0,
   }
 
-  for grudge in grudges.provoked(@flock, case.quarrel, outcome) { @court.enter_grudge(id, grudge) }
+  provoked = grudges.provoked(@flock, case.quarrel, outcome)
+  for at, grudge in provoked {
+    invariant court.changes_only_grudges(old @court, @court, id)
+    invariant @court.cases[id].latest_grudges() == provoked[..at]
+
+    @court.enter_grudge(id, grudge)
+  }
+
+  prove @court.cases[id].latest_grudges() == provoked
+  prove grudges.is_duly_resented(@court.cases[id], @flock)
 
   winner = case.winner(verdict)
   @flock.geese[winner].lost_last_time = false
@@ -158,6 +173,7 @@ fn Game.enforce(edit self, id: CaseId) {
     // By the time of a rehearing, the thing has been eaten.
     :thing(thing) => if latest == 0 { @flock.geese[winner].ounces += thing.ounces }
     :spouse(prize) => {
+      prove @flock.has_no_married_kin() and @flock.are_unrelated(winner, prize)
       is_repeat = latest > 0 and case.winner(case.verdicts[latest - 1]) == winner
       is_too_late = @flock.geese[winner].is_retired or @flock.geese[prize].is_retired
       if not is_repeat and not is_too_late { @flock.marry(winner, prize) }
@@ -200,6 +216,7 @@ pub fn Game.rule(edit self, choice: Choice) {
     and verdict.decision.winner == choice.winner
     and verdict.decision.reason == choice.reason
     and verdict.new_ruling == (old @court).book.rulings.size
+    and grudges.is_duly_resented(@court.cases[id], old @flock)
 
   id = @case_at_bench() else panic("a ruling needs a case")
 

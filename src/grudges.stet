@@ -1,8 +1,9 @@
 // Who resents a verdict, and who can still bear to fly behind whom. Chance has no part in either.
-import ./court { CaseId, Court, Grudge, Role }
+import ./court { Case, CaseId, Court, Grudge, Role }
 import ./evidence { Reason, Side }
 import ./flock { Flock, GooseId }
 import ./formation { Refusals }
+import ./law { Decision }
 import ./quarrels { Quarrel }
 
 // A goose won't follow one against whom its grudges add up to this.
@@ -10,12 +11,59 @@ pub const breaking_point = 2
 
 pub data Outcome { winner: Side, reason: Reason, is_rehearing: Bool = false }
 
+// The customs of the pond, for the claims: a verdict causes these grudges, and no others.
+spec fn is_provoked(flock: Flock, quarrel: Quarrel, outcome: Outcome, grudge: Grudge) -> Bool {
+  winner = quarrel.party(outcome.winner)
+  loser = quarrel.party(outcome.winner.other())
+  if not flock.lives_here(grudge.holder) or not flock.lives_here(winner) { return false }
+
+  goose = flock.geese[grudge.holder]
+  on_principle = if grudge.is_principled { 1 } else { 0 }
+  for_rehearing = if outcome.is_rehearing { 1 } else { 0 }
+  grudge.holder != winner
+    and goose.creed != outcome.reason
+    and grudge.is_principled == quarrel.facts.favors(goose.creed, outcome.winner.other())
+    and match grudge.role {
+      :loser => grudge.holder == loser
+        and grudge.weight == quarrel.subject.stakes() + for_rehearing + on_principle
+      :mate => grudge.holder != loser and goose.mate == loser and grudge.weight == 1 + on_principle
+      :onlooker => grudge.holder != loser
+        and goose.mate != loser
+        and grudge.is_principled
+        and grudge.weight == 1
+      :heir(_) => false
+    }
+}
+
+pub spec fn are_provoked(flock: Flock, quarrel: Quarrel, outcome: Outcome, held: [Grudge]) -> Bool {
+  court.has_one_each(held) and every grudge: Grudge {
+    held.has(grudge) == is_provoked(flock, quarrel, outcome, grudge)
+  }
+}
+
+// The case's latest verdict has just the grudges that it would cause in this flock.
+pub spec fn is_duly_resented(case: Case, flock: Flock) -> Bool {
+  verdict = case.verdicts.last() else return false
+  Decision { winner, reason, .. } = verdict.decision
+  outcome = Outcome { winner, reason, is_rehearing: case.verdicts.size > 1 }
+  are_provoked(flock, case.quarrel, outcome, verdict.grudges)
+}
+
 // It's worse to lose twice, or to have a thing taken back, than to lose it once.
 fn hurt_of_losing(quarrel: Quarrel, is_rehearing: Bool) -> Int {
   quarrel.subject.stakes() + if is_rehearing { 1 } else { 0 }
 }
 
 fn grudge_of(id: GooseId, flock: Flock, quarrel: Quarrel, outcome: Outcome) -> Grudge? {
+  claim if result is some(grudge) { grudge.holder == id }
+  claim every grudge: Grudge {
+    if grudge.holder == id
+        and flock.lives_here(id)
+        and flock.lives_here(quarrel.party(outcome.winner)) {
+      (result == grudge) == is_provoked(flock, quarrel, outcome, grudge)
+    }
+  }
+
   Outcome { winner, reason, is_rehearing } = outcome
   goose = flock.geese[id]
   if id == quarrel.party(winner) or goose.creed == reason { return none }
@@ -37,6 +85,8 @@ fn grudge_of(id: GooseId, flock: Flock, quarrel: Quarrel, outcome: Outcome) -> G
 // Returns the grudges that this verdict would cause. A bird who has retired can still win a
 // rehearing, and nobody troubles to resent that.
 pub fn provoked(flock: Flock, quarrel: Quarrel, outcome: Outcome) -> List<Grudge> uses nothing {
+  claim are_provoked(flock, quarrel, outcome, result)
+
   if flock.geese[quarrel.party(outcome.winner)].is_retired { return [] }
 
   flock.residents().filter_map(id => grudge_of(id, flock, quarrel, outcome))

@@ -1,8 +1,17 @@
 // Goose Law. This is the only module that reaches the terminal or asks for a random number.
 import cli
 import io
+import ./court { Court }
+import ./game { Game }
 import ./page { Page }
 import ./session { Session }
+
+// A grudge comes only from carrying out a verdict, or from a mother. Those two say which grudges.
+claim never uses Court.enter_grudge except [Game.enforce, Game.hand_down_grudges]
+
+// A verdict is given only by the two functions that are proved to carry it out.
+claim never uses Court.apply_law except [Game.run_court]
+claim never uses Court.rule except [Game.rule]
 
 // Settle quarrels on a pond where every ruling becomes a precedent.
 data Options {

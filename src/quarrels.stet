@@ -36,6 +36,8 @@ table things_in(season: Season) -> List<Thing> {
 pub type Subject = thing(Thing) | spouse(GooseId)
 
 pub fn Subject.stakes(self) -> Int {
+  claim 1 <= result <= 2
+
   match self {
     :thing(thing) => thing.stakes
     :spouse(_) => 2
