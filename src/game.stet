@@ -246,22 +246,51 @@ pub fn Game.overturn(edit self, rulings: [RulingId]) {
   @run_court()
 }
 
+// Only birds of the pond fly, each in one place, and none behind a bird that it resents by 2 or
+// more.
+spec fn Game.can_fly(self, v: [GooseId]) -> Bool {
+  every at in 0..v.size {
+    @flock.lives_here(v[at])
+      and (every earlier in 0..at { v[earlier] != v[at] })
+      and if at > 0 {
+        grudges.ill_will(@court, @flock, v[at], v[max(at - 2, 0)]) < 2
+      }
+  }
+}
+
+spec fn Game.can_all_fly(self) -> Bool {
+  any v: List<GooseId> {
+    @can_fly(v) and every id: GooseId {
+      if @flock.lives_here(id) { v.has(id) }
+    }
+  }
+}
+
 // Returns what would happen if the flock left now.
 pub fn Game.flight(self) -> Flight {
-  claim every at in 1..result.v.size {
-    @ledger().will_follow(result.v[at], result.v[max(at - 2, 0)])
+  claim @can_fly(result.v)
+  claim every id: GooseId {
+    result.left_behind.has(id) == (@flock.lives_here(id) and not result.v.has(id))
   }
 
-  claim every id in @flock.residents() { result.v.has(id) != result.left_behind.has(id) }
-  claim every v: List<GooseId> {
-    if v.size == @flock.residents().size
-        and formation.is_v(v, @flock.residents(), @ledger().refusals(@flock.residents())) {
-      result.left_behind.is_empty()
+  claim result.left_behind.is_empty() == @can_all_fly()
+
+  residents = @flock.residents()
+  refusals = @ledger().refusals(residents)
+  prove every follower in residents {
+    every ahead in residents {
+      refusals.has((follower, ahead)) == (grudges.ill_will(@court, @flock, follower, ahead) >= 2)
     }
   }
 
-  residents = @flock.residents()
-  v = formation.largest_v(residents, @ledger().refusals(residents))
+  v = formation.largest_v(residents, refusals)
+  prove every other: List<GooseId> {
+    if @can_fly(other) and every id in residents { other.has(id) } { v.size >= residents.size }
+  } by {
+    prove formation.is_v(other, residents, refusals)
+    pigeonhole(residents, id => id, other)
+  }
+
   Flight { v, left_behind: residents.filter(id => not v.has(id)) }
 }
 

@@ -110,16 +110,69 @@ pub data Entry { grudge: Grudge, against: GooseId, case: CaseId }
 // The grudges that still count. It's worked out from the court record, and never stored.
 pub data Ledger { entries: List<Entry> }
 
+// What one bird holds against another, read straight off the court record for the claims.
+pub spec fn ill_will(court: Court, flock: Flock, holder: GooseId, against: GooseId) -> Int {
+  court.cases.sum(case => ill_will_from(case, flock, holder, against))
+}
+
+spec fn ill_will_from(case: Case, flock: Flock, holder: GooseId, against: GooseId) -> Int {
+  verdict = case.verdicts.last() else return 0
+  if case.quarrel.party(verdict.decision.winner) != against { return 0 }
+  if not flock.lives_here(holder) or not flock.lives_here(against) { return 0 }
+  weight_of(verdict.grudges, holder)
+}
+
+spec fn weight_of(held: [Grudge], holder: GooseId) -> Int {
+  held.sum(grudge => if grudge.holder == holder { grudge.weight } else { 0 })
+}
+
+spec fn weight_in(entries: [Entry], holder: GooseId, against: GooseId) -> Int {
+  entries.sum(entry => {
+    if entry.grudge.holder == holder and entry.against == against { entry.grudge.weight } else { 0 }
+  })
+}
+
 // Geese don't forget. A grudge lasts until its case is reheard, or either bird retires.
 pub fn Ledger.new(court: Court, flock: Flock) -> Ledger uses nothing {
   claim every entry in result.entries { is_on_record(court, entry) }
   claim every id in 0..court.cases.size { counts_case(result.entries, court, flock, id) }
 
+  // No grudge outlasts either bird's time on the pond, and none counts twice.
+  claim every entry in result.entries {
+    flock.lives_here(entry.grudge.holder) and flock.lives_here(entry.against)
+  }
+
+  claim every holder: GooseId {
+    every ahead: GooseId {
+      weight_in(result.entries, holder, ahead) == ill_will(court, flock, holder, ahead)
+    }
+  }
+
   var entries = List<Entry>()
   for id, case in court.cases {
+    invariant every holder: GooseId {
+      every ahead: GooseId {
+        weight_in(entries, holder, ahead)
+          == court.cases[..id].sum(done => ill_will_from(done, flock, holder, ahead))
+      }
+    }
+
     verdict = case.verdicts.last() else continue
     against = case.winner(verdict)
+    spec earlier = entries
     for at, grudge in verdict.grudges {
+      invariant every holder: GooseId {
+        every ahead: GooseId {
+          weight_in(entries, holder, ahead)
+            == weight_in(earlier, holder, ahead)
+              + if ahead == against and flock.lives_here(holder) and flock.lives_here(ahead) {
+                weight_of(verdict.grudges[..at], holder)
+              } else {
+                0
+              }
+        }
+      }
+
       invariant every held in verdict.grudges[..at] {
         counts(entries, flock, Entry { grudge: held, against, case: id })
       }
@@ -162,30 +215,34 @@ pub fn Ledger.between(self, holder: GooseId, against: GooseId) -> List<Entry> {
 }
 
 pub fn Ledger.total(self, holder: GooseId, against: GooseId) -> Int {
+  claim result == weight_in(@entries, holder, against)
+
   @between(holder, against).sum(entry => entry.grudge.weight)
 }
 
 pub fn Ledger.will_follow(self, follower: GooseId, ahead: GooseId) -> Bool {
+  claim result == (weight_in(@entries, follower, ahead) < 2)
+
   @total(follower, ahead) < breaking_point
 }
 
 pub fn Ledger.refusals(self, birds: [GooseId]) -> Refusals {
   claim every follower in birds {
     every ahead in birds {
-      result.has((follower, ahead)) == not @will_follow(follower, ahead)
+      result.has((follower, ahead)) == (weight_in(@entries, follower, ahead) >= 2)
     }
   }
 
   var refusals: Refusals = Set()
   for at, follower in birds {
     for done, ahead in birds {
-      invariant every (a, b) in refusals { not @will_follow(a, b) }
+      invariant every (a, b) in refusals { weight_in(@entries, a, b) >= 2 }
       invariant every a in birds[..at] {
-        every b in birds { refusals.has((a, b)) or @will_follow(a, b) }
+        every b in birds { refusals.has((a, b)) or weight_in(@entries, a, b) < 2 }
       }
 
       invariant every b in birds[..done] {
-        refusals.has((follower, b)) or @will_follow(follower, b)
+        refusals.has((follower, b)) or weight_in(@entries, follower, b) < 2
       }
 
       if not @will_follow(follower, ahead) { refusals.add((follower, ahead)) }
