@@ -47,6 +47,10 @@ pub type Court { pub readonly book: Lawbook, pub readonly cases: List<Case> }
       or (case.verdicts.last() is some(verdict)
         and law.rests_on(@book, verdict.decision.reason, verdict.decision.grounds))
   }
+  // No bird holds two grudges over one verdict.
+  claim every case in @cases {
+    every verdict in case.verdicts { has_one_each(verdict.grudges) }
+  }
   // Every ruling was made by the player in some case, so `why` can always say where.
   claim every ruling in 0..@book.rulings.size { was_made_in(@cases, ruling) }
   // No quarrel or decision is ever rewritten, and a new verdict is the one that the laws then give.
@@ -240,7 +244,7 @@ pub spec fn changes_only_grudges(was: Court, now: Court, changed: CaseId) -> Boo
     }
 }
 
-spec fn differs_in_grudges(was: Case, now: Case) -> Bool {
+pub spec fn differs_in_grudges(was: Case, now: Case) -> Bool {
   latest = was.verdicts.size - 1
   identical(now.quarrel, was.quarrel)
     and now.is_waiting == was.is_waiting
@@ -255,6 +259,7 @@ spec fn differs_in_grudges(was: Case, now: Case) -> Bool {
 // Enters a grudge against the latest verdict in a case.
 pub fn Court.enter_grudge(edit self, id: CaseId, grudge: Grudge) {
   require id < @cases.size
+  proved require every held in @cases[id].latest_grudges() { held.holder != grudge.holder }
 
   claim changes_only_grudges(old self, self, id)
   claim @cases[id].latest_grudges() == (old @cases)[id].latest_grudges() + [grudge]

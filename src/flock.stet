@@ -145,6 +145,16 @@ pub spec fn Flock.are_unrelated(self, one: GooseId, other: GooseId) -> Bool {
   one < @geese.size and other < @geese.size and not @are_kin(one, other)
 }
 
+// Each bird of the earlier flock has kept its belief and its parents, and none has come out of
+// retirement.
+pub spec fn Flock.follows_from(self, earlier: Flock) -> Bool {
+  @geese.size >= earlier.geese.size and every id, goose in earlier.geese {
+    @geese[id].creed == goose.creed
+      and @parents.get(id) == earlier.parents.get(id)
+      and if goose.is_retired { @geese[id].is_retired }
+  }
+}
+
 pub spec fn Flock.has_no_married_kin(self) -> Bool {
   every id, goose in @geese {
     if goose.mate is some(mate) { @are_unrelated(id, mate) }

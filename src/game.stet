@@ -6,7 +6,8 @@ import ./court { CaseId, Court, Grudge, RulingId }
 import ./evidence { Reason, Side }
 import ./flock { Flock, GooseId }
 import ./formation
-import ./grudges { Ledger, Outcome }
+import ./grudges { Entry, Ledger, Outcome }
+import ./inheritance { Hatching }
 import ./law
 import ./quarrels { Thing }
 import ./seasons { Happening }
@@ -75,12 +76,36 @@ spec fn Game.bench_needs_player(self) -> Bool {
 fn quarrels_per_season(year: Int) -> Int { 4 + year / 2 }
 
 fn Game.begin_season(edit self) {
+  // A gosling begins with exactly what it inherits, and the news knows if it passed any over.
+  claim @news.last() is some(:season_began(_, happenings, passed_over))
+    and (identical(@court, old @court)
+      or any happening in happenings { happening is :goslings(_, _) })
+    and every happening in happenings {
+      if happening is :goslings(mother, gosling) {
+        hatching = Hatching { before: old @flock, after: @flock, mother, gosling }
+        gosling == (old @flock).geese.size
+          and hatching.is_recorded(old @court, @court)
+          and (passed_over != 0) == hatching.passes_some_over(old @court)
+      }
+    }
+
   // A mother may retire to make room for her gosling, so her grudges have to be read first.
   before = @ledger()
   happenings = seasons.begin(edit @flock, @date, edit @rng)
+  prove every case in @court.cases { case.quarrel.is_decent(@flock) }
   @agenda = List.filled(quarrels_per_season(@date.year), none)
   var passed_over = 0
-  for happening in happenings {
+  for at, happening in happenings {
+    invariant identical(@court, old @court)
+      or any done in happenings[..at] { done is :goslings(_, _) }
+    invariant every done in happenings[..at] {
+      if done is :goslings(mother, gosling) {
+        hatching = Hatching { before: old @flock, after: @flock, mother, gosling }
+        hatching.is_recorded(old @court, @court)
+          and (passed_over != 0) == hatching.passes_some_over(old @court)
+      }
+    }
+
     for prize in happening.prizes() { @agenda.push(prize) }
     if happening is :goslings(mother, staying) {
       passed_over = @hand_down_grudges(before, mother, staying)
@@ -92,8 +117,29 @@ fn Game.begin_season(edit self) {
 
 // Returns how many the gosling passes over, as it believes in the reason for their verdicts.
 fn Game.hand_down_grudges(edit self, before: Ledger, mother: GooseId, gosling: GooseId) -> Int {
+  proved require grudges.has_no_repeats(before.entries)
+  proved require every entry in before.entries { grudges.is_on_record(@court, entry) }
+  proved require every case in @court.cases {
+    every held in case.latest_grudges() { held.holder != gosling }
+  }
+
+  claim every earlier: Flock {
+    if grudges.is_ledger_of(before.entries, old @court, earlier) and earlier.lives_here(mother) {
+      hatching = Hatching { before: earlier, after: @flock, mother, gosling }
+      hatching.is_recorded(old @court, @court)
+        and (result != 0) == hatching.passes_some_over(old @court)
+    }
+  }
+
   var passed_over = 0
-  for entry in before.entries.filter(entry => entry.grudge.holder == mother) {
+  for at, entry in before.entries {
+    invariant has_handed_down(old @court, @court, @flock, before.entries[..at], mother, gosling)
+    invariant passed_over >= 0
+      and (passed_over != 0) == any done in before.entries[..at] {
+        done.grudge.holder == mother and is_against_creed(old @court, @flock, done, gosling)
+      }
+
+    if entry.grudge.holder != mother { continue }
     if @court.cases[entry.case].verdicts.last()?.decision.reason == @flock.geese[gosling].creed {
       passed_over += 1
     } else if not @flock.geese[entry.against].is_retired {
@@ -109,6 +155,35 @@ fn Game.hand_down_grudges(edit self, before: Ledger, mother: GooseId, gosling: G
   }
 
   passed_over
+}
+
+spec fn is_against_creed(court: Court, flock: Flock, entry: Entry, gosling: GooseId) -> Bool {
+  court.cases.get(entry.case)?.verdicts.last()?.decision.reason == flock.geese.get(gosling)?.creed
+}
+
+// The record once `hand_down_grudges` has been through these entries.
+spec fn has_handed_down(
+  was: Court,
+  now: Court,
+  flock: Flock,
+  entries: [Entry],
+  mother: GooseId,
+  gosling: GooseId,
+) -> Bool {
+  now.cases.size == was.cases.size and every id, case in was.cases {
+    court.differs_in_grudges(case, now.cases[id]) and every grudge: Grudge {
+      is_new = any entry in entries {
+        entry.case == id
+          and entry.grudge.holder == mother
+          and flock.lives_here(entry.against)
+          and not is_against_creed(was, flock, entry, gosling)
+          and grudge
+            == Grudge { ..entry.grudge, holder: gosling, role: :heir(mother), is_principled: false }
+      }
+
+      now.cases[id].latest_grudges().has(grudge) == (case.latest_grudges().has(grudge) or is_new)
+    }
+  }
 }
 
 // Runs until a case needs the player or the season has no more. A quarrel is drawn only when the

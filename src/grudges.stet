@@ -142,6 +142,7 @@ pub fn Ledger.new(court: Court, flock: Flock) -> Ledger uses nothing {
     flock.lives_here(entry.grudge.holder) and flock.lives_here(entry.against)
   }
 
+  claim has_no_repeats(result.entries)
   claim every holder: GooseId {
     every ahead: GooseId {
       weight_in(result.entries, holder, ahead) == ill_will(court, flock, holder, ahead)
@@ -156,6 +157,8 @@ pub fn Ledger.new(court: Court, flock: Flock) -> Ledger uses nothing {
           == court.cases[..id].sum(done => ill_will_from(done, flock, holder, ahead))
       }
     }
+
+    invariant has_no_repeats(entries) and every entry in entries { entry.case < id }
 
     verdict = case.verdicts.last() else continue
     against = case.winner(verdict)
@@ -177,6 +180,10 @@ pub fn Ledger.new(court: Court, flock: Flock) -> Ledger uses nothing {
         counts(entries, flock, Entry { grudge: held, against, case: id })
       }
 
+      invariant has_no_repeats(entries) and every entry in entries {
+        entry.case < id or (entry.case == id and verdict.grudges[..at].has(entry.grudge))
+      }
+
       has_lapsed = flock.geese[grudge.holder].is_retired or flock.geese[against].is_retired
       if not has_lapsed { entries.push(Entry { grudge, against, case: id }) }
     }
@@ -185,9 +192,26 @@ pub fn Ledger.new(court: Court, flock: Flock) -> Ledger uses nothing {
   Ledger { entries }
 }
 
+// The entries are the grudges of each case's latest verdict, between birds who live on the pond.
+pub spec fn is_ledger_of(entries: [Entry], court: Court, flock: Flock) -> Bool {
+  (every entry in entries {
+    is_on_record(court, entry) and flock.lives_here(entry.against)
+  }) and every id in 0..court.cases.size { counts_case(entries, court, flock, id) }
+}
+
+// A bird has at most one entry for each case.
+pub spec fn has_no_repeats(entries: [Entry]) -> Bool {
+  every later in 0..entries.size {
+    every at in 0..later {
+      entries[at].case != entries[later].case
+        or entries[at].grudge.holder != entries[later].grudge.holder
+    }
+  }
+}
+
 // The entry names a case whose latest verdict caused the grudge, and was won by the bird it's
 // against.
-spec fn is_on_record(court: Court, entry: Entry) -> Bool {
+pub spec fn is_on_record(court: Court, entry: Entry) -> Bool {
   entry.case < court.cases.size
     and court.cases[entry.case].verdicts.last() is some(verdict)
     and verdict.grudges.has(entry.grudge)

@@ -4,6 +4,7 @@ import io
 import ./court { Court }
 import ./game { Game }
 import ./page { Page }
+import ./seasons
 import ./session { Session }
 
 // A grudge comes only from carrying out a verdict, or from a mother. Those two say which grudges.
@@ -12,6 +13,9 @@ claim never uses Court.enter_grudge except [Game.enforce, Game.hand_down_grudges
 // A verdict is given only by the two functions that are proved to carry it out.
 claim never uses Court.apply_law except [Game.run_court]
 claim never uses Court.rule except [Game.rule]
+
+// No gosling can hatch without its inheritance.
+claim never uses seasons.begin except [Game.begin_season]
 
 // Settle quarrels on a pond where every ruling becomes a precedent.
 data Options {

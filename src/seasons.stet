@@ -36,6 +36,8 @@ pub fn Happening.prizes(self) -> List<Thing> {
 
 // A flood lasts a season, and everything else until spring.
 fn recover(edit flock: Flock, season: Season, edit rng: Rng) {
+  claim if (old flock).has_no_married_kin() { flock.has_no_married_kin() }
+
   for edit goose in flock.geese {
     goose.is_flooded = false
     if season is :spring {
@@ -48,6 +50,8 @@ fn recover(edit flock: Flock, season: Season, edit rng: Rng) {
 }
 
 fn lay_eggs(edit flock: Flock, edit rng: Rng, edit happenings: List<Happening>) {
+  claim if (old flock).has_no_married_kin() { flock.has_no_married_kin() }
+
   mothers = flock.residents().filter(id => {
     flock.geese[id].sex is :female and flock.geese[id].mate is not none
   })
@@ -69,6 +73,8 @@ fn welcome(
 
 // Eggs don't outlast the spring. In most summers one clutch hatches, and one gosling of it stays.
 fn hatch(edit flock: Flock, year: Int, edit rng: Rng, edit happenings: List<Happening>) {
+  claim if (old flock).has_no_married_kin() { flock.has_no_married_kin() }
+
   mothers = flock.residents().filter(id => flock.geese[id].eggs > 0)
   if rng.below(4) > 0 and rng.choice(mothers) is some(mother) {
     brood = flock.geese[mother].eggs
@@ -86,6 +92,8 @@ fn hatch(edit flock: Flock, year: Int, edit rng: Rng, edit happenings: List<Happ
 }
 
 fn try_luck(edit flock: Flock, date: Date, edit rng: Rng, edit happenings: List<Happening>) {
+  claim if (old flock).has_no_married_kin() { flock.has_no_married_kin() }
+
   lucks = luck_in(date.season)
   match lucks[rng.below(lucks.size)] {
     :flood => {
@@ -110,6 +118,20 @@ fn try_luck(edit flock: Flock, date: Date, edit rng: Rng, edit happenings: List<
 }
 
 pub fn begin(edit flock: Flock, date: Date, edit rng: Rng) -> List<Happening> {
+  claim flock.follows_from(old flock)
+  claim if (old flock).has_no_married_kin() { flock.has_no_married_kin() }
+
+  // At most one gosling stays. It's new to the pond, and its mother was living there.
+  claim every at, happening in result {
+    if happening is :goslings(mother, staying) {
+      (old flock).lives_here(mother)
+        and staying == (old flock).geese.size
+        and flock.lives_here(staying)
+        and (flock.parents.get(staying) is some(parents) and parents.has(mother))
+        and every earlier in result[..at] { earlier is not :goslings(_, _) }
+    }
+  }
+
   var happenings = List<Happening>()
   recover(edit flock, date.season, edit rng)
   if date.season is :spring { lay_eggs(edit flock, edit rng, edit happenings) }
