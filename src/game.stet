@@ -33,6 +33,14 @@ pub type Game {
   claim grudges.respects_creeds(@court, @flock)
   claim every case in @court.cases { case.quarrel.is_decent(@flock) }
   claim @flock.has_no_married_kin()
+  // The score counts every autumn that has passed. The game can end only with a flight.
+  claim @years_south == if @date.season is :winter { @date.year } else { @date.year - 1 }
+  claim if @is_over {
+    @date.season is :autumn and every case in @court.cases { not case.is_waiting }
+  }
+  claim every method except [next_season] {
+    @date == old @date and @years_south == old @years_south and @is_over == old @is_over
+  }
   // After any move, the case that's left for the player is one that the laws can't settle.
   claim every pub method except [take_news] { @bench_needs_player() }
   // A ruling falls only when the player overturns it.
@@ -76,6 +84,8 @@ spec fn Game.bench_needs_player(self) -> Bool {
 fn quarrels_per_season(year: Int) -> Int { 4 + year / 2 }
 
 fn Game.begin_season(edit self) {
+  claim (old @news).is_prefix_of(@news)
+
   // A gosling begins with exactly what it inherits, and the news knows if it passed any over.
   claim @news.last() is some(:season_began(_, happenings, passed_over))
     and (identical(@court, old @court)
@@ -189,6 +199,9 @@ spec fn has_handed_down(
 // Runs until a case needs the player or the season has no more. A quarrel is drawn only when the
 // one before it is settled, since a verdict changes the facts of the next.
 fn Game.run_court(edit self) {
+  proved require not @is_over
+
+  claim (old @news).is_prefix_of(@news)
   claim @bench_needs_player()
   claim @court.book == old @court.book
   claim court.works_through_queue(old @court, @court, [])
@@ -372,6 +385,18 @@ pub fn Game.flight(self) -> Flight {
 // Autumn ends with the flight south, and the game ends there unless everyone goes.
 pub fn Game.next_season(edit self) {
   require @case_at_bench() is none and not @is_over
+
+  spec is_autumn = (old @date).season is :autumn
+  claim @is_over == (is_autumn and not (old self).can_all_fly())
+  claim @years_south == old @years_south + if is_autumn and not @is_over { 1 } else { 0 }
+  claim @date == if @is_over { old @date } else { (old @date).next() }
+
+  // The V that's announced is one that could fly, and it leaves a bird behind only at the end.
+  claim if is_autumn {
+    @news.get((old @news).size) is some(:flight(flight))
+      and (old self).can_fly(flight.v)
+      and flight.left_behind.is_empty() != @is_over
+  }
 
   if @date.season is :autumn {
     flight = @flight()

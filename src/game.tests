@@ -139,6 +139,7 @@ fn Game.judge_by_whim(edit self, edit whim: Rng) {
 // Begins the next season, before any case is heard. There's no flight, so that a game can last for
 // generations.
 fn Game.turn_season(edit self) -> News {
+  if @date.season is :autumn { @years_south += 1 }
   @date = @date.next()
   @begin_season()
   @take_news().last() else panic("a season makes news")

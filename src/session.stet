@@ -48,6 +48,11 @@ pub fn Session.respond(edit self, line: Str) -> Page {
     (old @game).court.book.rulings.is_prefix_of(@game.court.book.rulings)
   }
 
+  // Only `fly` can end the game.
+  claim if @game.is_over and not (old @game).is_over {
+    commands.parse(line, (old @game).flock) == :fly
+  }
+
   var page = Page {}
   proposed = replace(edit @to_overturn, [])
   parsed = commands.parse(line, @game.flock)
