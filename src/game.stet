@@ -2,7 +2,7 @@
 // leaves news of what happened.
 import random { Rng }
 import ./calendar { Date }
-import ./court { CaseId, Court, Grudge, RulingId }
+import ./court { Case, CaseId, Court, Grudge, RulingId }
 import ./evidence { Reason, Side }
 import ./flock { Flock, GooseId }
 import ./formation
@@ -227,12 +227,39 @@ fn Game.run_court(edit self) {
   }
 }
 
+// Food is eaten once, by whoever wins the first hearing. A husband or a wife goes to a new winner,
+// unless one of the two has retired. No other verdict changes a bird's weight or its marriage.
+spec fn is_awarded(case: Case, was: Flock, now: Flock) -> Bool {
+  verdict = case.verdicts.last() else return false
+  winner = case.winner(verdict)
+  is_first = case.verdicts.size == 1
+  is_new_winner = is_first or case.winner(case.verdicts[case.verdicts.size - 2]) != winner
+  eaten = if case.quarrel.subject is :thing(thing) and is_first { thing.ounces } else { 0 }
+  now.geese.size == was.geese.size
+    and (every id, goose in was.geese {
+      now.geese[id].ounces == goose.ounces + if id == winner { eaten } else { 0 }
+    })
+    and if case.quarrel.subject is :spouse(prize)
+        and is_new_winner
+        and was.lives_here(winner)
+        and was.lives_here(prize) {
+          now.geese[winner].mate == prize and now.geese[prize].mate == winner
+        } else {
+          every id, goose in was.geese { now.geese[id].mate == goose.mate }
+        }
+}
+
 // Carries out the verdict that a case has just been given.
 fn Game.enforce(edit self, id: CaseId) {
   proved require id < @court.cases.size and @court.cases[id].latest_grudges().is_empty()
 
   claim court.changes_only_grudges(old @court, @court, id)
   claim grudges.is_duly_resented(@court.cases[id], old @flock)
+  claim is_awarded(@court.cases[id], old @flock, @flock)
+  claim @news.size == (old @news).size + 1
+    and @news.last() is some(:verdict(announced, hearing))
+    and announced == id
+    and hearing == @court.cases[id].verdicts.size - 1
 
   case = @court.cases[id]
   latest = case.verdicts.size - 1

@@ -64,6 +64,33 @@ test "a rehearing returns a husband, and replaces the grudges with worse ones" {
   expect game.ledger().total(0, 4) == 0 and game.ledger().total(4, 0) == 3
 }
 
+test "a rehearing gives no food back, and no second helping" {
+  plain = helpers.quarrel_of([:limp], [:guest])
+  var game = game_with(Quarrel { ..plain, subject: :thing(:sandwich) })
+  game.rule(Choice { winner: :claimant, reason: :limp })
+  weights = game.flock.geese.map(goose => goose.ounces)
+  game.overturn([0])
+  game.rule(game.choices(0)[each(0, 1)])
+  expect game.flock.geese.map(goose => goose.ounces) == weights
+}
+
+test "a rehearing marries nobody if it upholds the verdict, or a newlywed would be retired" {
+  plain = helpers.quarrel_of([:limp], [:guest])
+  var game = game_with(Quarrel { ..plain, claimant: 4, respondent: 0, subject: :spouse(3) })
+  game.rule(Choice { winner: :claimant, reason: :limp })
+  game.flock.marry(3, 6)  // The husband has since moved on.
+  mates = game.flock.geese.map(goose => goose.mate)
+  game.overturn([0])
+
+  var upheld = copy game
+  upheld.rule(Choice { winner: :claimant, reason: :limp })
+  expect upheld.flock.geese.map(goose => goose.mate) == mates
+
+  game.flock.geese[each(0, 3)].is_retired = true
+  game.rule(Choice { winner: :respondent, reason: :guest })
+  expect game.flock.geese.map(goose => goose.mate) == mates
+}
+
 test "several rulings fall together, and their cases are reheard in order before a newer one" {
   var game = game_with(helpers.quarrel_of([:older], [:limp]))
   game.rule(Choice { winner: :claimant, reason: :older })
