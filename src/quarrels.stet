@@ -63,6 +63,38 @@ pub spec fn Quarrel.is_decent(self, flock: Flock) -> Bool {
   }
 }
 
+// Says whether a reason is true of one bird against another, or none if that's left to chance.
+spec fn is_true_of(reason: Reason, one: Goose, other: Goose) -> Bool? {
+  match reason {
+    :older => one.hatch_year < other.hatch_year
+    :heavier => one.ounces / 16 > other.ounces / 16
+    :louder => one.decibels > other.decibels
+    :eggs => one.eggs > other.eggs
+    :goslings => one.goslings > other.goslings
+    :limp => one.has_limp and not other.has_limp
+    :flooded => one.is_flooded and not other.is_flooded
+    :guest => one.is_guest and not other.is_guest
+    :turn => one.lost_last_time and not other.lost_last_time
+    :first | :sitting | :bitten | :please | :witness | :upset => none
+  }
+}
+
+// Whatever chance brings, each fact about the birds themselves favors the bird that it's true of.
+spec fn describes(facts: Facts, claimant: Goose, respondent: Goose) -> Bool {
+  every reason: Reason {
+    if is_true_of(reason, claimant, respondent) is some(is_true) {
+      facts.favors(reason, :claimant) == is_true
+        and is_true_of(reason, respondent, claimant) == facts.favors(reason, :respondent)
+    }
+  }
+}
+
+spec fn Quarrel.is_truthful(self, flock: Flock) -> Bool {
+  flock.geese.get(@claimant) is some(claimant)
+    and flock.geese.get(@respondent) is some(respondent)
+    and describes(@facts, claimant, respondent)
+}
+
 const circumstances: List<Reason> = [:first, :sitting, :bitten, :please, :witness, :upset]
 
 // The bird with the higher measure has the reason on its side.
@@ -82,8 +114,17 @@ fn measure(goose: Goose, reason: Reason) -> Int {
 }
 
 fn compare(claimant: Goose, respondent: Goose) -> Facts {
+  claim describes(result, claimant, respondent)
+
   var facts = Facts {}
-  for reason in Reason.all {
+  for at, reason in Reason.all {
+    invariant every other: Reason {
+      facts.favors(other, :claimant)
+          == (Reason.all[..at].has(other) and measure(claimant, other) > measure(respondent, other))
+        and facts.favors(other, :respondent)
+          == (Reason.all[..at].has(other) and measure(claimant, other) < measure(respondent, other))
+    }
+
     lead = measure(claimant, reason) - measure(respondent, reason)
     if lead > 0 {
       facts.by_reason[reason] = Fact { side: :claimant, margin: lead }
@@ -99,6 +140,8 @@ fn compare(claimant: Goose, respondent: Goose) -> Facts {
 
 // Each bird gets one circumstance of its own, so that there's something to be said for either.
 fn gather_facts(claimant: Goose, respondent: Goose, edit rng: Rng) -> Facts {
+  claim describes(result, claimant, respondent)
+
   var facts = compare(claimant, respondent)
   drawn = rng.sample(circumstances, 2)
   for at, side in Side.all {
@@ -110,6 +153,8 @@ fn gather_facts(claimant: Goose, respondent: Goose, edit rng: Rng) -> Facts {
 
 // Every game begins with Maud v. Pickle.
 pub fn opening(flock: Flock) -> Quarrel {
+  claim result.is_truthful(flock)
+
   var facts = compare(flock.geese[0], flock.geese[1])
   facts.by_reason[:first] = Fact { side: :respondent, margin: 2 }
   Quarrel { claimant: 0, respondent: 1, subject: :thing(:rock), facts, date: Date {} }
@@ -128,6 +173,8 @@ fn stage(
 }
 
 pub fn draw_over(thing: Thing, flock: Flock, date: Date, edit rng: Rng) -> Quarrel {
+  claim result.is_truthful(flock) and result.subject == :thing(thing)
+
   pair = rng.sample(flock.residents(), 2)
   stage(flock, pair[0], pair[1], :thing(thing), date, edit rng)
 }
@@ -154,6 +201,7 @@ fn draw_courtship(flock: Flock, date: Date, edit rng: Rng) -> Quarrel? {
 
 pub fn draw(flock: Flock, date: Date, edit rng: Rng) -> Quarrel {
   claim if flock.has_no_married_kin() { result.is_decent(flock) }
+  claim result.is_truthful(flock)
 
   courtship_odds = if date.season is :spring { 4 } else { 12 }
   if rng.below(courtship_odds) == 0 and draw_courtship(flock, date, edit rng) is some(quarrel) {
