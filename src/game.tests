@@ -151,18 +151,6 @@ test "a gosling takes on its mother's grudges, which still name the case" {
   expect entry.grudge.weight == game.ledger().total(0, 1)
 }
 
-// Rules by chance until the season ends, and then sometimes overturns a ruling and does so again.
-fn Game.judge_by_whim(edit self, edit whim: Rng) {
-  loop {
-    while @case_at_bench() is some(id) {
-      @rule(whim.choice(@choices(id)) else panic("there's always a choice"))
-    }
-
-    if whim.below(6) > 0 { return }
-    @overturn(whim.sample(@court.book.standing(), 1))
-  }
-}
-
 // Begins the next season, before any case is heard. There's no flight, so that a game can last for
 // generations.
 fn Game.turn_season(edit self) -> News {
@@ -190,7 +178,7 @@ test "every gosling begins with what its mother held, whoever retires, and the n
   set_time_limit(120s)
   var game = Game(seed), whim = random.new(seed)
   while game.date.year <= 8 {
-    game.judge_by_whim(edit whim)
+    helpers.judge_by_whim(edit game, edit whim)
     before = game.ledger().entries
     :season_began(date, happenings, passed_over) = game.turn_season() else panic("no season began")
     for happening in happenings {
@@ -233,7 +221,7 @@ test "over the generations no bird courts or marries its kin, and no quarrel is 
 ) {
   set_time_limit(120s)
   var game = Game(seed), whim = random.new(seed), births = List<(GooseId, GooseId)>()
-  game.judge_by_whim(edit whim)
+  helpers.judge_by_whim(edit game, edit whim)
   while game.date.year <= 10 {
     mates = game.flock.geese.map(goose => goose.mate)
     filed = game.court.cases.size
@@ -245,7 +233,7 @@ test "over the generations no bird courts or marries its kin, and no quarrel is 
     }
 
     game.run_court()
-    game.judge_by_whim(edit whim)
+    helpers.judge_by_whim(edit game, edit whim)
     extras = happenings.sum(happening => happening.prizes().size)
     expect game.court.cases.size - filed == 4 + date.year / 2 + extras
     for case in game.court.cases[filed..] {

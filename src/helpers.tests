@@ -1,3 +1,4 @@
+import random { Rng }
 import ./calendar { Date }
 import ./court { Court }
 import ./evidence { Fact, Facts, Reason }
@@ -28,6 +29,40 @@ pub fn quarrel_of(for_claimant: [Reason], for_respondent: [Reason]) -> Quarrel {
 // Takes the first choice at every case, until the season ends.
 pub fn rule_through_season(edit game: Game) {
   while game.case_at_bench() is some(id) { game.rule(game.choices(id)[0]) }
+}
+
+// Rules by chance until the season ends, and then sometimes overturns a ruling and does so again.
+pub fn judge_by_whim(edit game: Game, edit whim: Rng) {
+  loop {
+    while game.case_at_bench() is some(id) {
+      game.rule(whim.choice(game.choices(id)) else panic("there's always a choice"))
+    }
+
+    if whim.below(6) > 0 { return }
+    game.overturn(whim.sample(game.court.book.standing(), 1))
+  }
+}
+
+// Plays for two years, or until the game is lost, with at least one round of rehearings.
+pub fn eventful_game(seed: Int) -> Game {
+  var game = Game(seed), whim = random.new(seed)
+  judge_by_whim(edit game, edit whim)
+  for season in 0..8 {
+    game.next_season()
+    if game.is_over { break }
+    if season == 0 { game.overturn(game.court.book.standing().first_items(1)) }
+    judge_by_whim(edit game, edit whim)
+  }
+
+  game
+}
+
+// Words a list of cases or rulings as the player should see it, without the game's own helpers.
+pub fn spelled(noun: Str, ids: [Size]) -> Text {
+  var numbers = ids.sorted().map(id => "{id + 1}")
+  numbers.dedup()
+  last = numbers.pop() else panic("there's nothing to list")
+  if numbers.is_empty() { "{noun} {last}" } else { "{noun}s {numbers.join(", ")} and {last}" }
 }
 
 // Four laws each outrank the one before, and the last case has all four in it.

@@ -1,5 +1,5 @@
 import ./game { Choice }
-import ./helpers { prose }
+import ./helpers { prose, spelled }
 
 const first_ruling = "Ruling 1: the older bird prevails. You made it in the spring of year 1, finding for Maud in case 1 (Maud v. Pickle, over the sunny rock)."
 
@@ -70,5 +70,129 @@ test "each refusal by or of a bird who was left behind is traced" (seed: u8) {
       expect ledger.will_follow(entry.grudge.holder, entry.against)
         or names_origins(page, verdict_behind(game, entry).decision.grounds)
     }
+
+    for other in game.flock.residents() {
+      for (follower, ahead) in [(id, other), (other, id)] {
+        feud = "{game.flock.name(follower)} won't follow {game.flock.name(ahead)}:"
+        if ledger.will_follow(follower, ahead) {
+          expect not prose(page).contains(feud)
+          continue
+        }
+
+        cases = ledger.between(follower, ahead).map(entry => entry.case)
+        grounds = cases.flat_map(case => latest_grounds(game, case))
+        expect prose(page)
+          .contains("{feud} {spelled("case", cases)}, under {spelled("ruling", grounds)}.")
+      }
+    }
+  }
+}
+
+fn latest_grounds(game: Game, id: CaseId) -> List<RulingId> {
+  verdicts = game.court.cases[id].verdicts
+  verdicts[verdicts.size - 1].decision.grounds
+}
+
+fn said(explain: fn(edit Page)) -> Text {
+  var page = Page {}
+  explain(edit page)
+  prose(page)
+}
+
+test "why tells each hearing of a case: who found for whom, under what, and who minded" (
+  seed: u16,
+) {
+  set_time_limit(120s)
+  game = helpers.eventful_game(seed)
+  for id, case in game.court.cases {
+    text = said((edit page) => explain_case(edit page, game, id))
+    hearings = text.split_text("At a rehearing in")
+    expect hearings.size == case.verdicts.size
+    for at, verdict in case.verdicts {
+      judge = if verdict.new_ruling is none { "the geese" } else { "you" }
+      winner = game.flock.name(case.winner(verdict))
+      expect hearings[at].contains(
+        "the {verdict.date.text()}, {judge} found for {winner} under {spelled("ruling", verdict.decision.grounds)}:"
+      )
+
+      expect hearings[at].contains("Nobody minded.") == verdict.grudges.is_empty()
+      expect hearings[at].contains("since wiped out")
+        == (at < case.verdicts.size - 1 and not verdict.grudges.is_empty())
+
+      loser = game.flock.name(case.loser(verdict))
+      for grudge in verdict.grudges {
+        how: Text = match grudge.role {
+          :loser => "lost"
+          :mate => "was married to {loser}, who lost"
+          :onlooker => "saw {loser} lose"
+          :heir(mother) => "heard from {game.flock.name(mother)} how {loser} lost"
+        }
+
+        expect hearings[at].contains(" {grudge.weight} {game.flock.name(grudge.holder)} {how} ")
+      }
+    }
+
+    for ruling in 0..game.court.book.rulings.size {
+      expect text.contains("Ruling {ruling + 1}: the") == case.was_lost_by(ruling)
+    }
+  }
+}
+
+test "why says where each ruling was made, and whether it still stands" (seed: u16) {
+  game = helpers.eventful_game(seed)
+  for id, case in game.court.cases {
+    for verdict in case.verdicts {
+      made = verdict.new_ruling else continue
+      ruling = game.court.book.rulings[made]
+      text = said((edit page) => explain_ruling(edit page, game, made))
+      expect text.starts_with("Ruling {made + 1}: {ruling.reason.law}")
+      expect Reason.all.all(low => text.contains("'{low.name}'") == ruling.outranks.has(low))
+      expect text.contains(
+        "in the {verdict.date.text()}, finding for {game.flock.name(case.winner(verdict))} in case {id + 1} ("
+      )
+
+      expect text.contains("since overturned") != ruling.is_standing
+      for reason in [ruling.reason] + ruling.outranks {
+        about = said((edit page) => explain_reason(edit page, game, reason))
+        expect about.contains("Ruling {made + 1}: the") == ruling.is_standing
+      }
+    }
+  }
+}
+
+test "why lists both sides of a feud, with each grudge's weight, case and rulings" (seed: u16) {
+  set_time_limit(120s)
+  game = helpers.eventful_game(seed)
+  ledger = game.ledger()
+  for one in game.flock.residents() {
+    for other in game.flock.residents().filter(id => id < one) {
+      text = said((edit page) => explain_pair(edit page, game, one, other))
+      entries = ledger.between(one, other) + ledger.between(other, one)
+      expect text.count(", under ruling") == entries.size
+      for entry in entries {
+        grounds = latest_grounds(game, entry.case)
+        expect text.contains(
+          " {entry.grudge.weight} Case {entry.case + 1}, under {spelled("ruling", grounds)}:"
+        )
+
+        expect grounds.all(id => text.contains("Ruling {id + 1}: the"))
+      }
+    }
+  }
+}
+
+test "why lists the cases that a bird has won and lost, as they stand today" (seed: u16) {
+  game = helpers.eventful_game(seed)
+  for bird in 0..game.flock.geese.size {
+    var won = List<Text>(), lost = List<Text>()
+    for id, case in game.court.cases {
+      verdict = case.verdicts[case.verdicts.size - 1]
+      if case.winner(verdict) == bird { won.push("{id + 1}") }
+      if case.loser(verdict) == bird { lost.push("{id + 1}") }
+    }
+
+    text = said((edit page) => explain_goose(edit page, game, bird))
+    expect text.contains("Cases won: {listed(won)}") != won.is_empty()
+    expect text.contains("Cases lost: {listed(lost)}") != lost.is_empty()
   }
 }
