@@ -1,3 +1,5 @@
+import random
+
 test "a case lists each choice under its number" {
   game = Game(1)
   var page = Page {}
@@ -19,4 +21,35 @@ test "the grudges that a choice is shown with are those that it causes" (seed: u
   })
 
   expect shown == if caused.is_empty() { "nobody would mind" } else { caused.join(", ") }
+}
+
+test "a choice's warning comes true late in a game too, and at a rehearing" (seed: u16) {
+  set_time_limit(120s)
+  var game = Game(seed), whim = random.new(seed)
+  for season in 0..6 {
+    if season > 0 { game.overturn(whim.sample(game.court.book.standing(), 1)) }
+    while game.case_at_bench() is some(id) {
+      choice = whim.choice(game.choices(id)) else panic("there's always a choice")
+      winner = game.court.cases[id].quarrel.party(choice.winner)
+      shown = ill_will(game, id, choice)
+      others = game.ledger().entries.filter(entry => entry.case != id and entry.against == winner)
+      game.rule(choice)
+      verdict = game.court.cases[id].verdicts.last() else panic("it has been heard")
+      caused = verdict.grudges.map(grudge => {
+        before = others.sum(entry => if entry.grudge.holder == grudge.holder {
+          entry.grudge.weight
+        } else {
+          0
+        })
+
+        mark = if before < 2 and before + grudge.weight >= 2 { "!" } else { "" }
+        "{game.flock.name(grudge.holder)} +{grudge.weight}{mark}"
+      })
+
+      expect shown == if caused.is_empty() { "nobody would mind" } else { caused.join(", ") }
+    }
+
+    game.next_season()
+    if game.is_over { break }
+  }
 }

@@ -203,11 +203,14 @@ pub fn Court.overturn(edit self, ruling: RulingId) {
   }
 }
 
-// The case was waiting already, or a goose has lost it by one of the fallen rulings.
-spec fn is_due(case: Case, fallen: [RulingId]) -> Bool {
-  case.is_waiting or any verdict in case.verdicts {
-    any ruling in fallen { verdict.decision.grounds.has(ruling) }
+pub spec fn is_lost_by_any(case: Case, rulings: [RulingId]) -> Bool {
+  any verdict in case.verdicts {
+    any ruling in rulings { verdict.decision.grounds.has(ruling) }
   }
+}
+
+spec fn is_due(case: Case, fallen: [RulingId]) -> Bool {
+  case.is_waiting or is_lost_by_any(case, fallen)
 }
 
 pub spec fn is_reopened_fairly(was: Case, now: Case, fallen: [RulingId]) -> Bool {

@@ -16,3 +16,20 @@ test "the tables have a row for each bird, and mark a refusal" {
   marks = matrix.lines.sum(line => line.words().list().count(word => word.ends_with("!")))
   expect marks == game.ledger().refusals(game.flock.residents()).size
 }
+
+test "each cell of the table is what the bird on the left holds against the one above" (seed: u16) {
+  game = helpers.eventful_game(seed)
+  var page = Page {}
+  show_grudges(edit page, game)
+  ledger = game.ledger()
+  for row, holder in game.flock.residents() {
+    cells = game.flock.residents().map(against => match ledger.total(holder, against) {
+      0 => "."
+      1 => "1"
+      total => "{total}!"
+    })
+
+    expect page.lines[row + 1].words().map(word => "{word}")
+      == ["{game.flock.name(holder)}"] + cells
+  }
+}

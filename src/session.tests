@@ -16,8 +16,88 @@ test "a ruling that doesn't fit the case is refused, and changes nothing" {
   }
 
   expect session.reply("goslings").starts_with("That reason favors neither party.")
+  expect session.reply("pickle older").starts_with("That reason favors Maud.")
   expect session.reply("next").starts_with("The parties are still waiting.")
   expect session.game.court.book.rulings.is_empty() and session.game.case_at_bench() == 0
+}
+
+// Plays until there's a case at the bench in which a reason is barred.
+fn session_with_a_bar() -> Session {
+  var session = Session(1)
+  loop {
+    if session.game.case_at_bench() is some(id) {
+      if session.game.choices(id).size < session.game.court.cases[id].quarrel.facts.by_reason.size {
+        return session
+      }
+
+      _ = session.respond("1")
+    } else {
+      session.game.next_season()
+    }
+  }
+}
+
+test "each number gives the reason that's shown beside it, and a barred reason is refused" {
+  var session = session_with_a_bar()
+  id = session.game.case_at_bench() else panic("there's a case")
+  shown = session.respond("look").lines.map(line => line.words().map(word => "{word}"))
+  book = copy session.game.court.book
+  for reason, fact in session.game.court.cases[id].quarrel.facts.by_reason {
+    row = shown.first_where(words => words.get(1) == reason.name) else panic("it isn't shown")
+    var in_words = copy session, by_number = copy session
+    reply = in_words.reply(reason.name)
+    if row[0] == "-" {
+      expect reply.starts_with("That reason is barred here") and in_words.game.court.book == book
+    } else {
+      expect by_number.reply(row[0]) == reply
+      decision = by_number.game.court.cases[id].verdicts.last()?.decision
+      expect decision?.reason == reason and decision?.winner == fact.side
+    }
+  }
+}
+
+test "overturn strikes out every ruling that it names, by number or by reason, and no other" {
+  (played, _) = play(1403, "1 1 1")
+  expect played.game.court.book.rulings.map(ruling => ruling.reason) == [:older, :turn, :turn]
+
+  outcomes: List<(Text, List<RulingId>)> = [
+    ("overturn 2", [0, 2]),
+    ("overturn 3 1", [1]),
+    ("overturn 3 3", [0, 1]),
+    ("overturn turn", [0]),
+    ("overturn 1 4", [0, 1, 2]),
+    ("overturn 0", [0, 1, 2]),
+    ("overturn", [0, 1, 2]),
+  ]
+
+  for (line, left) in outcomes {
+    var session = copy played
+    _ = session.respond(line)
+    _ = session.respond("yes")
+    expect session.game.court.book.standing() == left
+  }
+}
+
+test "the flock flies only in autumn, and the player is told the score" {
+  var (session, _) = play(1403, "1 1 1")
+  expect session.reply("fly").starts_with("The flock flies at the end of autumn.")
+
+  var flights = 0
+  while not session.game.is_over {
+    helpers.rule_through_season(edit session.game)
+    is_whole = session.game.flight().left_behind.is_empty()
+    expect session.reply("look").contains("everyone could go") == is_whole
+
+    is_autumn = session.game.date.season is :autumn
+    reply = session.reply(if is_autumn { "fly" } else { "next" })
+    if is_autumn and is_whole { flights += 1 }
+    expect reply.contains("You have got everyone south for {flights} year")
+      == (is_autumn and is_whole)
+    expect reply.contains("THE END. You got everyone south for {flights} year")
+      == (is_autumn and not is_whole)
+  }
+
+  expect flights > 0
 }
 
 // Rules by the first choice, until the autumn on which a bird would be left behind.

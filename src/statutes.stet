@@ -5,6 +5,12 @@ import ./page { Page }
 import ./record
 
 pub fn cases_lost_by(game: Game, rulings: [RulingId]) -> List<CaseId> {
+  // The queue that the player is shown has just the cases that overturning would reopen.
+  claim every id: CaseId {
+    result.has(id)
+      == (game.court.cases.get(id) is some(case) and court.is_lost_by_any(case, rulings))
+  }
+
   var cases = List<CaseId>()
   for id, case in game.court.cases {
     if rulings.any(ruling => case.was_lost_by(ruling)) { cases.push(id) }

@@ -38,3 +38,39 @@ test "the player is told if a reason would outlive the ruling" {
   expect helpers.prose(one).contains("'older' would still be law, by ruling {both[1] + 1}.")
   expect not helpers.prose(all).contains("still be law")
 }
+
+test "the queue names each goose who ever lost by the rulings, retired or not" (seed: u16) {
+  game = helpers.eventful_game(seed)
+  for rulings in game.court.book.standing().chunks(2) {
+    var page = Page {}, cases = Set<CaseId>()
+    show_queue(edit page, game, rulings)
+    for bird, goose in game.flock.geese {
+      var lost = List<CaseId>()
+      for id, case in game.court.cases {
+        for verdict in case.verdicts.filter(verdict => case.loser(verdict) == bird) {
+          if rulings.any(ruling => verdict.decision.grounds.has(ruling)) { lost.push(id) }
+        }
+      }
+
+      cases.extend(lost)
+      if lost.is_empty() {
+        expect not helpers.prose(page).contains("{goose.name} (")
+      } else {
+        expect helpers.prose(page).contains("{goose.name} ({helpers.spelled("case", lost)})")
+      }
+    }
+
+    expect helpers.prose(page).contains("for {cases.size} rehearing")
+  }
+}
+
+test "each law is listed with the cases and the grudges that rest on it" {
+  var game = Game(1403), page = Page {}
+  helpers.rule_through_season(edit game)
+  show_laws(edit page, game)
+  expect page.lines[1..] == [
+    "   2  the bird who lost last time prevails (2 cases, grudges 7)",
+    "   3  the bird who lost last time prevails, even against 'older' (1 case,",
+    "      grudges 5)",
+  ]
+}
