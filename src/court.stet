@@ -53,7 +53,7 @@ pub type Court { pub readonly book: Lawbook, pub readonly cases: List<Case> }
   }
   // Every ruling was made by the player in some case, so `why` can always say where.
   claim every ruling in 0..@book.rulings.size { was_made_in(@cases, ruling) }
-  // No quarrel or decision is ever rewritten, and a new verdict is the one that the laws then give.
+  // Nothing on the record is ever rewritten, and a new verdict is the one that the laws then give.
   claim every method { only_adds_judgments(old self, self) }
   // Only the oldest waiting case is ever heard, so a reopened one comes before any newer case.
   claim every method {
@@ -74,6 +74,10 @@ spec fn was_made_in(cases: [Case], ruling: Int) -> Bool {
   }
 }
 
+spec fn is_kept(was: Verdict, now: Verdict) -> Bool {
+  now == Verdict { ..was, grudges: now.grudges } and was.grudges.is_prefix_of(now.grudges)
+}
+
 spec fn only_adds_judgments(was: Court, now: Court) -> Bool {
   now.cases.size >= was.cases.size and every id, case in now.cases {
     if id < was.cases.size {
@@ -81,7 +85,7 @@ spec fn only_adds_judgments(was: Court, now: Court) -> Bool {
         and case.verdicts.size >= was.cases[id].verdicts.size
         and every at, verdict in case.verdicts {
           if at < was.cases[id].verdicts.size {
-            verdict.decision == was.cases[id].verdicts[at].decision
+            is_kept(was.cases[id].verdicts[at], verdict)
           } else {
             law.is_judgment(now.book, case.quarrel.facts, verdict.decision)
           }

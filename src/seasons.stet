@@ -121,6 +121,11 @@ pub fn begin(edit flock: Flock, date: Date, edit rng: Rng) -> List<Happening> {
   claim flock.follows_from(old flock)
   claim if (old flock).has_no_married_kin() { flock.has_no_married_kin() }
 
+  // No bird arrives unannounced.
+  claim flock.geese.size
+    == (old flock).geese.size
+      + result.count(happening => happening is :goslings(_, _) | :stranger(_))
+
   // At most one gosling stays. It's new to the pond, and its mother was living there.
   claim every at, happening in result {
     if happening is :goslings(mother, staying) {
