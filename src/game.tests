@@ -18,6 +18,10 @@ test "the first case comes to the player, and the geese soon decide some themsel
 
 // Puts a staged quarrel in place of the first season's.
 fn game_with(quarrel: Quarrel) -> Game {
+  // The birds have to be among the seven founders, or the result would break Game's claims.
+  require quarrel.claimant < 7 and quarrel.respondent < 7
+  require quarrel.subject is not :spouse(prize) or prize < 7
+
   var game = Game(1)
   game.court = Court()
   game.agenda = []
