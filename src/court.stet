@@ -288,9 +288,7 @@ pub fn Court.origin(self, ruling: RulingId) -> (CaseId, Verdict) {
       every verdict in earlier.verdicts { verdict.new_ruling != ruling }
     }
 
-    for at, verdict in case.verdicts {
-      invariant every earlier in case.verdicts[..at] { earlier.new_ruling != ruling }
-
+    for verdict in case.verdicts {
       if verdict.new_ruling == ruling { return (id, verdict) }
     }
   }

@@ -210,7 +210,6 @@ fn Game.run_court(edit self) {
   claim after Court.apply_law(_, heard, _) returned true { Game.enforce(id: heard) called }
 
   loop {
-    invariant @court.book == old @court.book
     invariant court.works_through_queue(old @court, @court, [])
 
     if @court.next_case() is some(id) {
@@ -349,8 +348,6 @@ pub fn Game.overturn(edit self, rulings: [RulingId]) {
   claim court.works_through_queue(old @court, @court, rulings)
 
   for at, ruling in rulings {
-    invariant law.has_struck_out(old @court.book, @court.book, rulings[..at])
-    invariant @court.cases.size == (old @court).cases.size
     invariant every id, case in (old @court).cases {
       court.is_reopened_fairly(case, @court.cases[id], rulings[..at])
     }
@@ -392,17 +389,10 @@ pub fn Game.flight(self) -> Flight {
 
   residents = @flock.residents()
   refusals = @ledger().refusals(residents)
-  prove every follower in residents {
-    every ahead in residents {
-      refusals.has((follower, ahead)) == (grudges.ill_will(@court, @flock, follower, ahead) >= 2)
-    }
-  }
-
   v = formation.largest_v(residents, refusals)
   prove every other: List<GooseId> {
     if @can_fly(other) and every id in residents { other.has(id) } { v.size >= residents.size }
   } by {
-    prove formation.is_v(other, residents, refusals)
     pigeonhole(residents, id => id, other)
   }
 

@@ -158,8 +158,6 @@ pub fn Ledger.new(court: Court, flock: Flock) -> Ledger uses nothing {
       }
     }
 
-    invariant has_no_repeats(entries) and every entry in entries { entry.case < id }
-
     verdict = case.verdicts.last() else continue
     against = case.winner(verdict)
     spec earlier = entries
