@@ -36,6 +36,7 @@ pub fn Happening.prizes(self) -> List<Thing> {
 
 // A flood lasts a season, and everything else until spring.
 fn recover(edit flock: Flock, season: Season, edit rng: Rng) {
+  claim flock.follows_from(old flock)
   claim if (old flock).has_no_married_kin() { flock.has_no_married_kin() }
 
   for edit goose in flock.geese {
@@ -50,6 +51,7 @@ fn recover(edit flock: Flock, season: Season, edit rng: Rng) {
 }
 
 fn lay_eggs(edit flock: Flock, edit rng: Rng, edit happenings: List<Happening>) {
+  claim flock.follows_from(old flock)
   claim if (old flock).has_no_married_kin() { flock.has_no_married_kin() }
 
   mothers = flock.residents().filter(id => {
@@ -66,6 +68,13 @@ fn welcome(
   edit rng: Rng,
   edit happenings: List<Happening>,
 ) -> GooseId {
+  claim flock.follows_from(old flock)
+  claim if (old flock).has_no_married_kin() {
+    flock.has_no_married_kin() and every id, goose in flock.geese {
+      if goose.mate is some(mate) { id != result and mate != result }
+    }
+  }
+
   if flock.make_room() is some(eldest) { happenings.push(:retirement(eldest)) }
   sex: Sex = if rng.below(2) == 0 { :female } else { :male }
   flock.add(sex, hatch_year, edit rng)
@@ -73,6 +82,7 @@ fn welcome(
 
 // Eggs don't outlast the spring. In most summers one clutch hatches, and one gosling of it stays.
 fn hatch(edit flock: Flock, year: Int, edit rng: Rng, edit happenings: List<Happening>) {
+  claim flock.follows_from(old flock)
   claim if (old flock).has_no_married_kin() { flock.has_no_married_kin() }
 
   mothers = flock.residents().filter(id => flock.geese[id].eggs > 0)
@@ -92,6 +102,7 @@ fn hatch(edit flock: Flock, year: Int, edit rng: Rng, edit happenings: List<Happ
 }
 
 fn try_luck(edit flock: Flock, date: Date, edit rng: Rng, edit happenings: List<Happening>) {
+  claim flock.follows_from(old flock)
   claim if (old flock).has_no_married_kin() { flock.has_no_married_kin() }
 
   lucks = luck_in(date.season)
