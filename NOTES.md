@@ -1,7 +1,10 @@
 # Notes
 
 ## Open questions about the spec
-None.
+- Circles can leave two standing rulings that put the same reason above the same law: the first, and
+  one that restored it after a ruling the other way. Does a goose lose by both, or only by the later?
+  I took "each ruling that ranked that reason above the loser's laws" to mean both, so overturning
+  either reopens her case.
 
 ## Rules that must always hold
 1. The same facts under the same laws always give the same verdict. Chance changes only the
@@ -40,7 +43,7 @@ None.
   replaces the case's grudges, and its loser resents it by 1 more. A husband or a wife changes hands if
   the verdict is reversed and neither newlywed has retired. Food isn't given back.
 - A grudge, inherited or not, lasts until its case is reheard or either bird retires. A mother keeps
-  the grudges that she hands down.
+  the grudges that she hands down. Nobody resents a retired bird who wins a rehearing.
 - The news says that a gosling was taught all its mother's grudges unless it passed one over for its
   belief. One that only lapses, with a bird who retires as it hatches, doesn't count as passed over.
 - No case is brought over a husband or a wife who is the parent, child, brother or sister of either

@@ -40,32 +40,74 @@ reason that it believes in. Your score is the number of autumns on which the V t
 
 ## What's proved
 
+These hold for every pond and every sequence of moves. They're about the game's record, and stop short
+of the words on the screen. They don't say that the program never crashes, or that a move always ends.
+
+**Verdicts**
 - The geese decide a case exactly when one of your laws favors a bird and outranks every law that
   favors the other, and that bird wins. Only the other cases come to you.
-- Under the same laws, two cases whose facts point the same way have the same winner, whichever bird
-  brings them. The code that decides is given nothing but the laws and the facts.
-- Your ruling settles its own case, for the bird and the reason that you chose. However you've ruled
-  before, a case with any fact in it leaves you a reason that you may give.
-- Every verdict on the record cites at least one of your rulings, for a reason that favors its winner.
-- Every grudge that counts belongs to the latest verdict in some case, and is against its winner. Each
-  grudge of such a verdict counts, unless one of the two birds has retired.
-- No goose ever holds a grudge from a verdict given for the reason that it believes in, whether its own
-  or inherited.
+- If several laws would settle a case, the one with the earliest standing ruling is given. The verdict
+  cites that ruling, each standing one that put its reason above a law of the loser's, and no other.
+- Under the same laws, two cases whose facts point the same way have the same winner, the same reason
+  and the same rulings cited, whichever bird brings them. The code that decides is given nothing but
+  the laws and the facts.
+- When a quarrel is drawn, each fact about the birds themselves, such as age, weight or a limp, favors
+  the bird that it's true of, whatever chance brings. By how much is only tested.
+- Your choices are just the reasons that favor a party and aren't barred, and a case with any fact in
+  it leaves you one. Your ruling settles its own case, for the bird and the reason that you chose, and
+  ranks that reason above the loser's laws and nothing else.
+- Every ruling was made in a case that's on the record. No verdict is ever rewritten, except to add a
+  grudge.
+- Food goes to the winner of the first hearing. A husband or a wife goes to each new winner, unless one
+  of the two has retired.
+
+**Overturning**
+- A ruling falls only when you answer `yes` to the line before. Every ruling that was proposed then
+  falls, and the others stand unchanged. That those are the ones that you typed is only tested.
+- That reopens every case that was ever lost by one of them, and no other. No case stays closed on an
+  overturned ruling.
+- Only the oldest waiting case is ever heard. So each reopened case is reheard before any newer one,
+  once, and under the laws that stand by then.
+
+**Grudges**
+- Every verdict causes just the grudges that "Playing" describes, at those weights, and its loser
+  resents a rehearing by 1 more. Nobody who has retired resents or is resented. The stakes of each thing
+  come from a table, and are only proved to be 1 or 2.
+- A gosling who stays begins with exactly the grudges that its mother held just before it hatched, at
+  the same weights, even if she retires. Left out are those from verdicts for the reason that it
+  believes in, and those against a bird who retires. No grudge comes about in any third way.
+- No goose ever holds a grudge from a verdict given for the reason that it believes in, or two grudges
+  from one verdict.
+- The grudges that count are just those of each case's latest verdict, against its winner, while both
+  birds live on the pond. Each counts once.
+
+**The flight**
+- A goose won't follow a bird exactly when those grudges against it add up to 2 or more. No bird in the
+  V flies behind one that it won't follow, and if any V could take everyone, nobody is left behind.
+- Your score is the number of autumns on which everyone went south. The game ends when the flock
+  leaves and no V can take everyone, and at no other time. Only `fly` can end it.
+
+**Kin**
 - No case is over a husband or a wife who is kin to either party, and no bird is ever married to its
-  kin, by a first hearing or a rehearing. Working out who is kin (a parent, child, brother or sister) is
-  only tested.
-- Overturning a ruling reopens every case that was ever lost by it, and no other. No case stays closed
-  on an overturned ruling.
-- No bird in the V flies behind one that it won't follow, and if any V could take everyone, nobody is
-  left behind.
+  kin, by a first hearing or a rehearing. Kin are parents, children, brothers and sisters, according to
+  the flock's list of parents. That the list has just the right birds on it is only tested.
 
 ## What's only tested
 
-Reading the facts off the birds, and giving each something to plead. Who resents a verdict, by how
-much, and how that adds up to a refusal. Which grudges a gosling inherits, who its parents are, and
-that birds who aren't kin still court. What the seasons bring, who gets the husband, the score and the
-end of the game. Reading commands, and all that's printed, including that `why` names each ruling
-behind a verdict or a grudge. Simulated judges check that the game is neither hopeless nor a walkover.
+- What the seasons bring and what that does to the birds, who retires, and how many quarrels there are.
+- That each party has something to plead, that birds who aren't kin still court, and that a new marriage
+  ends the old ones.
+- Which V is chosen if several are equally large.
+- Reading commands, and all that's printed. In drawn games with rehearings, tests compare the record
+  with what `why` says of each case, ruling and feud, and with each announcement, the queue for a
+  rehearing, the table of grudges and the warning under a choice. They also check the news of each
+  hatching.
+- That the same pond and the same commands give the same game, and that no input crashes it.
+- That the game is neither hopeless nor a walkover, by simulated judges.
 
-That you rule only on a case that the laws can't settle, and only for a reason that isn't barred, is
-also checked on every ruling.
+## What's checked as you play
+
+On every ruling, the game checks that the laws can't settle the case, and that the reason isn't barred.
+It also checks that nothing is overturned once the game is over, and that a season doesn't end with a
+case waiting. The commands refuse those moves first, so only a bug could trip a check, which would stop
+the program.
