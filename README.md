@@ -62,8 +62,8 @@ of the words on the screen. They don't say that the program never crashes, or th
   of the two has retired.
 
 **Overturning**
-- A ruling falls only when you answer `yes` to the line before. Every ruling that was proposed then
-  falls, and the others stand unchanged. That those are the ones that you typed is only tested.
+- A ruling falls only when you answer `yes` to a proposal. Every ruling in it then falls, and the others
+  stand unchanged. That the proposal is what you typed, on the line just before, is only tested.
 - That reopens every case that was ever lost by one of them, and no other. No case stays closed on an
   overturned ruling.
 - Only the oldest waiting case is ever heard. So each reopened case is reheard before any newer one,

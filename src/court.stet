@@ -55,6 +55,14 @@ pub type Court { pub readonly book: Lawbook, pub readonly cases: List<Case> }
   claim every ruling in 0..@book.rulings.size { was_made_in(@cases, ruling) }
   // Nothing on the record is ever rewritten, and a new verdict is the one that the laws then give.
   claim every method { only_adds_judgments(old self, self) }
+  // There's just one way to put a grudge on the record.
+  claim every method except [enter_grudge] {
+    every id, case in @cases {
+      every at, verdict in case.verdicts {
+        verdict.grudges == ((old @cases).get(id)?.verdicts.get(at)?.grudges else [])
+      }
+    }
+  }
   // Only the oldest waiting case is ever heard, so a reopened one comes before any newer case.
   claim every method {
     every id, case in old @cases {

@@ -40,7 +40,7 @@ const introduction = """
   """
 
 pub fn Session.respond(edit self, line: Str) -> Page {
-  // Just the rulings that were proposed on the line before fall, and only if this line is yes.
+  // Just the rulings that are waiting to be confirmed fall, and only if this line is yes.
   claim if not (old @to_overturn).is_empty() and commands.parse(line, (old @game).flock) == :yes {
     law.has_struck_out((old @game).court.book, @game.court.book, old @to_overturn)
       and court.works_through_queue((old @game).court, @game.court, old @to_overturn)
