@@ -138,6 +138,15 @@ test "a ruling is overturned only if the very next line is yes" {
   expect session.reply("1").contains("RULING 2:")
 }
 
+test "n declines to overturn, and is short for next only when nothing has been asked" {
+  var (session, _) = play(11, "eggs 1")
+  expect session.reply("overturn 1").ends_with("Type yes or no.")
+  expect session.reply("n").starts_with("The law stands as it is.")
+  expect session.game.date.season is :spring
+
+  expect session.reply("n").contains("SUMMER OF YEAR 1")
+}
+
 test "a bare why explains the latest verdict, or the V once the game is over" {
   var session = Session(1)
   expect session.reply("why").starts_with("Case 1: Maud v. Pickle")
