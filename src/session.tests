@@ -147,6 +147,28 @@ test "n declines to overturn, and is short for next only when nothing has been a
   expect session.reply("n").contains("SUMMER OF YEAR 1")
 }
 
+test "an answer that's cut short is never taken for another command" (seed: u16, seasons: u8) {
+  var session = Session(seed)
+  helpers.rule_through_season(edit session.game)
+  for _ in 0..seasons % 3 {
+    _ = session.respond("next")
+    helpers.rule_through_season(edit session.game)
+  }
+
+  expect session.reply("overturn 1").ends_with("Type yes or no.")
+  for answer in ["yes", "no", "YES", "No"] {
+    var in_full = copy session
+    meant = in_full.reply(answer)
+    for size in 1..=answer.size {
+      for stop in ["", "."] {
+        var in_short = copy session
+        reply = in_short.reply("{answer.first_bytes(size)}{stop}")
+        expect reply == meant or (size > 1 and reply.starts_with("The clerk didn't follow that."))
+      }
+    }
+  }
+}
+
 test "a bare why explains the latest verdict, or the V once the game is over" {
   var session = Session(1)
   expect session.reply("why").starts_with("Case 1: Maud v. Pickle")
