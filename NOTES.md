@@ -58,6 +58,8 @@
 - Age counts in whole years and weight in whole pounds. Food that's won adds weight until spring.
 - The V has one leader and two arms that differ by at most one bird. If several Vs are equally large,
   the places nearest the front go to the birds who have been in the flock longest.
+- `y` is short for `yes`. `n` is short for `no` when the game has just asked for one, and otherwise for
+  `next`. Any line but a yes withdraws a proposal to overturn, and is then read as a command.
 - `next` won't leave a bird behind. Only `fly` will.
 - The game ends on the first autumn that leaves a bird behind. You can still ask why.
 - The end of input leaves the game, as `quit` does. A game isn't saved.

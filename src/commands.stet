@@ -30,12 +30,13 @@ pub type Command =
   | quit
 
 // Returns none if the line isn't a command. Capitals and punctuation at the end of a word are
-// ignored.
-pub fn parse(line: Str, flock: Flock) -> Command? {
+// ignored. `is_answer` says that the player has just been asked for a yes or a no.
+pub fn parse(line: Str, flock: Flock, is_answer: Bool = false) -> Command? {
   lowered = line.lower_ascii()
   words = lowered.words().map(word => word.trim_chars(punctuation))
   match words {
-    ["next" | "n"] => :next
+    ["n"] => if is_answer { :no } else { :next }
+    ["next"] => :next
     ["fly"] => :fly
     ["yes" | "y"] => :yes
     ["no"] => :no

@@ -39,9 +39,13 @@ const introduction = """
   You have been appointed to the bench, which is by the bins. Whatever reason you give for a ruling becomes law, and the geese will apply it to everything. Losers hold grudges. In autumn the flock forms its V, and no bird will fly behind one that it can't abide. Get everyone south, for as many years as you can.
   """
 
+fn Session.parse(self, line: Str) -> Command? {
+  commands.parse(line, @game.flock, is_answer: not @to_overturn.is_empty())
+}
+
 pub fn Session.respond(edit self, line: Str) -> Page {
   // Just the rulings that are waiting to be confirmed fall, and only if this line is yes.
-  claim if not (old @to_overturn).is_empty() and commands.parse(line, (old @game).flock) == :yes {
+  claim if not (old @to_overturn).is_empty() and (old self).parse(line) == :yes {
     law.has_struck_out((old @game).court.book, @game.court.book, old @to_overturn)
       and court.works_through_queue((old @game).court, @game.court, old @to_overturn)
   } else {
@@ -49,13 +53,11 @@ pub fn Session.respond(edit self, line: Str) -> Page {
   }
 
   // Only `fly` can end the game.
-  claim if @game.is_over and not (old @game).is_over {
-    commands.parse(line, (old @game).flock) == :fly
-  }
+  claim if @game.is_over and not (old @game).is_over { (old self).parse(line) == :fly }
 
   var page = Page {}
+  parsed = @parse(line)
   proposed = replace(edit @to_overturn, [])
-  parsed = commands.parse(line, @game.flock)
   if not proposed.is_empty() and parsed == :yes {
     @overturn(edit page, proposed)
   } else if parsed is some(command) {
