@@ -345,3 +345,15 @@ test "a gander is never awarded his mother, nor she him" {
     expect not (parties.has(maud) and case.quarrel.subject == :spouse(norbert))
   }
 }
+
+test "laws doesn't blame a ruling for the grudges of a rehearing that went against it" {
+  var (session, _) = play(80, "older louder older next")
+  for line in ["overturn 3", "yes"] { _ = session.respond(line) }
+  expect session.reply("witness")
+    .contains("RULING 4: the bird with a witness prevails, even against 'older'.")
+
+  // Case 6 was first lost by rulings 1 and 3. Its two grudges are now ruling 4's alone.
+  laws = session.reply("laws")
+  expect laws.contains("1 the older bird prevails (6 cases, grudges 19)")
+  expect laws.contains("even against 'older' (1 case, grudges 2)")
+}
