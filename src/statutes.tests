@@ -74,3 +74,26 @@ test "each law is listed with the cases and the grudges that rest on it" {
     "      grudges 5)",
   ]
 }
+
+test "after any rehearings, a law's ill will is that of the verdicts that now cite it" (seed: u16) {
+  game = helpers.eventful_game(seed)
+  var page = Page {}
+  show_laws(edit page, game)
+  shown = helpers.prose(page).split_text(", grudges ")[1..].map(rest => rest.cut(')').0.to_int())
+
+  standing = game.court.book.standing()
+  expect shown.size == standing.size
+  for at, ruling in standing {
+    var total = 0
+    for case in game.court.cases {
+      verdict = case.verdicts[case.verdicts.size - 1]
+      if not verdict.decision.grounds.has(ruling) { continue }
+      for grudge in verdict.grudges {
+        birds = [grudge.holder, case.winner(verdict)]
+        if birds.all(id => not game.flock.geese[id].is_retired) { total += grudge.weight }
+      }
+    }
+
+    expect shown[at] == total
+  }
+}
