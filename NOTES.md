@@ -39,6 +39,8 @@
 - A reason stays law while any standing ruling gives it.
 - A goose queues for every case that she ever lost by an overturned ruling, even if it has been reheard
   since, or she has left the flock.
+- Beside each ruling, `laws` counts the cases that overturning it would reopen, and the grudges that
+  `why` traces to it today. A grudge from a rehearing rests only on the rulings cited there.
 - A rehearing uses the facts on the record and today's laws, and comes before any newer case. It
   replaces the case's grudges, and its loser resents it by 1 more. A husband or a wife changes hands if
   the verdict is reversed and neither newlywed has retired. Food isn't given back.

@@ -1,5 +1,5 @@
 // Who resents a verdict, and who can still bear to fly behind whom. Chance has no part in either.
-import ./court { Case, CaseId, Court, Grudge, Role }
+import ./court { Case, CaseId, Court, Grudge, Role, Verdict }
 import ./evidence { Reason, Side }
 import ./flock { Flock, GooseId }
 import ./formation { Refusals }
@@ -106,6 +106,11 @@ pub spec fn respects_creeds(court: Court, flock: Flock) -> Bool {
 }
 
 pub data Entry { grudge: Grudge, against: GooseId, case: CaseId }
+
+// Returns the verdict that caused the grudge. Earlier hearings of its case have no part in it.
+pub fn Entry.verdict(self, court: Court) -> Verdict {
+  court.cases[@case].verdicts.last() else panic("a grudge comes from a verdict")
+}
 
 // The grudges that still count. It's worked out from the court record, and never stored.
 pub data Ledger { entries: List<Entry> }

@@ -28,8 +28,8 @@ pub fn show_laws(edit page: Page, game: Game) {
   ledger = game.ledger()
   for id in standing {
     cases = cases_lost_by(game, [id])
-    ill_will =
-      ledger.entries.filter(entry => cases.has(entry.case)).sum(entry => entry.grudge.weight)
+    caused = ledger.entries.filter(entry => entry.verdict(game.court).decision.grounds.has(id))
+    ill_will = caused.sum(entry => entry.grudge.weight)
     page.item(
       "{"{id + 1}".pad_start(4)}  ",
       "{record.ruling_text(game, id)} ({cases.size.with_noun("case", "cases")}, grudges {ill_will})",

@@ -3,7 +3,6 @@ import ./court { CaseId, Grudge, RulingId, Verdict }
 import ./evidence { Reason, Side }
 import ./flock { GooseId }
 import ./game { Game }
-import ./grudges { Entry }
 import ./page { Page, listed }
 import ./record
 import ./reports
@@ -103,10 +102,6 @@ pub fn explain_reason(edit page: Page, game: Game, reason: Reason) {
   }))
 }
 
-fn verdict_behind(game: Game, entry: Entry) -> Verdict {
-  game.court.cases[entry.case].verdicts.last() else panic("a grudge comes from a verdict")
-}
-
 // Lists one bird's grudges against another, and returns the rulings behind them.
 fn show_feud(edit page: Page, game: Game, holder: GooseId, against: GooseId) -> List<RulingId> {
   ledger = game.ledger()
@@ -117,14 +112,14 @@ fn show_feud(edit page: Page, game: Game, holder: GooseId, against: GooseId) -> 
   total = ledger.total(holder, against)
   page.say("{game.flock.name(holder)} {stance} {game.flock.name(against)} (grudges {total}):")
   for entry in entries {
-    verdict = verdict_behind(game, entry)
+    verdict = entry.verdict(game.court)
     page.item(
       "  {entry.grudge.weight}  ",
       "Case {entry.case + 1}, under {record.cite(verdict.decision.grounds)}: {game.flock.geese[holder].sex.they} {grievance(game, entry.case, verdict, entry.grudge)}.",
     )
   }
 
-  entries.flat_map(entry => verdict_behind(game, entry).decision.grounds)
+  entries.flat_map(entry => entry.verdict(game.court).decision.grounds)
 }
 
 pub fn explain_pair(edit page: Page, game: Game, one: GooseId, other: GooseId) {
@@ -180,7 +175,7 @@ pub fn explain_v(edit page: Page, game: Game) {
     if not flight.left_behind.any(id => id == follower or id == ahead) { continue }
     entries = ledger.between(follower, ahead)
     cases = record.numbered("case", entries.map(entry => entry.case))
-    grounds = entries.flat_map(entry => verdict_behind(game, entry).decision.grounds)
+    grounds = entries.flat_map(entry => entry.verdict(game.court).decision.grounds)
     feud = "{game.flock.name(follower)} won't follow {game.flock.name(ahead)}"
     page.item("  - ", "{feud}: {cases}, under {record.cite(grounds)}.")
     rulings += grounds

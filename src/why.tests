@@ -49,7 +49,7 @@ test "every verdict and grudge of a game is traced to each ruling behind it" (se
     var page = Page {}
     explain_goose(edit page, game, holder)
     for entry in ledger.entries.filter(entry => entry.grudge.holder == holder) {
-      grounds = verdict_behind(game, entry).decision.grounds
+      grounds = entry.verdict(game.court).decision.grounds
       expect prose(page).contains("Case {entry.case + 1}, under") and names_origins(page, grounds)
     }
   }
@@ -68,7 +68,7 @@ test "each refusal by or of a bird who was left behind is traced" (seed: u8) {
   for id in game.flight().left_behind {
     for entry in ledger.entries.filter(entry => entry.grudge.holder == id or entry.against == id) {
       expect ledger.will_follow(entry.grudge.holder, entry.against)
-        or names_origins(page, verdict_behind(game, entry).decision.grounds)
+        or names_origins(page, entry.verdict(game.court).decision.grounds)
     }
 
     for other in game.flock.residents() {
