@@ -59,7 +59,8 @@ of the words on the screen. They don't say that the program never crashes, or th
 - Every ruling was made in a case that's on the record. No verdict is ever rewritten, except to add a
   grudge.
 - Food goes to the winner of the first hearing. A husband or a wife goes to each new winner, unless one
-  of the two has retired.
+  of the two has retired. Each hearing also records who lost last time, and changes nothing else about
+  any bird, apart from grudges and the marriages that a new one ends.
 
 **Overturning**
 - A ruling falls only when you answer `yes` to a proposal. Every ruling in it then falls, and the others

@@ -4,7 +4,7 @@ import random { Rng }
 import ./calendar { Date }
 import ./court { Case, CaseId, Court, Grudge, RulingId }
 import ./evidence { Reason, Side }
-import ./flock { Flock, GooseId }
+import ./flock { Flock, Goose, GooseId }
 import ./formation
 import ./grudges { Entry, Ledger, Outcome }
 import ./inheritance { Hatching }
@@ -248,6 +248,18 @@ spec fn is_awarded(case: Case, was: Flock, now: Flock) -> Bool {
         }
 }
 
+// From now on the loser lost last time, and the winner didn't. Apart from that and the award, a
+// verdict changes nothing about any bird.
+spec fn passes_the_turn(case: Case, was: Flock, now: Flock) -> Bool {
+  verdict = case.verdicts.last() else return false
+  now.geese.size == was.geese.size and every id, goose in was.geese {
+    Goose { ounces, mate, .. } = now.geese[id]
+    lost_last_time =
+      id == case.loser(verdict) or (goose.lost_last_time and id != case.winner(verdict))
+    now.geese[id] == Goose { ..goose, ounces, mate, lost_last_time }
+  }
+}
+
 // Carries out the verdict that a case has just been given.
 fn Game.enforce(edit self, id: CaseId) {
   proved require id < @court.cases.size and @court.cases[id].latest_grudges().is_empty()
@@ -255,6 +267,7 @@ fn Game.enforce(edit self, id: CaseId) {
   claim court.changes_only_grudges(old @court, @court, id)
   claim grudges.is_duly_resented(@court.cases[id], old @flock)
   claim is_awarded(@court.cases[id], old @flock, @flock)
+  claim passes_the_turn(@court.cases[id], old @flock, @flock)
   claim @news.size == (old @news).size + 1
     and @news.last() is some(:verdict(announced, hearing))
     and announced == id
