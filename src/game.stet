@@ -421,11 +421,15 @@ pub fn Game.next_season(edit self) {
   claim @years_south == old @years_south + if is_autumn and not @is_over { 1 } else { 0 }
   claim @date == if @is_over { old @date } else { (old @date).next() }
 
-  // The V that's announced is one that could fly, and it leaves a bird behind only at the end.
+  // The V that's announced is one that could fly. Each bird of the pond is either in it or named as
+  // left behind, which happens only at the end.
   claim if is_autumn {
     @news.get((old @news).size) is some(:flight(flight))
       and (old self).can_fly(flight.v)
       and flight.left_behind.is_empty() != @is_over
+      and every id: GooseId {
+        flight.left_behind.has(id) == ((old @flock).lives_here(id) and not flight.v.has(id))
+      }
   }
 
   if @date.season is :autumn {
