@@ -88,6 +88,10 @@ of the words on the screen. They don't say that the program never crashes, or th
 - Your score is the number of autumns on which everyone went south. The game ends when the flock
   leaves and no V can take everyone, and at no other time. Only `fly` can end it.
 
+**Asking**
+- Only a ruling, `next`, `fly` or a `yes` to a proposal changes the game. Asking why, looking around and
+  answering `no` leave it as it was, including what chance will bring.
+
 **Kin**
 - No case is over a husband or a wife who is kin to either party, and no bird is ever married to its
   kin, by a first hearing or a rehearing. Kin are parents, children, brothers and sisters, according to

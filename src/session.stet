@@ -43,7 +43,19 @@ fn Session.parse(self, line: Str) -> Command? {
   commands.parse(line, @game.flock, is_answer: not @to_overturn.is_empty())
 }
 
+// A move is a ruling, `next`, `fly`, or a yes to a proposal.
+spec fn Session.is_move(self, line: Str) -> Bool {
+  match @parse(line) {
+    some(:pick(_) | :give(_, _) | :next | :fly) => true
+    some(:yes) => not @to_overturn.is_empty()
+    else => false
+  }
+}
+
 pub fn Session.respond(edit self, line: Str) -> Page {
+  // No other line changes the game, or what chance will bring.
+  claim (old self).is_move(line) or identical(@game, old @game)
+
   // Just the rulings that are waiting to be confirmed fall, and only if this line is yes.
   claim if not (old @to_overturn).is_empty() and (old self).parse(line) == :yes {
     law.has_struck_out((old @game).court.book, @game.court.book, old @to_overturn)
