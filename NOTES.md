@@ -5,6 +5,20 @@
   one that restored it after a ruling the other way. Does a goose lose by both, or only by the later?
   I took "each ruling that ranked that reason above the loser's laws" to mean both, so overturning
   either reopens her case.
+- Should `why v` give the whole cause? It traces only the refusals by and of the birds who are left
+  out, and says to ask by name for the rest, which is usually part of the cause. In pond 768, after
+  `older`, `louder`, `next`, `heavier`, `next`, `fly`, `heavier`, it doesn't mention that Maud and Pickle
+  need both tips of the V. It could trace every refusal, at about three screens.
+- Should the record say when a rehearing ends the marriage of a bird who isn't in the case? Today only
+  `flock` shows it, and `why` with her name doesn't. In pond 1074, `first`, `please`, `turn`,
+  `overturn 1 2 3`, `yes`, `older`, `first`, `upset`, `older` give Hector back his first wife, and leave
+  Agnes single without a word.
+- Should a case that's at the bench during an overturn get fresh facts after the rehearings? It keeps
+  those that it was filed with. In pond 1194, after `first`, `eggs`, `overturn 1`, `yes`, case 3 says that
+  Maud "lost last time", though she has just won a rehearing.
+- Should kin reach further? As you defined them, a bird may marry a grandparent, or the gander who was
+  her mother's mate when the eggs were laid but not when they hatched. Both happen. In pond 1058, `first`,
+  `louder`, `next`, `older`, `turn`, `next`, `louder`, `fly`, `first`, `next` marry Dot to Clive.
 
 ## Rules that must always hold
 1. The same facts under the same laws always give the same verdict. Chance changes only the
@@ -55,8 +69,9 @@
   them retires to make room. One shared parent makes a brother or sister, retired or not. Founders and
   strangers have no parents on the pond.
 - The pond holds eight. When another bird arrives at a full pond, the eldest retires.
-- A season has four quarrels in year 1, and one more in each even year. A flood adds one and a sandwich
-  two. The court sits in winter too, in the south.
+- A season has four quarrels in year 1, five in years 2 and 3, six in years 4 and 5, and so on. A flood
+  adds one and a sandwich two, and the first spring also has Maud v. Pickle. The court sits in winter
+  too, in the south.
 - Age counts in whole years and weight in whole pounds. Food that's won adds weight until spring.
 - The V has one leader and two arms that differ by at most one bird. If several Vs are equally large,
   the places nearest the front go to the birds who have been in the flock longest.
