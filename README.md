@@ -59,8 +59,8 @@ of the words on the screen. They don't say that the program never crashes, or th
 - Every ruling was made in a case that's on the record. No verdict is ever rewritten, except to add a
   grudge.
 - Food goes to the winner of the first hearing. A husband or a wife goes to each new winner, unless one
-  of the two has retired. Each hearing also records who lost last time, and changes nothing else about
-  any bird, apart from grudges and the marriages that a new one ends.
+  of the two has retired. Each hearing also records who lost last time. It changes nothing else about
+  any bird, apart from grudges and marriages.
 
 **Overturning**
 - A ruling falls only when you answer `yes` to a proposal. Every ruling in it then falls, and the others
@@ -101,7 +101,7 @@ of the words on the screen. They don't say that the program never crashes, or th
 
 - What the seasons bring and what that does to the birds, who retires, and how many quarrels there are.
 - That each party has something to plead, that birds who aren't kin still court, and that a new marriage
-  ends the old ones.
+  ends the old ones and no others.
 - Which V is chosen if several are equally large.
 - Reading commands, and all that's printed. In drawn games with rehearings, tests compare the record
   with what `why` says of each case, ruling and feud, and with each announcement, the queue for a
