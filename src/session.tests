@@ -357,3 +357,31 @@ test "laws doesn't blame a ruling for the grudges of a rehearing that went again
   expect laws.contains("1 the older bird prevails (6 cases, grudges 19)")
   expect laws.contains("even against 'older' (1 case, grudges 2)")
 }
+
+// Types the lines, which are separated by commas, and returns the session and its last reply.
+fn type_in(pond: Int, lines: Str) -> (Session, Text) {
+  var session = Session(pond)
+  var reply = helpers.prose(session.open())
+  for line in lines.split(',') { reply = session.reply(line) }
+  (session, reply)
+}
+
+test "why v traces the refusals among the birds who can go, after those of the bird left out" {
+  (_, answer) = type_in(768, "older, louder, next, heavier, next, fly, heavier, why v")
+  expect answer.contains("That leaves out Clive. - Maud won't follow Clive: cases 14, 21, 22, 24")
+  expect answer.count(" won't follow ") == 8
+
+  expect answer.contains(
+    [
+      "- Winifred won't follow Clive: cases 3 and 14, under ruling 2.",
+      "Among the rest:",
+      "- Maud won't be followed by Pickle (ruling 1), Agnes (ruling 1), Hector (ruling 1), Beryl (ruling 1) and Winifred (ruling 1).",
+      "- Pickle won't be followed by Maud (rulings 2, 3 and 4), Agnes (rulings 2 and 3), Hector (rulings 2, 3 and 4), Beryl (rulings 2 and 3) and Winifred (ruling 2).",
+      "- Hector won't be followed by Maud (rulings 1 and 2), Agnes (ruling 1), Beryl (ruling 1) and Winifred (ruling 1).",
+      "Nobody will follow Maud and Pickle. A V has two tips for such birds.",
+      "In your own words:",
+    ].join(" ")
+  )
+
+  for number in 1..=4 { expect answer.count("Ruling {number}: the") == 1 }
+}
