@@ -1,3 +1,6 @@
+import random
+import ./flock { Flock }
+import ./formation
 import ./game { Choice }
 import ./helpers { prose, spelled }
 
@@ -195,4 +198,84 @@ test "why lists the cases that a bird has won and lost, as they stand today" (se
     expect text.contains("Cases won: {listed(won)}") != won.is_empty()
     expect text.contains("Cases lost: {listed(lost)}") != lost.is_empty()
   }
+}
+
+// Reads back each refusal that `why v` traces, as its follower, the bird ahead and the citation.
+fn traced_by(answer: Str, flock: Flock) -> List<(GooseId, GooseId, Text)> {
+  var traced = List<(GooseId, GooseId, Text)>()
+  for entry in answer.split_text(" - ")[1..].map(rest => rest.cut('.').0) {
+    bird = flock.find(entry.cut(' ').0) else panic("an entry begins with a name")
+    for other, goose in flock.geese {
+      if entry.contains(" won't follow {goose.name}:") {
+        traced.push((bird, other, entry.cut_text(", under ").1 else ""))
+      } else if entry.cut_text(" {goose.name} (").1 is some(rest) {
+        traced.push((other, bird, rest.cut(')').0))
+      }
+    }
+  }
+
+  traced
+}
+
+// Works out each refusal and the rulings behind it from the verdicts, without the game's ledger.
+fn refusals_on_record(game: Game) -> List<(GooseId, GooseId, List<RulingId>)> {
+  var refusals = List<(GooseId, GooseId, List<RulingId>)>()
+  for follower in game.flock.residents() {
+    for ahead in game.flock.residents() {
+      var weight = 0, rulings = List<RulingId>()
+      for case in game.court.cases {
+        verdict = case.verdicts.last() else continue
+        if case.winner(verdict) != ahead { continue }
+        grudge = verdict.grudges.first_where(held => held.holder == follower) else continue
+        weight += grudge.weight
+        rulings += verdict.decision.grounds
+      }
+
+      if weight >= 2 { refusals.push((follower, ahead, rulings)) }
+    }
+  }
+
+  refusals
+}
+
+fn check_why_v(game: Game) {
+  answer = said((edit page) => explain_v(edit page, game))
+  flight = game.flight()
+  if flight.left_behind.is_empty() {
+    expect answer.ends_with("Everyone can bear the bird ahead.")
+    return
+  }
+
+  traced = traced_by(answer, game.flock)
+  known = Set.of(traced.map(((follower, ahead, _)) => (follower, ahead)))
+  expect formation.largest_v(game.flock.residents(), known).size == flight.v.size
+
+  real = refusals_on_record(game)
+  expect traced.sorted()
+    == real.map(((follower, ahead, rulings)) => (follower, ahead, spelled("ruling", rulings)))
+
+  for id in 0..game.court.book.rulings.size {
+    is_named = real.any(((_, _, rulings)) => rulings.has(id))
+    expect answer.count("Ruling {id + 1}: the") == if is_named { 1 } else { 0 }
+  }
+
+  for goose in game.flock.geese { expect answer.count("- {goose.name} won't be followed") <= 1 }
+
+  report = said((edit page) => reports.show_season(edit page, game))
+  expect shunned_in(answer) == shunned_in(report)
+}
+
+fn shunned_in(text: Str) -> Str? { (try text.cut_text("Nobody will follow ").1).cut('.').0 }
+
+test "in any season, what why v traces is real, and enough to rule out a larger V" (seed: u16) {
+  set_time_limit(120s)
+  var game = Game(seed), whim = random.new(seed)
+  while not game.is_over and game.date.year <= 10 {
+    check_why_v(game)  // A case may be at the bench.
+    helpers.judge_by_whim(edit game, edit whim)
+    check_why_v(game)
+    game.next_season()
+  }
+
+  check_why_v(game)
 }
