@@ -5,10 +5,6 @@
   one that restored it after a ruling the other way. Does a goose lose by both, or only by the later?
   I took "each ruling that ranked that reason above the loser's laws" to mean both, so overturning
   either reopens her case.
-- Should `why v` give the whole cause? It traces only the refusals by and of the birds who are left
-  out, and says to ask by name for the rest, which is usually part of the cause. In pond 768, after
-  `older`, `louder`, `next`, `heavier`, `next`, `fly`, `heavier`, it doesn't mention that Maud and Pickle
-  need both tips of the V. It could trace every refusal, at about three screens.
 - Should the record say when a rehearing ends the marriage of a bird who isn't in the case? Today only
   `flock` shows it, and `why` with her name doesn't. In pond 1074, `first`, `please`, `turn`,
   `overturn 1 2 3`, `yes`, `older`, `first`, `upset`, `older` give Hector back his first wife, and leave
@@ -38,6 +34,7 @@
    the same weights, whether or not she retires to make room. Left out are those that rule 7 forbids it,
    and those against a bird who retires. The record says nothing untrue about them.
 9. No bird is ever married to its parent, child, brother or sister, by a first hearing or a rehearing.
+10. The refusals that `why v` traces are by themselves enough to rule out any larger V, and each is real.
 
 ## Other rules
 - A ruling on a clash puts its reason above each law on the losing side, so that the same clash never
@@ -75,6 +72,9 @@
 - Age counts in whole years and weight in whole pounds. Food that's won adds weight until spring.
 - The V has one leader and two arms that differ by at most one bird. If several Vs are equally large,
   the places nearest the front go to the birds who have been in the flock longest.
+- When a bird is left out, `why v` first gives each refusal by or of such a bird, with its cases and
+  rulings. The others follow, in one entry for each bird who is refused, with the rulings behind each
+  refusal. Like the report, it names any birds whom nobody will follow.
 - `y` is short for `yes`. `n` is short for `no` when the game has just asked for one, and otherwise for
   `next`. Any line but a yes withdraws a proposal to overturn, and is then read as a command.
 - `next` won't leave a bird behind. Only `fly` will.

@@ -63,6 +63,17 @@ fn stance(game: Game, ledger: Ledger, follower: GooseId) -> Text? {
   "won't follow {names(game.flock, refused)}"
 }
 
+pub fn show_shunned(edit page: Page, game: Game, ledger: Ledger) {
+  residents = game.flock.residents()
+  shunned = residents.filter(ahead => {
+    residents.all(follower => follower == ahead or not ledger.will_follow(follower, ahead))
+  })
+
+  if not shunned.is_empty() {
+    page.say("Nobody will follow {names(game.flock, shunned)}. A V has two tips for such birds.")
+  }
+}
+
 fn show_refusals(edit page: Page, game: Game) {
   ledger = game.ledger()
   residents = game.flock.residents()
@@ -75,13 +86,7 @@ fn show_refusals(edit page: Page, game: Game) {
     }
   }
 
-  shunned = residents.filter(ahead => {
-    residents.all(follower => follower == ahead or not ledger.will_follow(follower, ahead))
-  })
-
-  if not shunned.is_empty() {
-    page.say("Nobody will follow {names(game.flock, shunned)}. A V has two tips for such birds.")
-  }
+  show_shunned(edit page, game, ledger)
 }
 
 // Draws the V from above, with the leader at the top.

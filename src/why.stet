@@ -2,7 +2,9 @@
 import ./court { CaseId, Grudge, RulingId, Verdict }
 import ./evidence { Reason, Side }
 import ./flock { GooseId }
+import ./formation { Refusals }
 import ./game { Game }
+import ./grudges { Entry, Ledger }
 import ./page { Page, listed }
 import ./record
 import ./reports
@@ -102,6 +104,10 @@ pub fn explain_reason(edit page: Page, game: Game, reason: Reason) {
   }))
 }
 
+fn rulings_behind(game: Game, entries: [Entry]) -> List<RulingId> {
+  entries.flat_map(entry => entry.verdict(game.court).decision.grounds)
+}
+
 // Lists one bird's grudges against another, and returns the rulings behind them.
 fn show_feud(edit page: Page, game: Game, holder: GooseId, against: GooseId) -> List<RulingId> {
   ledger = game.ledger()
@@ -119,7 +125,7 @@ fn show_feud(edit page: Page, game: Game, holder: GooseId, against: GooseId) -> 
     )
   }
 
-  entries.flat_map(entry => entry.verdict(game.court).decision.grounds)
+  rulings_behind(game, entries)
 }
 
 pub fn explain_pair(edit page: Page, game: Game, one: GooseId, other: GooseId) {
@@ -160,27 +166,48 @@ pub fn explain_goose(edit page: Page, game: Game, id: GooseId) {
   show_origins(edit page, game, rulings)
 }
 
-// Traces the refusals by and of each bird who is left out. The whole flock's would fill three
-// screens.
+// Gives each refusal an entry of its own, with its cases.
+fn show_in_full(edit page: Page, game: Game, ledger: Ledger, refusals: Refusals) {
+  for (follower, ahead) in refusals {
+    entries = ledger.between(follower, ahead)
+    cases = record.numbered("case", entries.map(entry => entry.case))
+    feud = "{game.flock.name(follower)} won't follow {game.flock.name(ahead)}"
+    page.item("  - ", "{feud}: {cases}, under {record.cite(rulings_behind(game, entries))}.")
+  }
+}
+
+// Gives one entry to each bird who is refused.
+fn show_in_brief(edit page: Page, game: Game, ledger: Ledger, refusals: Refusals) {
+  residents = game.flock.residents()
+  for ahead in residents {
+    refusers = residents.filter(follower => refusals.has((follower, ahead))).map(follower => {
+      rulings = rulings_behind(game, ledger.between(follower, ahead))
+      "{game.flock.name(follower)} ({record.cite(rulings)})"
+    })
+
+    if refusers.is_empty() { continue }
+    page.item("  - ", "{game.flock.name(ahead)} won't be followed by {listed(refusers)}.")
+  }
+}
+
+// Traces every refusal, since those among the birds who can go also decide which places are left.
 pub fn explain_v(edit page: Page, game: Game) {
   flight = game.flight()
   page.say("The clerk has tried every order, and can do no better than this:")
   reports.draw_v(edit page, game.flock, flight.v)
   if flight.left_behind.is_empty() { return page.say("Everyone can bear the bird ahead.") }
 
-  page.say("That leaves out {reports.names(game.flock, flight.left_behind)}.")
   ledger = game.ledger()
-  var rulings = List<RulingId>()
-  for (follower, ahead) in ledger.refusals(game.flock.residents()) {
-    if not flight.left_behind.any(id => id == follower or id == ahead) { continue }
-    entries = ledger.between(follower, ahead)
-    cases = record.numbered("case", entries.map(entry => entry.case))
-    grounds = entries.flat_map(entry => entry.verdict(game.court).decision.grounds)
-    feud = "{game.flock.name(follower)} won't follow {game.flock.name(ahead)}"
-    page.item("  - ", "{feud}: {cases}, under {record.cite(grounds)}.")
-    rulings += grounds
+  refusals = ledger.refusals(game.flock.residents())
+  others = refusals.filter(((follower, ahead)) => flight.v.has(follower) and flight.v.has(ahead))
+  page.say("That leaves out {reports.names(game.flock, flight.left_behind)}.")
+  show_in_full(edit page, game, ledger, refusals.difference(others))
+  if not others.is_empty() {
+    page.say("Among the rest:")
+    show_in_brief(edit page, game, ledger, others)
   }
 
-  page.say("The others' refusals rule out the remaining places. Ask why and a name for those.")
-  show_origins(edit page, game, rulings)
+  reports.show_shunned(edit page, game, ledger)
+  entries = ledger.entries.filter(entry => refusals.has((entry.grudge.holder, entry.against)))
+  show_origins(edit page, game, rulings_behind(game, entries))
 }
