@@ -5,10 +5,6 @@
   one that restored it after a ruling the other way. Does a goose lose by both, or only by the later?
   I took "each ruling that ranked that reason above the loser's laws" to mean both, so overturning
   either reopens her case.
-- Should the record say when a rehearing ends the marriage of a bird who isn't in the case? Today only
-  `flock` shows it, and `why` with her name doesn't. In pond 1074, `first`, `please`, `turn`,
-  `overturn 1 2 3`, `yes`, `older`, `first`, `upset`, `older` give Hector back his first wife, and leave
-  Agnes single without a word.
 - Should a case that's at the bench during an overturn get fresh facts after the rehearings? It keeps
   those that it was filed with. In pond 1194, after `first`, `eggs`, `overturn 1`, `yes`, case 3 says that
   Maud "lost last time", though she has just won a rehearing.
@@ -35,6 +31,8 @@
    and those against a bird who retires. The record says nothing untrue about them.
 9. No bird is ever married to its parent, child, brother or sister, by a first hearing or a rehearing.
 10. The refusals that `why v` traces are by themselves enough to rule out any larger V, and each is real.
+11. Every marriage that a verdict made or ended can be traced by `why` to my rulings, and the record tells
+    of none that didn't happen.
 
 ## Other rules
 - A ruling on a clash puts its reason above each law on the losing side, so that the same clash never
@@ -55,6 +53,12 @@
 - A rehearing uses the facts on the record and today's laws, and comes before any newer case. It
   replaces the case's grudges, and its loser resents it by 1 more. A husband or a wife changes hands if
   the verdict is reversed and neither newlywed has retired. Food isn't given back.
+- A verdict that leaves a bird single who isn't a party says so, and who has left that bird. `why` with
+  the case's number repeats it under that hearing. A loser who is left single isn't announced.
+- `why` with the name of a bird on the pond gives the verdict that last changed its marriage, with the
+  rulings cited at that hearing, even if the case has been reheard since. If the last change was its
+  mate's retirement, it says that, and if there has been none, nothing. A verdict that gives a bird the
+  mate that it already has is no change.
 - A grudge, inherited or not, lasts until its case is reheard or either bird retires. A mother keeps
   the grudges that she hands down. Nobody resents a retired bird who wins a rehearing.
 - The news says that a gosling was taught all its mother's grudges unless it passed one over for its

@@ -32,7 +32,7 @@ reason that it believes in. Your score is the number of autumns on which the V t
 | `next` | go on to the next season |
 | `fly` | go south at the end of autumn, even if that leaves someone behind |
 | `why`, `why 12` | trace the latest verdict, or case 12, to your rulings |
-| `why maud`, `why maud pickle` | trace a bird's grudges, or one feud |
+| `why maud`, `why maud pickle` | trace a bird's grudges and how it came to be married or single, or one feud |
 | `why ruling 3`, `why older` | see where a law came from |
 | `why v` | draw today's best V, and trace every refusal on the pond if anyone is left out |
 | `overturn 3`, `overturn 3 5`, `overturn older` | see who would queue for a rehearing, and confirm with `yes` |
@@ -107,7 +107,8 @@ of the words on the screen. They don't say that the program never crashes, or th
   with what `why` says of each case, ruling and feud, and with each announcement, the queue for a
   rehearing, the table of grudges, the ill will beside each law and the warning under a choice. They
   also check the news of each hatching, and that the refusals printed by `why v` are real, cite the
-  right rulings and rule out any larger V.
+  right rulings and rule out any larger V. A plain model of the marriages checks what the verdicts and
+  `why` say of those.
 - That the same pond and the same commands give the same game, and that no input crashes it.
 - That the game is neither hopeless nor a walkover, by simulated judges.
 

@@ -9,6 +9,7 @@ import ./formation
 import ./grudges { Entry, Ledger, Outcome }
 import ./inheritance { Hatching }
 import ./law
+import ./marriages { Register }
 import ./quarrels { Thing }
 import ./seasons { Happening }
 
@@ -24,6 +25,7 @@ pub type Game {
   pub readonly date: Date = Date {},
   pub readonly flock: Flock,
   pub readonly court: Court,
+  pub readonly register: Register = Register(),
   pub readonly years_south: Int = 0,  // The score: how many times everyone has made it.
   pub readonly is_over: Bool = false,
   rng: Rng,
@@ -101,7 +103,9 @@ fn Game.begin_season(edit self) {
 
   // A mother may retire to make room for her gosling, so her grudges have to be read first.
   before = @ledger()
+  last_season = copy @flock
   happenings = seasons.begin(edit @flock, @date, edit @rng)
+  @register.enter(last_season, @flock, :retirement)
   prove every case in @court.cases { case.quarrel.is_decent(@flock) }
   @agenda = List.filled(quarrels_per_season(@date.year), none)
   var passed_over = 0
@@ -303,7 +307,11 @@ fn Game.enforce(edit self, id: CaseId) {
       prove @flock.has_no_married_kin() and @flock.are_unrelated(winner, prize)
       is_repeat = latest > 0 and case.winner(case.verdicts[latest - 1]) == winner
       is_too_late = @flock.geese[winner].is_retired or @flock.geese[prize].is_retired
-      if not is_repeat and not is_too_late { @flock.marry(winner, prize) }
+      if not is_repeat and not is_too_late {
+        before = copy @flock
+        @flock.marry(winner, prize)
+        @register.enter(before, @flock, :verdict(id, latest))
+      }
     }
   }
 

@@ -96,6 +96,16 @@ pub fn ruling_text(game: Game, id: RulingId) -> Text {
   "{ruling.reason.law}, even against {quoted(ruling.outranks)}"
 }
 
+// Returns a sentence for each bird whom the verdict left single, apart from its loser. `why`
+// repeats them, so they have to stay true if the bird marries again.
+pub fn partings(game: Game, id: CaseId, hearing: Size) -> List<Text> {
+  case = game.court.cases[id]
+  loser = case.loser(case.verdicts[hearing])
+  game.register.left_single_by(id, hearing).filter(change => change.bird != loser).map(change => {
+    "{game.flock.name(change.former_mate())} has left {game.flock.name(change.bird)}, who is single as of this verdict."
+  })
+}
+
 pub fn announce_verdict(edit page: Page, game: Game, id: CaseId, hearing: Size) {
   case = game.court.cases[id]
   verdict = case.verdicts[hearing]
@@ -110,4 +120,6 @@ pub fn announce_verdict(edit page: Page, game: Game, id: CaseId, hearing: Size) 
     page.say("{kind} {id + 1}: {case_title(game, id)}.")
     page.item("  ", "{winner} wins under {cite(verdict.decision.grounds)}: {fact}.")
   }
+
+  for parting in partings(game, id, hearing) { page.item("  ", parting) }
 }

@@ -56,6 +56,7 @@ fn show_verdict(edit page: Page, game: Game, id: CaseId, hearing: Size) {
     "{occasion} the {verdict.date.text()}, {judge} found for {winner} under {record.cite(verdict.decision.grounds)}: {fact}."
   )
 
+  for parting in record.partings(game, id, hearing) { page.say(parting) }
   if verdict.grudges.is_empty() { return page.say("Nobody minded.") }
   is_wiped_out = hearing + 1 < case.verdicts.size
   page.say(if is_wiped_out { "Grudges, since wiped out:" } else { "Grudges that it caused:" })
@@ -148,6 +149,28 @@ fn show_history(edit page: Page, game: Game, goose: GooseId) {
   }
 }
 
+// Says how a bird came to be married or single today, and returns the rulings behind that.
+fn show_marriage(edit page: Page, game: Game, id: GooseId) -> List<RulingId> {
+  change = game.register.latest(id) else return []
+  goose = game.flock.geese[id]
+  :verdict(case, hearing) = change.cause else {
+    page.say("{goose.name} has been single since {game.flock.name(change.former_mate())} retired.")
+    return []
+  }
+
+  verdict = game.court.cases[case].verdicts[hearing]
+  state = match change.now {
+    some(mate) => "married to {game.flock.name(mate)} since"
+    none => "single since {game.flock.name(change.former_mate())} left {goose.sex.them} at"
+  }
+
+  occasion = if hearing == 0 { "the first hearing" } else { "a rehearing" }
+  page.say(
+    "{goose.name} has been {state} {occasion} of case {case + 1}, in the {verdict.date.text()}, under {record.cite(verdict.decision.grounds)}."
+  )
+  verdict.decision.grounds
+}
+
 pub fn explain_goose(edit page: Page, game: Game, id: GooseId) {
   goose = game.flock.geese[id]
   page.say("{goose.name} believes that {goose.creed.law}.")
@@ -157,13 +180,15 @@ pub fn explain_goose(edit page: Page, game: Game, id: GooseId) {
     return page.say("{goose.name} has retired, and is above such things.")
   }
 
-  var rulings = List<RulingId>()
-  for other in game.flock.residents() { rulings += show_feud(edit page, game, id, other) }
-  if rulings.is_empty() {
+  behind_marriage = show_marriage(edit page, game, id)
+  page.gap()
+  var behind_grudges = List<RulingId>()
+  for other in game.flock.residents() { behind_grudges += show_feud(edit page, game, id, other) }
+  if behind_grudges.is_empty() {
     page.say("{goose.name} holds no grudges, and feels rather left out.")
   }
 
-  show_origins(edit page, game, rulings)
+  show_origins(edit page, game, behind_marriage + behind_grudges)
 }
 
 // Gives each refusal an entry of its own, with its cases.
