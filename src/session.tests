@@ -457,3 +457,20 @@ test "why says that a bird is single because its mate retired" {
   expect session.reply("why hector").contains("Hector has been single since Maud retired.")
   expect not session.reply("why maud").contains("Maud has been")
 }
+
+test "the autumn prompt warns that flying would end the game, until an overturning saves it" {
+  var (session, reply) = type_in(
+    5408,
+    "eggs, bitten, next, louder, older, next, older, fly, next, next, upset, first, next",
+  )
+
+  warning = "> Flying would leave Beryl behind and end the game. Try overturn or why v."
+  expect reply.ends_with(warning) and session.reply("laws").ends_with(warning)
+  expect session.reply("next").starts_with("That would leave a bird behind")
+
+  var reckless = copy session
+  expect reckless.reply("fly").contains("Left behind: Beryl") and reckless.game.is_over
+
+  expect session.reply("overturn 3").ends_with("Type yes or no.")
+  expect session.reply("yes").ends_with("> The flock is ready to leave. Type fly, or help.")
+}
