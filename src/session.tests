@@ -1,3 +1,4 @@
+import random
 import ./helpers
 
 fn Session.reply(edit self, line: Str) -> Text { helpers.prose(@respond(line)) }
@@ -473,4 +474,38 @@ test "the autumn prompt warns that flying would end the game, until an overturni
 
   expect session.reply("overturn 3").ends_with("Type yes or no.")
   expect session.reply("yes").ends_with("> The flock is ready to leave. Type fly, or help.")
+}
+
+// Returns what the page's prompt says, which may take several lines.
+fn prompt_of(page: Page) -> Text {
+  page.lines.filter_map(line => line.strip_prefix("> ")).join(" ")
+}
+
+test "no prompt invites a move that ends the game, and a warning names just who would be left" (
+  seed: u16,
+  word: Word,
+) {
+  set_time_limit(120s)
+  var session = Session(seed), whim = random.new(seed)
+  while not session.game.is_over and session.game.date.year <= 10 {
+    helpers.judge_by_whim(edit session.game, edit whim)
+    page = session.respond(word.line)
+    expect page.lines.last() is some(last) and last.starts_with("> ")
+
+    prompt = prompt_of(page)
+    flock = copy session.game.flock
+    is_autumn = session.game.date.season is :autumn
+    reply = session.reply(if is_autumn { "fly" } else { "next" })
+    is_fatal = session.game.is_over
+    expect (prompt == "The flock is ready to leave. Type fly, or help.")
+      == (is_autumn and not is_fatal)
+    for advice in ["end the game", "overturn", "why v"] {
+      expect prompt.contains(advice) == is_fatal
+    }
+
+    left = (reply.cut_text("Left behind: ").1 else "").cut_text(", facing").0
+    for goose in flock.geese {
+      expect prompt.contains(goose.name) == left.contains(goose.name)
+    }
+  }
 }
