@@ -81,6 +81,8 @@
   refusal. Like the report, it names any birds whom nobody will follow.
 - `y` is short for `yes`. `n` is short for `no` when the game has just asked for one, and otherwise for
   `next`. Any line but a yes withdraws a proposal to overturn, and is then read as a command.
-- `next` won't leave a bird behind. Only `fly` will.
+- `next` won't leave a bird behind. Only `fly` will, and it doesn't ask again. When it would, the prompt
+  at the end of autumn names each bird who would be left, says that flying ends the game, and points to
+  `overturn` and `why v`.
 - The game ends on the first autumn that leaves a bird behind. You can still ask why.
 - The end of input leaves the game, as `quit` does. A game isn't saved.

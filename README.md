@@ -30,7 +30,7 @@ reason that it believes in. Your score is the number of autumns on which the V t
 |-|-|
 | `2`, `older` or `maud older` | rule on the case |
 | `next` | go on to the next season |
-| `fly` | go south at the end of autumn, even if that leaves someone behind |
+| `fly` | go south at the end of autumn, even if the prompt warns that leaving someone behind ends the game |
 | `why`, `why 12` | trace the latest verdict, or case 12, to your rulings |
 | `why maud`, `why maud pickle` | trace a bird's grudges and how it came to be married or single, or one feud |
 | `why ruling 3`, `why older` | see where a law came from |
@@ -109,6 +109,7 @@ of the words on the screen. They don't say that the program never crashes, or th
   also check the news of each hatching, and that the refusals printed by `why v` are real, cite the
   right rulings and rule out any larger V. A plain model of the marriages checks what the verdicts and
   `why` say of those.
+- That the autumn prompt warns just when flying would end the game, and names who would be left.
 - That the same pond and the same commands give the same game, and that no input crashes it.
 - That the game is neither hopeless nor a walkover, by simulated judges.
 

@@ -5,12 +5,20 @@ const width = 79
 
 pub data Page { lines: List<Text> = [] }
 
+fn wrapped(text: Str, columns: Int) -> List<Text> {
+  wrapping.at_spaces(text, F64(columns), word => F64(word.size))
+}
+
 // Adds a paragraph that begins with `label`. Its later lines are indented to clear the label.
 pub fn Page.item(edit self, label: Str, text: Str) {
-  rows = wrapping.at_spaces(text, F64(width - label.size), word => F64(word.size))
-  for at, row in rows {
+  for at, row in wrapped(text, width - label.size) {
     @lines.push(if at == 0 { "{label}{row}" } else { "{" ".repeat(label.size)}{row}" })
   }
+}
+
+// Adds a paragraph with `mark` at the start of every line.
+pub fn Page.marked(edit self, mark: Str, text: Str) {
+  for row in wrapped(text, width - mark.size) { @lines.push("{mark}{row}") }
 }
 
 pub fn Page.say(edit self, text: Str) { @item("", text) }
@@ -36,4 +44,10 @@ test "a long item wraps beneath itself" {
   var page = Page {}
   page.item("1. ", "honk ".repeat(16))
   expect page.lines == ["1. {"honk ".repeat(15).trim()}", "   honk"]
+}
+
+test "a marked paragraph keeps its mark when it wraps" {
+  var page = Page {}
+  page.marked("> ", "honk ".repeat(16))
+  expect page.lines == ["> {"honk ".repeat(15).trim()}", "> honk"]
 }

@@ -229,10 +229,20 @@ fn Session.prompt(self, edit page: Page) {
   } else if @game.is_over {
     page.say("> The court has no further business. Ask why, or quit.")
   } else if @game.date.season is :autumn {
-    page.say("> The flock is ready to leave. Type fly, or help.")
+    @prompt_for_flight(edit page)
   } else {
     page.say("> The court is in recess. Type next for {@game.date.next().season.name}, or help.")
   }
+}
+
+fn Session.prompt_for_flight(self, edit page: Page) {
+  left_behind = @game.flight().left_behind
+  if left_behind.is_empty() {
+    return page.say("> The flock is ready to leave. Type fly, or help.")
+  }
+
+  names = reports.names(@game.flock, left_behind)
+  page.marked("> ", "Flying would leave {names} behind and end the game. Try overturn or why v.")
 }
 
 const help: List<(Text, Text)> = [
