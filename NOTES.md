@@ -1,16 +1,7 @@
 # Notes
 
 ## Open questions about the spec
-- Circles can leave two standing rulings that put the same reason above the same law: the first, and
-  one that restored it after a ruling the other way. Does a goose lose by both, or only by the later?
-  I took "each ruling that ranked that reason above the loser's laws" to mean both, so overturning
-  either reopens her case.
-- Should a case that's at the bench during an overturn get fresh facts after the rehearings? It keeps
-  those that it was filed with. In pond 1194, after `first`, `eggs`, `overturn 1`, `yes`, case 3 says that
-  Maud "lost last time", though she has just won a rehearing.
-- Should kin reach further? As you defined them, a bird may marry a grandparent, or the gander who was
-  her mother's mate when the eggs were laid but not when they hatched. Both happen. In pond 1058, `first`,
-  `louder`, `next`, `older`, `turn`, `next`, `louder`, `fly`, `first`, `next` marry Dot to Clive.
+None.
 
 ## Rules that must always hold
 1. The same facts under the same laws always give the same verdict. Chance changes only the
@@ -43,13 +34,16 @@
   bar every reason, the rulings go round in a circle: any may be given, and the new ruling prevails
   over the old one on that pair, with no rehearings.
 - If several laws would settle a case, the one with the earliest standing ruling is cited. A goose
-  loses "by" that ruling, and by every standing one that ranked its reason above her laws. If circles
-  have left two such rulings on the same pair, she loses by both.
+  loses "by" that ruling, and by every standing one that ranked its reason above her laws. Where two
+  standing rulings rank the same pair the same way, as circles can leave them, she loses by both, so
+  overturning either reopens her case.
 - A reason stays law while any standing ruling gives it.
 - A goose queues for every case that she ever lost by an overturned ruling, even if it has been reheard
   since, or she has left the flock.
 - Beside each ruling, `laws` counts the cases that overturning it would reopen, and the grudges that
   `why` traces to it today. A grudge from a rehearing rests only on the rulings cited there.
+- A case keeps the facts that it was filed with, even if it waits through an overturning whose rehearings
+  change who lost last time.
 - A rehearing uses the facts on the record and today's laws, and comes before any newer case. It
   replaces the case's grudges, and its loser resents it by 1 more. A husband or a wife changes hands if
   the verdict is reversed and neither newlywed has retired. Food isn't given back.
@@ -65,7 +59,8 @@
   belief. One that only lapses, with a bird who retires as it hatches, doesn't count as passed over.
 - No case is brought over a husband or a wife who is the parent, child, brother or sister of either
   party. Where none can be brought, the birds quarrel over something else, so the season has as many
-  quarrels. Remoter kin, such as a grandparent, may marry.
+  quarrels. Kin reach no further: a bird may marry a grandparent, or a gander who was her mother's mate
+  when the eggs were laid but not when they hatched.
 - A gosling's parents are its mother and the mate that she has when it hatches, if any, even if one of
   them retires to make room. One shared parent makes a brother or sister, retired or not. Founders and
   strangers have no parents on the pond.
