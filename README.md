@@ -85,6 +85,8 @@ of the words on the screen. They don't say that the program never crashes, or th
 **The flight**
 - A goose won't follow a bird exactly when those grudges against it add up to 2 or more. No bird in the
   V flies behind one that it won't follow, and if any V could take everyone, nobody is left behind.
+- The list of refusals that `why v` works from has every real one and no other, and by itself rules out
+  any V larger than the one that's drawn. That `why v` prints all of that list is only tested.
 - Your score is the number of autumns on which everyone went south. The game ends when the flock
   leaves and no V can take everyone, and at no other time. Only `fly` can end it.
 

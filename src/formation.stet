@@ -21,10 +21,16 @@ pub fn largest_v(birds: [GooseId], refusals: Refusals) -> List<GooseId> uses not
   claim is_v(result, birds, refusals)
   claim result.size < birds.size or every bird in birds { result.has(bird) }
   claim every other: List<GooseId> {
-    if is_v(other, birds, refusals) { result.size >= min(other.size, birds.size) }
+    if is_v(other, birds, refusals) { result.size >= other.size }
   }
 
   line = extend([], birds, refusals)
+  prove every other: List<GooseId> {
+    if is_v(other, birds, refusals) { other.size <= birds.size }
+  } by {
+    pigeonhole(other, bird => bird, birds)
+  }
+
   proof pigeonhole(line, bird => bird, birds)
   line
 }

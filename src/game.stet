@@ -5,7 +5,7 @@ import ./calendar { Date }
 import ./court { Case, CaseId, Court, Grudge, RulingId }
 import ./evidence { Reason, Side }
 import ./flock { Flock, Goose, GooseId }
-import ./formation
+import ./formation { Refusals }
 import ./grudges { Entry, Ledger, Outcome }
 import ./inheritance { Hatching }
 import ./law
@@ -399,6 +399,20 @@ spec fn Game.can_all_fly(self) -> Bool {
   }
 }
 
+// Returns every refusal on the pond. The flight is formed from these, and `why v` traces them.
+pub fn Game.refusals(self) -> Refusals {
+  claim every follower: GooseId {
+    every ahead: GooseId {
+      result.has((follower, ahead))
+        == (@flock.lives_here(follower)
+          and @flock.lives_here(ahead)
+          and grudges.ill_will(@court, @flock, follower, ahead) >= 2)
+    }
+  }
+
+  @ledger().refusals(@flock.residents())
+}
+
 // Returns what would happen if the flock left now.
 pub fn Game.flight(self) -> Flight {
   claim @can_fly(result.v)
@@ -408,9 +422,13 @@ pub fn Game.flight(self) -> Flight {
 
   claim result.left_behind.is_empty() == @can_all_fly()
 
+  // The refusals are by themselves enough to rule out any larger V.
+  claim every other: List<GooseId> {
+    if formation.is_v(other, @flock.residents(), @refusals()) { other.size <= result.v.size }
+  }
+
   residents = @flock.residents()
-  refusals = @ledger().refusals(residents)
-  v = formation.largest_v(residents, refusals)
+  v = formation.largest_v(residents, @refusals())
   prove every other: List<GooseId> {
     if @can_fly(other) and every id in residents { other.has(id) } { v.size >= residents.size }
   } by {

@@ -254,6 +254,7 @@ pub fn Ledger.will_follow(self, follower: GooseId, ahead: GooseId) -> Bool {
 }
 
 pub fn Ledger.refusals(self, birds: [GooseId]) -> Refusals {
+  claim every (follower, ahead) in result { birds.has(follower) and birds.has(ahead) }
   claim every follower in birds {
     every ahead in birds {
       result.has((follower, ahead)) == (weight_in(@entries, follower, ahead) >= 2)

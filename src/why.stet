@@ -223,7 +223,7 @@ pub fn explain_v(edit page: Page, game: Game) {
   if flight.left_behind.is_empty() { return page.say("Everyone can bear the bird ahead.") }
 
   ledger = game.ledger()
-  refusals = ledger.refusals(game.flock.residents())
+  refusals = game.refusals()
   others = refusals.filter(((follower, ahead)) => flight.v.has(follower) and flight.v.has(ahead))
   page.say("That leaves out {reports.names(game.flock, flight.left_behind)}.")
   show_in_full(edit page, game, ledger, refusals.difference(others))
