@@ -59,8 +59,8 @@ of the words on the screen. They don't say that the program never crashes, or th
 - Every ruling was made in a case that's on the record. No verdict is ever rewritten, except to add a
   grudge.
 - Food goes to the winner of the first hearing. A husband or a wife goes to each new winner, unless one
-  of the two has retired. Each hearing also records who lost last time. It changes nothing else about
-  any bird, apart from grudges and marriages.
+  of the two has retired, and that ends their old marriages and no others. Each hearing also records who
+  lost last time. It changes nothing else about any bird, apart from grudges.
 
 **Overturning**
 - A ruling falls only when you answer `yes` to a proposal. Every ruling in it then falls, and the others
@@ -94,7 +94,9 @@ of the words on the screen. They don't say that the program never crashes, or th
 - Only a ruling, `next`, `fly` or a `yes` to a proposal changes the game. Asking why, looking around and
   answering `no` leave it as it was, including what chance will bring.
 
-**Kin**
+**Marriages**
+- Every married bird lives on the pond, and is its mate's mate. A new season marries nobody, and ends a
+  marriage just if one of the two retires.
 - No case is over a husband or a wife who is kin to either party, and no bird is ever married to its
   kin, by a first hearing or a rehearing. Kin are parents, children, brothers and sisters, according to
   the flock's list of parents. That the list has just the right birds on it is only tested.
@@ -102,8 +104,7 @@ of the words on the screen. They don't say that the program never crashes, or th
 ## What's only tested
 
 - What the seasons bring and what that does to the birds, who retires, and how many quarrels there are.
-- That each party has something to plead, that birds who aren't kin still court, and that a new marriage
-  ends the old ones and no others.
+- That each party has something to plead, and that birds who aren't kin still court.
 - Which V is chosen if several are equally large.
 - Reading commands, and all that's printed. In drawn games with rehearings, tests compare the record
   with what `why` says of each case, ruling and feud, and with each announcement, the queue for a

@@ -161,6 +161,29 @@ pub spec fn Flock.has_no_married_kin(self) -> Bool {
   }
 }
 
+// Each married bird lives on the pond, and is its mate's mate.
+pub spec fn Flock.has_mutual_marriages(self) -> Bool {
+  every id, goose in @geese {
+    if goose.mate is some(mate) {
+      not goose.is_retired and @lives_here(mate) and @geese[mate].mate == id
+    }
+  }
+}
+
+// Nobody has married, and a marriage has ended just if one of the two has retired.
+pub spec fn Flock.parts_only_by_retirement(self, earlier: Flock) -> Bool {
+  every id, goose in @geese {
+    if id < earlier.geese.size
+        and earlier.geese[id].mate is some(mate)
+        and not goose.is_retired
+        and @lives_here(mate) {
+      goose.mate == mate
+    } else {
+      goose.mate is none
+    }
+  }
+}
+
 fn Flock.part(edit self, id: GooseId) {
   mate = @geese[id].mate else return
   @geese[mate].mate = none

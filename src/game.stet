@@ -35,6 +35,7 @@ pub type Game {
   claim grudges.respects_creeds(@court, @flock)
   claim every case in @court.cases { case.quarrel.is_decent(@flock) }
   claim @flock.has_no_married_kin()
+  claim @flock.has_mutual_marriages()
   // The score counts every autumn that has passed. The game can end only with a flight.
   claim @years_south == if @date.season is :winter { @date.year } else { @date.year - 1 }
   claim if @is_over {
@@ -87,6 +88,7 @@ fn quarrels_per_season(year: Int) -> Int { 4 + year / 2 }
 
 fn Game.begin_season(edit self) {
   claim (old @news).is_prefix_of(@news)
+  claim @flock.parts_only_by_retirement(old @flock)
 
   // A gosling begins with exactly what it inherits, and the news knows if it passed any over.
   claim @news.last() is some(:season_began(_, happenings, passed_over))
@@ -231,7 +233,8 @@ fn Game.run_court(edit self) {
 }
 
 // Food is eaten once, by whoever wins the first hearing. A husband or a wife goes to a new winner,
-// unless one of the two has retired. No other verdict changes a bird's weight or its marriage.
+// unless one of the two has retired, and that leaves their former mates single. Nothing else
+// changes a bird's weight or its marriage at a hearing.
 spec fn is_awarded(case: Case, was: Flock, now: Flock) -> Bool {
   verdict = case.verdicts.last() else return false
   winner = case.winner(verdict)
@@ -246,7 +249,14 @@ spec fn is_awarded(case: Case, was: Flock, now: Flock) -> Bool {
         and is_new_winner
         and was.lives_here(winner)
         and was.lives_here(prize) {
-          now.geese[winner].mate == prize and now.geese[prize].mate == winner
+          now.geese[winner].mate == prize
+            and now.geese[prize].mate == winner
+            and every id, goose in was.geese {
+              if id != winner and id != prize {
+                is_left = goose.mate == winner or goose.mate == prize
+                now.geese[id].mate == if is_left { none } else { goose.mate }
+              }
+            }
         } else {
           every id, goose in was.geese { now.geese[id].mate == goose.mate }
         }

@@ -37,6 +37,7 @@ pub fn Happening.prizes(self) -> List<Thing> {
 // A flood lasts a season, and everything else until spring.
 fn recover(edit flock: Flock, season: Season, edit rng: Rng) {
   claim flock.follows_from(old flock)
+  claim if (old flock).has_mutual_marriages() { flock.parts_only_by_retirement(old flock) }
   claim if (old flock).has_no_married_kin() { flock.has_no_married_kin() }
 
   for edit goose in flock.geese {
@@ -52,6 +53,7 @@ fn recover(edit flock: Flock, season: Season, edit rng: Rng) {
 
 fn lay_eggs(edit flock: Flock, edit rng: Rng, edit happenings: List<Happening>) {
   claim flock.follows_from(old flock)
+  claim if (old flock).has_mutual_marriages() { flock.parts_only_by_retirement(old flock) }
   claim if (old flock).has_no_married_kin() { flock.has_no_married_kin() }
 
   mothers = flock.residents().filter(id => {
@@ -69,6 +71,7 @@ fn welcome(
   edit happenings: List<Happening>,
 ) -> GooseId {
   claim flock.follows_from(old flock)
+  claim if (old flock).has_mutual_marriages() { flock.parts_only_by_retirement(old flock) }
   claim if (old flock).has_no_married_kin() {
     flock.has_no_married_kin() and every id, goose in flock.geese {
       if goose.mate is some(mate) { id != result and mate != result }
@@ -83,6 +86,7 @@ fn welcome(
 // Eggs don't outlast the spring. In most summers one clutch hatches, and one gosling of it stays.
 fn hatch(edit flock: Flock, year: Int, edit rng: Rng, edit happenings: List<Happening>) {
   claim flock.follows_from(old flock)
+  claim if (old flock).has_mutual_marriages() { flock.parts_only_by_retirement(old flock) }
   claim if (old flock).has_no_married_kin() { flock.has_no_married_kin() }
 
   mothers = flock.residents().filter(id => flock.geese[id].eggs > 0)
@@ -103,6 +107,7 @@ fn hatch(edit flock: Flock, year: Int, edit rng: Rng, edit happenings: List<Happ
 
 fn try_luck(edit flock: Flock, date: Date, edit rng: Rng, edit happenings: List<Happening>) {
   claim flock.follows_from(old flock)
+  claim if (old flock).has_mutual_marriages() { flock.parts_only_by_retirement(old flock) }
   claim if (old flock).has_no_married_kin() { flock.has_no_married_kin() }
 
   lucks = luck_in(date.season)
@@ -130,6 +135,7 @@ fn try_luck(edit flock: Flock, date: Date, edit rng: Rng, edit happenings: List<
 
 pub fn begin(edit flock: Flock, date: Date, edit rng: Rng) -> List<Happening> {
   claim flock.follows_from(old flock)
+  claim if (old flock).has_mutual_marriages() { flock.parts_only_by_retirement(old flock) }
   claim if (old flock).has_no_married_kin() { flock.has_no_married_kin() }
 
   // No bird arrives unannounced.
