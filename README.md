@@ -97,6 +97,10 @@ of the words on the screen. They don't say that the program never crashes, or th
 **Marriages**
 - Every married bird lives on the pond, and is its mate's mate. A new season marries nobody, and ends a
   marriage just if one of the two retires.
+- Each hearing and each new season adds one entry to a register for every bird whose mate it changed,
+  with the old mate, the new one and that hearing or the retirement as its cause. Nothing else is ever
+  entered. A bird's latest entry, which is the one that `why` is given, has its mate today, and a bird
+  with no entry is as it arrived. Picking out the entries for a verdict to announce is only tested.
 - No case is over a husband or a wife who is kin to either party, and no bird is ever married to its
   kin, by a first hearing or a rehearing. Kin are parents, children, brothers and sisters, according to
   the flock's list of parents. That the list has just the right birds on it is only tested.

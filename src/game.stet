@@ -36,6 +36,7 @@ pub type Game {
   claim every case in @court.cases { case.quarrel.is_decent(@flock) }
   claim @flock.has_no_married_kin()
   claim @flock.has_mutual_marriages()
+  claim @register.accounts_for(@flock)
   // The score counts every autumn that has passed. The game can end only with a flight.
   claim @years_south == if @date.season is :winter { @date.year } else { @date.year - 1 }
   claim if @is_over {
@@ -89,6 +90,7 @@ fn quarrels_per_season(year: Int) -> Int { 4 + year / 2 }
 fn Game.begin_season(edit self) {
   claim (old @news).is_prefix_of(@news)
   claim @flock.parts_only_by_retirement(old @flock)
+  claim marriages.is_entered(old @register, @register, old @flock, @flock, :retirement)
 
   // A gosling begins with exactly what it inherits, and the news knows if it passed any over.
   claim @news.last() is some(:season_began(_, happenings, passed_over))
@@ -222,10 +224,13 @@ fn Game.run_court(edit self) {
       if not @court.apply_law(id, @date) { return }
       @enforce(id)
     } else if @agenda.pop() is some(planned) {
-      @court.file(match planned {
+      quarrel = match planned {
         some(thing) => quarrels.draw_over(thing, @flock, @date, edit @rng)
         none => quarrels.draw(@flock, @date, edit @rng)
-      })
+      }
+
+      prove quarrel.is_decent(@flock)
+      @court.file(quarrel)
     } else {
       return
     }
@@ -282,6 +287,13 @@ fn Game.enforce(edit self, id: CaseId) {
   claim grudges.is_duly_resented(@court.cases[id], old @flock)
   claim is_awarded(@court.cases[id], old @flock, @flock)
   claim passes_the_turn(@court.cases[id], old @flock, @flock)
+  claim marriages.is_entered(
+    old @register,
+    @register,
+    old @flock,
+    @flock,
+    :verdict(id, @court.cases[id].verdicts.size - 1),
+  )
   claim @news.size == (old @news).size + 1
     and @news.last() is some(:verdict(announced, hearing))
     and announced == id

@@ -3,6 +3,7 @@ import cli
 import io
 import ./court { Court }
 import ./game { Game }
+import ./marriages { Register }
 import ./page { Page }
 import ./seasons
 import ./session { Session }
@@ -13,6 +14,10 @@ claim never uses Court.enter_grudge except [Game.enforce, Game.hand_down_grudges
 // A verdict is given only by the two functions that are proved to carry it out.
 claim never uses Court.apply_law except [Game.run_court]
 claim never uses Court.rule except [Game.rule]
+
+// The register of marriages is written only by the two functions that are proved to enter what
+// happened.
+claim never uses Register.enter except [Game.enforce, Game.begin_season]
 
 // No gosling can hatch without its inheritance.
 claim never uses seasons.begin except [Game.begin_season]
