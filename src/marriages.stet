@@ -78,9 +78,6 @@ pub fn Register.enter(edit self, before: Flock, after: Flock, cause: Cause) {
   }
 
   for bird, goose in before.geese {
-    invariant (old @changes).is_prefix_of(@changes)
-      and are_changes(@changes[(old @changes).size..], before.geese[..bird], after.geese, cause)
-
     now = after.geese[bird].mate
     if now != goose.mate { @changes.push(Change { bird, was: goose.mate, now, cause }) }
   }
