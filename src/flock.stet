@@ -196,6 +196,22 @@ pub fn Flock.marry(edit self, one: GooseId, other: GooseId) {
     @has_no_married_kin()
   }
 
+  claim if (old self).has_mutual_marriages() {
+    every id, goose in old @geese {
+      is_left = goose.mate == one or goose.mate == other
+      @geese[id].mate
+        == if id == one {
+          other
+        } else if id == other {
+          one
+        } else if is_left {
+          none
+        } else {
+          goose.mate
+        }
+    }
+  }
+
   @part(one)
   @part(other)
   @geese[one].mate = other

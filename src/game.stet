@@ -231,6 +231,7 @@ fn Game.run_court(edit self) {
 
       prove quarrel.is_decent(@flock)
       @court.file(quarrel)
+      prove every case in @court.cases { case.quarrel.is_decent(@flock) }
     } else {
       return
     }
