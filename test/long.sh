@@ -7,10 +7,12 @@ set -eu
   for _ in $(seq 3000); do printf '1\nnext\n'; done
   echo fly
   for number in $(seq 500); do printf 'why %s\nwhy ruling %s\n' "$number" "$number"; done
-  printf 'why v\nlaws\nflock\ngrudges\nquit\n'
+  printf 'why v\nwhy beryl\nwhy winifred\nlaws\nflock\ngrudges\nquit\n'
 } | "$PROGRAM" --seed 7 > game
+grep -q '^> Flying would leave ' game
 grep -q '^THE END' game
 grep -q '^That leaves out ' game
+grep -q '^Among the rest:' game
 tail -n 1 game | grep -q '^The court rises'
 
 # A judge who changes her mind a thousand times about the first case.
