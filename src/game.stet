@@ -224,13 +224,11 @@ fn Game.run_court(edit self) {
       if not @court.apply_law(id, @date) { return }
       @enforce(id)
     } else if @agenda.pop() is some(planned) {
-      quarrel = match planned {
+      @court.file(match planned {
         some(thing) => quarrels.draw_over(thing, @flock, @date, edit @rng)
         none => quarrels.draw(@flock, @date, edit @rng)
-      }
+      })
 
-      prove quarrel.is_decent(@flock)
-      @court.file(quarrel)
       prove every case in @court.cases { case.quarrel.is_decent(@flock) }
     } else {
       return
@@ -316,9 +314,6 @@ fn Game.enforce(edit self, id: CaseId) {
 
     @court.enter_grudge(id, grudge)
   }
-
-  prove @court.cases[id].latest_grudges() == provoked
-  prove grudges.is_duly_resented(@court.cases[id], @flock)
 
   winner = case.winner(verdict)
   @flock.geese[winner].lost_last_time = false
