@@ -30,7 +30,7 @@ reason that it believes in. Your score is the number of autumns on which the V t
 |-|-|
 | `2`, `older` or `maud older` | rule on the case |
 | `next` | go on to the next season |
-| `fly` | go south at the end of autumn, even if the prompt warns that leaving someone behind ends the game |
+| `fly` | go south at the end of autumn. The prompt warns if that would leave someone behind, which ends the game |
 | `why`, `why 12` | trace the latest verdict, or case 12, to your rulings |
 | `why maud`, `why maud pickle` | trace a bird's grudges and how it came to be married or single, or one feud |
 | `why ruling 3`, `why older` | see where a law came from |
