@@ -24,6 +24,9 @@ None.
 10. The refusals that `why v` traces are by themselves enough to rule out any larger V, and each is real.
 11. Every marriage that a verdict made or ended can be traced by `why` to my rulings, and the record tells
     of none that didn't happen.
+12. Counsel and a dropped moot leave no trace: the game goes on as if I'd never asked, chance included.
+13. What I adopt is exactly what the moot showed: the same rulings, verdicts, grudges and marriages.
+14. If I follow a piece of counsel, in a moot, I get exactly the figures that it gave.
 
 ## Other rules
 - A ruling on a clash puts its reason above each law on the losing side, so that the same clash never
@@ -75,9 +78,32 @@ None.
   rulings. The others follow, in one entry for each bird who is refused, with the rulings behind each
   refusal. Like the report, it names any birds whom nobody will follow.
 - `y` is short for `yes`. `n` is short for `no` when the game has just asked for one, and otherwise for
-  `next`. Any line but a yes withdraws a proposal to overturn, and is then read as a command.
+  `next`. Any line but a yes withdraws a proposal to overturn, and is then read as a command. That
+  goes for `moot` and `counsel` too.
+- `moot` takes what `overturn` takes, and is refused where that is. A refused `moot` opens none. In a
+  moot, `moot` and `overturn` both add to it without asking, and can overturn a ruling made in it.
+- A moot holds every waiting rehearing by the usual rules, including any that was already waiting on the
+  real pond. It gives no case a first hearing and draws nothing from chance, so `next` and `fly` are
+  refused. Every prompt in it says that it's a moot, and every question is answered for its pond.
+- When no rehearing is waiting, a moot is compared with the real pond, however many overturnings it has:
+  the refusals that would end and begin, the mates that would differ, and who would be left before and
+  after. It says so where there are none.
+- `adopt` is refused while a rehearing is waiting. It holds and announces none again, and the court
+  carries on with the season. After one overturning, the game is as after `overturn`, `yes` and the same
+  rulings.
+- `drop` works at any point. It frees the numbers of the moot's rulings, and a bare `why` means the
+  latest real verdict again.
+- `counsel` tries each standing ruling alone, as a moot would, from the moot's pond if one is open. Where
+  a rehearing would come to me, the clerk takes the choice with the fewest `!` marks, then the least
+  resentment in all (the sum of the figures under it), then the lowest number.
+- A ruling helps if overturning it leaves fewer birds behind than today, or as many with fewer refusals.
+  A refusal is one bird that won't follow one other. Counsel gives the best three that help: fewest left
+  behind, then fewest refusals, then fewest rehearings, then lowest number. If none helps, it says only
+  that it found none by this method.
+- `counsel` is refused while a rehearing is waiting, in a moot or not, and once the game is over. It
+  answers within two seconds with 1,000 cases and 100 standing rulings.
 - `next` won't leave a bird behind. Only `fly` will, and it doesn't ask again. When it would, the prompt
   at the end of autumn names each bird who would be left, says that flying ends the game, and points to
-  `overturn` and `why v`.
+  `counsel`, `overturn` and `why v`. It never splits a command across lines.
 - The game ends on the first autumn that leaves a bird behind. You can still ask why.
 - The end of input leaves the game, as `quit` does. A game isn't saved.
