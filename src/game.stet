@@ -28,6 +28,7 @@ pub type Game {
   pub readonly register: Register = Register(),
   pub readonly years_south: Int = 0,  // The score: how many times everyone has made it.
   pub readonly is_over: Bool = false,
+  pub readonly is_moot: Bool = false,  // A moot holds rehearings, and the season waits for it.
   rng: Rng,
   agenda: List<Thing?> = [],  // The season's remaining quarrels, last first. Chance picks a none.
   news: List<News> = [],
@@ -68,8 +69,15 @@ pub fn Game.new(seed: Int) -> Game {
 
 pub fn Game.take_news(edit self) -> List<News> { replace(edit @news, []) }
 
-// Returns none between seasons.
-pub fn Game.case_at_bench(self) -> CaseId? { @court.next_case() }
+// Returns none between seasons, and in a moot that has no more rehearings.
+pub fn Game.case_at_bench(self) -> CaseId? {
+  if @is_moot and not @has_rehearing_waiting() { none } else { @court.next_case() }
+}
+
+// A rehearing comes before any first hearing, so only the next case has to be looked at.
+pub fn Game.has_rehearing_waiting(self) -> Bool {
+  @court.next_case() is some(id) and not @court.cases[id].verdicts.is_empty()
+}
 
 pub fn Game.ledger(self) -> Ledger { Ledger(@court, @flock) }
 
@@ -205,7 +213,7 @@ spec fn has_handed_down(
 }
 
 // Runs until a case needs the player or the season has no more. A quarrel is drawn only when the
-// one before it is settled, since a verdict changes the facts of the next.
+// one before it is settled, since a verdict changes the facts of the next. A moot draws none.
 fn Game.run_court(edit self) {
   proved require not @is_over
 
@@ -220,9 +228,11 @@ fn Game.run_court(edit self) {
   loop {
     invariant court.works_through_queue(old @court, @court, [])
 
-    if @court.next_case() is some(id) {
+    if @case_at_bench() is some(id) {
       if not @court.apply_law(id, @date) { return }
       @enforce(id)
+    } else if @is_moot {
+      return
     } else if @agenda.pop() is some(planned) {
       @court.file(match planned {
         some(thing) => quarrels.draw_over(thing, @flock, @date, edit @rng)
@@ -397,6 +407,22 @@ pub fn Game.overturn(edit self, rulings: [RulingId]) {
   @run_court()
 }
 
+// From now on the court holds only rehearings. To be able to drop the moot, keep a copy of the
+// game.
+pub fn Game.open_moot(edit self) {
+  require not @is_over
+
+  @is_moot = true
+}
+
+// Makes the moot real, and carries on with the season.
+pub fn Game.adopt(edit self) {
+  require @is_moot and not @has_rehearing_waiting()
+
+  @is_moot = false
+  @run_court()
+}
+
 // Only birds of the pond fly, each in one place, and none behind a bird that it resents by 2 or
 // more.
 spec fn Game.can_fly(self, v: [GooseId]) -> Bool {
@@ -458,7 +484,7 @@ pub fn Game.flight(self) -> Flight {
 
 // Autumn ends with the flight south, and the game ends there unless everyone goes.
 pub fn Game.next_season(edit self) {
-  require @case_at_bench() is none and not @is_over
+  require @case_at_bench() is none and not @is_over and not @is_moot
 
   spec is_autumn = (old @date).season is :autumn
   claim @is_over == (is_autumn and not (old self).can_all_fly())
