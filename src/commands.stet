@@ -12,12 +12,17 @@ pub type Question =
   | pair(GooseId, GooseId)
   | v
 
+// The rulings to be overturned: those with these numbers, or all that give the reason.
+pub type Target = numbers(List<Int>) | reason(Reason)
+
 pub type Command =
   | why(Question)
   | pick(Int)               // A choice's number, as it was typed.
   | give(Reason, GooseId?)  // A reason, and the winner if one was named.
-  | overturn(List<Int>)
-  | repeal(Reason)  // Overturns every ruling that gives the reason.
+  | overturn(Target)
+  | moot(Target)
+  | adopt
+  | drop
   | yes
   | no
   | laws
@@ -41,7 +46,10 @@ pub fn parse(line: Str, flock: Flock, is_answer: Bool = false) -> Command? {
     ["yes" | "y"] => :yes
     ["no"] => :no
     ["laws" | "rulings"] => :laws
-    ["overturn", ..] => parse_overturn(words[1..].filter(word => word != "ruling"))
+    ["overturn", ..] => :overturn(try parse_target(words[1..]))
+    ["moot", ..] => :moot(try parse_target(words[1..]))
+    ["adopt"] => :adopt
+    ["drop"] => :drop
     ["why", ..] => :why(try parse_question(words[1..], flock))
     ["v"] => :why(:v)
     ["flock" | "geese"] => :flock
@@ -75,11 +83,12 @@ fn parse_question(words: [Str], flock: Flock) -> Question? {
   }
 }
 
-fn parse_overturn(words: [Str]) -> Command? {
-  if words is [word] and Reason.from_name(word) is some(reason) { return :repeal(reason) }
+fn parse_target(typed: [Str]) -> Target? {
+  words = typed.filter(word => word != "ruling")
+  if words is [word] and Reason.from_name(word) is some(reason) { return :reason(reason) }
 
   numbers = words.filter_map(word => word.to_int())
-  if numbers.size == words.size { :overturn(numbers) } else { none }
+  if numbers.size == words.size { :numbers(numbers) } else { none }
 }
 
 const punctuation = ascii_set(",.?!'")

@@ -11,10 +11,13 @@ expect parsed("Pickle, FIRST!") == :give(:first, 1)
 expect parsed("?") == :help
 expect parsed("swan first") is none and parsed("maud charming") is none and parsed("") is none
 
-expect parsed("overturn ruling 2") == :overturn([2])
-  and parsed("overturn 2, 5") == :overturn([2, 5])
+expect parsed("overturn ruling 2") == :overturn(:numbers([2]))
+  and parsed("overturn 2, 5") == :overturn(:numbers([2, 5]))
 
-expect parsed("overturn older") == :repeal(:older) and parsed("overturn 2 swans") is none
+expect parsed("overturn older") == :overturn(:reason(:older)) and parsed("overturn 2 swans") is none
+expect parsed("moot ruling 3, 5") == :moot(:numbers([3, 5]))
+expect parsed("Moot older") == :moot(:reason(:older))
+expect parsed("adopt") == :adopt and parsed("drop!") == :drop and parsed("drop 3") is none
 expect parsed("why?") == :why(:latest) and parsed("why V") == :why(:v)
 expect parsed("why 4") == :why(:case(4)) and parsed("why ruling 4") == :why(:ruling(4))
 expect parsed("why eggs") == :why(:reason(:eggs)) and parsed("why maud") == :why(:goose(0))

@@ -1,7 +1,8 @@
 // The conversation with the player: a line comes in, and a page goes out.
 import ./almanac
 import ./bench
-import ./commands { Command, Question }
+import ./commands { Command, Question, Target }
+import ./comparison
 import ./court { CaseId, RulingId }
 import ./evidence { Reason }
 import ./flock { GooseId }
@@ -15,8 +16,12 @@ import ./roster
 import ./statutes
 import ./why
 
+// All that a moot can change, as it was when the moot opened.
+data RealPond { game: Game, latest_case: CaseId }
+
 pub type Session {
-  game: Game,
+  game: Game,              // The pond that the player sees, which is the moot's while one is open.
+  real: RealPond? = none,  // This is set aside while a moot is open.
   seed: Int,
   latest_case: CaseId = 0,           // The case whose verdict was announced last.
   to_overturn: List<RulingId> = [],  // These fall if the very next line is yes.
@@ -87,8 +92,10 @@ fn Session.obey(edit self, edit page: Page, command: Command) {
     :why(question) => @answer(edit page, question)
     :pick(number) => @pick(edit page, number)
     :give(reason, winner) => @give(edit page, reason, winner)
-    :overturn(numbers) => @propose_by_number(edit page, numbers)
-    :repeal(reason) => @propose(edit page, @game.court.book.standing_for(reason))
+    :overturn(target) if not @game.is_moot => @propose(edit page, target)
+    :overturn(target) | :moot(target) => @moot(edit page, target)
+    :adopt => @adopt(edit page)
+    :drop => @drop_moot(edit page)
     :yes | :no => page.say("The law stands as it is.")
     :flock => roster.show_flock(edit page, @game)
     :grudges => roster.show_grudges(edit page, @game)
@@ -150,21 +157,34 @@ fn Session.give(edit self, edit page: Page, reason: Reason, named: GooseId?) {
   @tell_news(edit page)
 }
 
-fn Session.propose_by_number(edit self, edit page: Page, numbers: [Int]) {
-  standing = @game.court.book.standing()
-  if numbers.find_where(number => not standing.any(id => id + 1 == number)) is some(at) {
-    return page.say("There is no standing ruling {numbers[at]}.")
+// If the target can't be overturned, says why and returns none.
+fn Session.rulings_named(self, edit page: Page, target: Target) -> List<RulingId>? {
+  rulings = match target {
+    :reason(reason) => @game.court.book.standing_for(reason)
+    :numbers(numbers) => {
+      standing = @game.court.book.standing()
+      if numbers.find_where(number => not standing.any(id => id + 1 == number)) is some(at) {
+        page.say("There is no standing ruling {numbers[at]}.")
+        return none
+      }
+
+      standing.filter(id => numbers.has(id + 1))
+    }
   }
 
-  @propose(edit page, standing.filter(id => numbers.has(id + 1)))
+  if @game.is_over {
+    page.say("It is too late. The flock has gone.")
+  } else if rulings.is_empty() {
+    page.say("Name a standing ruling. Type laws to see them.")
+  } else {
+    return rulings
+  }
+
+  none
 }
 
-fn Session.propose(edit self, edit page: Page, take rulings: List<RulingId>) {
-  if @game.is_over { return page.say("It is too late. The flock has gone.") }
-  if rulings.is_empty() {
-    return page.say("Name a standing ruling. Type laws to see them.")
-  }
-
+fn Session.propose(edit self, edit page: Page, target: Target) {
+  rulings = @rulings_named(edit page, target) else return
   statutes.show_queue(edit page, @game, rulings)
   @to_overturn = rulings
 }
@@ -175,9 +195,46 @@ fn Session.overturn(edit self, edit page: Page, rulings: [RulingId]) {
   @tell_news(edit page)
 }
 
+// Opens a moot, or adds to the one that's open.
+fn Session.moot(edit self, edit page: Page, target: Target) {
+  rulings = @rulings_named(edit page, target) else return
+  if @real is none {
+    @real = RealPond { game: @game, latest_case: @latest_case }
+    @game.open_moot()
+  }
+
+  page.say("MOOT: {record.cite(rulings)} overturned, for the sake of argument.")
+  @game.overturn(rulings)
+  @tell_news(edit page)
+}
+
+fn Session.adopt(edit self, edit page: Page) {
+  if not @game.is_moot { return page.say("No moot is open.") }
+  if @game.has_rehearing_waiting() {
+    return page.say("The moot can't be adopted while a rehearing is waiting.")
+  }
+
+  page.say("ADOPTED: the moot is real, and the geese knew it all along.")
+  @real = none
+  @game.adopt()
+  @tell_news(edit page)
+}
+
+fn Session.drop_moot(edit self, edit page: Page) {
+  RealPond { game, latest_case } = @real.take() else return page.say("No moot is open.")
+  @game = game
+  @latest_case = latest_case
+  page.say("DROPPED: the moot is abandoned, and none of it happened.")
+  @look(edit page)
+}
+
 // Only `fly` will leave a bird behind, so that a hasty `next` can't end the game.
 fn Session.go_on(edit self, edit page: Page, is_flight: Bool) {
   if @game.is_over { return page.say("The flock has gone.") }
+  if @game.is_moot {
+    return page.say("The season waits until the moot is adopted or dropped.")
+  }
+
   if @game.case_at_bench() is not none { return page.say("The parties are still waiting.") }
 
   is_autumn = @game.date.season is :autumn
@@ -213,6 +270,8 @@ fn Session.tell_news(edit self, edit page: Page) {
 fn Session.look(self, edit page: Page) {
   if @game.case_at_bench() is some(id) {
     bench.show_case(edit page, @game, id)
+  } else if @real is some(real) {
+    comparison.show(edit page, real.game, @game)
   } else if @game.is_over {
     reports.show_ending(edit page, @game)
   } else {
@@ -224,6 +283,8 @@ fn Session.prompt(self, edit page: Page) {
   page.gap()
   if not @to_overturn.is_empty() {
     page.say("> Overturn {record.cite(@to_overturn)}? Type yes or no.")
+  } else if @game.is_moot {
+    @prompt_in_moot(edit page)
   } else if @game.case_at_bench() is some(id) {
     page.say("> Your ruling in case {id + 1}? Type a number, or help.")
   } else if @game.is_over {
@@ -232,6 +293,14 @@ fn Session.prompt(self, edit page: Page) {
     @prompt_for_flight(edit page)
   } else {
     page.say("> The court is in recess. Type next for {@game.date.next().season.name}, or help.")
+  }
+}
+
+fn Session.prompt_in_moot(self, edit page: Page) {
+  if @game.case_at_bench() is some(id) {
+    page.say("> This is a moot. Your ruling in case {id + 1}? Type a number, drop, or help.")
+  } else {
+    page.say("> This is a moot. Type adopt to make it real, drop to abandon it, or help.")
   }
 }
 
@@ -260,7 +329,13 @@ const help: List<(Text, Text)> = [
     "overturn 3",
     "Strike out ruling 3, and rehear every case that was lost by it. You see the queue first. You can name several, or a whole reason, as in: overturn older",
   ),
-  ("look", "Show the case or the report again."),
+  (
+    "moot 3",
+    "Try overturning ruling 3, and see what would come of it. It takes what overturn takes. Another moot adds to the one that's open.",
+  ),
+  ("adopt", "Make the whole moot real, once no rehearing is waiting."),
+  ("drop", "Abandon the whole moot, at any point."),
+  ("look", "Show the case, the report or the moot's outcome again."),
   ("quit", "Leave. The game isn't saved."),
 ]
 

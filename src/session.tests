@@ -116,6 +116,7 @@ test "only fly leaves a bird behind, and then the game is over" {
   expect session.reply("fly").contains("Left behind:") and session.game.is_over
   expect session.reply("next").starts_with("The flock has gone.")
   expect session.reply("overturn 1").starts_with("It is too late.")
+  expect session.reply("moot 1").starts_with("It is too late.") and not session.game.is_moot
   expect session.reply("1").starts_with("No case is before the court.")
 }
 
@@ -193,6 +194,9 @@ type Move =
   | next
   | fly
   | overturn(u8)
+  | moot(u8)
+  | adopt
+  | drop
   | why(u8)
   | why_ruling(u8)
   | why_pair(u8, u8)
@@ -217,6 +221,9 @@ fn Session.lines_for(self, move: Move) -> List<Text> {
     :next => ["1", "2", "1", "1", "next"]
     :fly => ["fly"]
     :overturn(number) => ["overturn {number % 12}", "yes"]
+    :moot(number) => ["moot {number % 12}"]
+    :adopt => ["adopt"]
+    :drop => ["drop"]
     :why(number) => ["why {number}"]
     :why_ruling(number) => ["why ruling {number % 12}"]
     :why_pair(a, b) => ["why {geese[Int(a) % geese.size].name} {geese[Int(b) % geese.size].name}"]
@@ -362,9 +369,15 @@ test "laws doesn't blame a ruling for the grudges of a rehearing that went again
 // Types the lines, which are separated by commas, and returns the session and its last reply.
 fn type_in(pond: Int, lines: Str) -> (Session, Text) {
   var session = Session(pond)
-  var reply = helpers.prose(session.open())
-  for line in lines.split(',') { reply = session.reply(line) }
+  _ = session.open()
+  reply = session.reply_to_last(lines)
   (session, reply)
+}
+
+fn Session.reply_to_last(edit self, lines: Str) -> Text {
+  var reply = ""
+  for line in lines.split(',') { reply = @reply(line) }
+  reply
 }
 
 test "why v traces the refusals among the birds who can go, after those of the bird left out" {
@@ -508,4 +521,108 @@ test "no prompt invites a move that ends the game, and a warning names just who 
       expect prompt.contains(goose.name) == left.contains(goose.name)
     }
   }
+}
+
+// Flying would leave Beryl behind.
+fn losing_autumn() -> Session {
+  type_in(
+    5408,
+    "eggs, bitten, next, louder, older, next, older, fly, next, next, upset, first, next",
+  ).0
+}
+
+const moot_is_done = "> This is a moot. Type adopt to make it real, drop to abandon it, or help."
+
+test "a moot shows what an overturning would do, and can be dropped or adopted" {
+  var session = losing_autumn(), plain = losing_autumn()
+  reply = session.reply("moot 3")
+  outcome = [
+    "THE MOOT, compared with the real pond",
+    "1 refusal would end: Beryl would follow Norbert.",
+    "1 refusal would begin: Maud wouldn't follow Hector.",
+    "No mate would differ.",
+    "If the flock flew today: Before: Beryl would be left behind.",
+    "After: everyone could go, and nobody would be left.",
+    moot_is_done,
+  ].join(" ")
+
+  expect reply.count("Rehearing of case") == 5 and reply.ends_with(outcome)
+  expect not reply.contains("REPORT") and session.reply("look") == outcome
+  for line in ["fly", "next", "n"] {
+    expect session.reply(line)
+      == "The season waits until the moot is adopted or dropped. {moot_is_done}"
+  }
+
+  expect not session.reply("laws").contains(" 3 the ")
+
+  dropped = session.reply("drop")
+  expect dropped.ends_with(plain.reply("look")) and dropped.contains("> Flying would leave Beryl")
+  expect session.reply("laws").contains(" 3 the ")
+
+  expect not session.reply_to_last("moot 3, adopt").contains("Rehearing")
+  flight = session.reply("fly")
+  expect flight == plain.reply_to_last("overturn 3, yes, fly")
+    and flight.contains("WINTER OF YEAR 2")
+}
+
+test "a moot gives no case a first hearing, and the court takes it up once the moot is adopted" {
+  var (session, reply) = type_in(5037, "first, moot 1, older")
+  expect session.game.court.cases.map(case => case.verdicts.size) == [2, 2, 2, 0]
+  expect not reply.contains("ase 4")
+  expect reply.contains(
+    "3 refusals would end: Maud would follow Pickle and Winifred. Hector would follow Winifred. 3 refusals would begin: Pickle wouldn't follow Maud. Agnes wouldn't follow Maud. Winifred wouldn't follow Maud."
+  )
+  expect reply.contains(
+    "Mates that would differ: Maud would be married to Hector, instead of single. Hector would be married to Maud, instead of married to Winifred. Winifred would be single, instead of married to Hector. If"
+  )
+  for line in ["1", "older"] {
+    expect session.reply(line) == "No case is before the court. {moot_is_done}"
+  }
+
+  expect session.reply("why 5").starts_with("There is no case 5.")
+
+  adopted = session.reply("adopt")
+  expect adopted.contains(
+    "Maud wins under ruling 2: she is older, by 3 years. Maud has left Hector, who is single"
+  )
+  expect adopted.contains("CASE 5: Agnes v. Beryl, over some pondweed")
+  expect adopted.ends_with("> Your ruling in case 5? Type a number, or help.")
+}
+
+test "in a moot, overturn adds to it without asking, and can strike out a ruling made in it" {
+  var (session, reply) = type_in(5037, "first, moot 1, older, overturn 2")
+  expect reply.ends_with("> This is a moot. Your ruling in case 1? Type a number, drop, or help.")
+  expect session.reply("first").contains(
+    "No refusal would end. 1 refusal would begin: Agnes wouldn't follow Maud. No mate would differ."
+  )
+
+  expect session.game.court.cases.map(case => case.verdicts.size) == [3, 3, 3, 0]
+  expect session.reply("adopt").ends_with("> Your ruling in case 4? Type a number, or help.")
+  expect session.reply("laws").starts_with("3 the ") and session.game.court.book.standing() == [2]
+  expect session.reply("why 2").count(" found for ") == 3
+}
+
+test "a moot can be dropped while a rehearing is waiting, but not adopted" {
+  var (session, reply) = type_in(1074, "first, please, turn, moot 1 2 3, older")
+  expect reply.contains("RULING 4:") and reply.contains("REHEARING of case 2:")
+  expect session.reply("why").starts_with("Case 1:")
+  expect session.reply("adopt")
+    .starts_with("The moot can't be adopted while a rehearing is waiting.")
+  expect session.reply("look").starts_with("REHEARING of case 2:")
+
+  _ = session.respond("drop")
+  expect session.reply("why ruling 4").starts_with("There is no ruling 4.")
+  expect session.reply("why 1").count(" found for ") == 1
+  expect session.reply("why").starts_with("Case 5:")
+}
+
+test "a moot that's refused opens none" {
+  var session = Session(11)
+  prompt = "> Your ruling in case 1? Type a number, or help."
+  expect session.reply("moot 1") == "There is no standing ruling 1. {prompt}"
+  for line in ["moot", "moot older"] {
+    expect session.reply(line) == "Name a standing ruling. Type laws to see them. {prompt}"
+  }
+
+  for line in ["adopt", "drop"] { expect session.reply(line) == "No moot is open. {prompt}" }
 }
