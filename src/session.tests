@@ -1,4 +1,4 @@
-import random
+import random { Rng }
 import ./helpers
 
 fn Session.reply(edit self, line: Str) -> Text { helpers.prose(@respond(line)) }
@@ -625,4 +625,105 @@ test "a moot that's refused opens none" {
   }
 
   for line in ["adopt", "drop"] { expect session.reply(line) == "No moot is open. {prompt}" }
+}
+
+// Gives any one of the choices in the case at the bench, and returns the line that it typed.
+fn Session.rule_by_whim(edit self, edit whim: Rng) -> Text {
+  id = @game.case_at_bench() else panic("there's no case")
+  line = "{whim.below(@game.choices(id).size) + 1}"
+  _ = @respond(line)
+  line
+}
+
+fn Session.any_ruling(self, edit whim: Rng) -> Int {
+  (whim.choice(@game.court.book.standing()) else 0) + 1
+}
+
+// Stops at a first hearing, at a rehearing or between seasons, with at least one standing ruling.
+fn session_under_way(seed: Int, edit whim: Rng) -> Session {
+  var session = Session(seed), steps = 1 + whim.below(30)
+  _ = session.open()
+  while steps > 0 or session.game.court.book.standing().is_empty() {
+    steps -= 1
+    if whim.below(8) == 0 {
+      _ = session.reply_to_last("overturn {session.any_ruling(edit whim)}, yes")
+    } else if session.game.case_at_bench() is not none {
+      _ = session.rule_by_whim(edit whim)
+    } else {
+      _ = session.respond("next")
+    }
+  }
+
+  session
+}
+
+// Chance can't be compared directly, so both games are played on for a while.
+fn expect_same_game(take one: Session, take other: Session) {
+  for line in "why look 1 1 next 1 1 fly 1 next 1 1 next".words() {
+    expect one.respond(line) == other.respond(line)
+    expect one.game.court == other.game.court and one.game.flock == other.game.flock
+    expect one.game.register == other.game.register
+  }
+}
+
+test "adopting a moot of one overturning is the same as overturning, with the same rulings" (
+  seed: u16,
+) {
+  set_time_limit(120s)
+  var whim = random.new(seed), tried = session_under_way(seed, edit whim), plain = copy tried
+  ruling = tried.any_ruling(edit whim)
+  _ = tried.respond("moot {ruling}")
+  _ = plain.reply_to_last("overturn {ruling}, yes")
+  while tried.game.case_at_bench() is not none { _ = plain.respond(tried.rule_by_whim(edit whim)) }
+
+  _ = tried.respond("adopt")
+  expect_same_game(tried, plain)
+}
+
+test "whatever is done in a moot, it draws nothing, says it's a moot, and leaves no trace if dropped" (
+  seed: u16,
+  moves: List<Move>,
+) {
+  set_time_limit(120s)
+  var whim = random.new(seed), session = session_under_way(seed, edit whim)
+  before = copy session
+  _ = session.respond("moot {session.any_ruling(edit whim)}")
+  for move in moves.filter(move => move is not :adopt | :drop) {
+    for line in session.lines_for(move) {
+      expect prompt_of(session.respond(line)).starts_with("This is a moot.")
+    }
+  }
+
+  expect session.game.date == before.game.date
+  expect session.game.court.cases.map(case => case.verdicts.is_empty())
+    == before.game.court.cases.map(case => case.verdicts.is_empty())
+
+  _ = session.respond("drop")
+  expect_same_game(session, before)
+}
+
+test "what's adopted is what the moot showed, and only first hearings follow it" (seed: u16) {
+  set_time_limit(120s)
+  var whim = random.new(seed), session = session_under_way(seed, edit whim)
+  for _ in 0..=whim.below(3) {
+    _ = session.respond("moot {session.any_ruling(edit whim)}")
+    if session.game.case_at_bench() is not none { _ = session.rule_by_whim(edit whim) }
+  }
+
+  while session.game.case_at_bench() is not none { _ = session.rule_by_whim(edit whim) }
+  shown = copy session.game
+  reply = session.reply("adopt")
+  expect reply.starts_with("ADOPTED") and not reply.lower_ascii().contains("rehearing")
+
+  heard = shown.court.cases.count(case => not case.verdicts.is_empty())
+  changes = session.game.register.changes
+  expect session.game.court.book == shown.court.book
+  expect session.game.court.cases[..heard] == shown.court.cases[..heard]
+  expect changes[..shown.register.changes.size] == shown.register.changes
+
+  since = changes[shown.register.changes.size..]
+  expect since.all(change => change.cause is :verdict(id, 0) and id >= heard)
+  for id, goose in shown.flock.geese {
+    expect session.game.flock.geese[id].mate == goose.mate or since.any(change => change.bird == id)
+  }
 }
