@@ -1,8 +1,9 @@
 // What the player sees of a case that needs a ruling.
 import ./court { CaseId }
 import ./evidence { Side }
+import ./flock { GooseId }
 import ./game { Choice, Game }
-import ./grudges { Outcome, breaking_point }
+import ./grudges { Ledger, Outcome, breaking_point }
 import ./page { Page }
 import ./record
 
@@ -20,8 +21,11 @@ fn why_it_is_here(game: Game, id: CaseId) -> Text {
   "Your laws disagree: {camps.join(", but ")}."
 }
 
-// Says who would resent the winner and by how much, and marks each who would stop following.
-fn ill_will(game: Game, id: CaseId, plea: Choice) -> Text {
+// A bird who would resent the winner. It has a mark if that would make it stop following.
+pub data Reaction { holder: GooseId, weight: Int, is_marked: Bool }
+
+// `ledger` is the game's own, which is worth working out just once for all the choices in a case.
+pub fn reactions(game: Game, ledger: Ledger, id: CaseId, plea: Choice) -> List<Reaction> {
   case = game.court.cases[id]
   outcome = Outcome {
     winner: plea.winner,
@@ -29,19 +33,22 @@ fn ill_will(game: Game, id: CaseId, plea: Choice) -> Text {
     is_rehearing: not case.verdicts.is_empty(),
   }
 
-  provoked = grudges.provoked(game.flock, case.quarrel, outcome)
-  if provoked.is_empty() { return "nobody would mind" }
-
-  ledger = game.ledger()
   winner = case.quarrel.party(plea.winner)
-  reactions = provoked.map(grudge => {
+  grudges.provoked(game.flock, case.quarrel, outcome).map(grudge => {
     others = ledger.between(grudge.holder, winner).filter(entry => entry.case != id)
     before = others.sum(entry => entry.grudge.weight)
-    mark = if before < breaking_point <= before + grudge.weight { "!" } else { "" }
-    "{game.flock.name(grudge.holder)} +{grudge.weight}{mark}"
+    is_marked = before < breaking_point <= before + grudge.weight
+    Reaction { holder: grudge.holder, weight: grudge.weight, is_marked }
+  })
+}
+
+// Says who would resent the winner and by how much, and marks each who would stop following.
+fn ill_will(game: Game, id: CaseId, plea: Choice) -> Text {
+  notes = reactions(game, game.ledger(), id, plea).map(reaction => {
+    "{game.flock.name(reaction.holder)} +{reaction.weight}{if reaction.is_marked { "!" } else { "" }}"
   })
 
-  reactions.join(", ")
+  if notes.is_empty() { "nobody would mind" } else { notes.join(", ") }
 }
 
 fn show_plea(edit page: Page, game: Game, id: CaseId, plea: Choice) {
