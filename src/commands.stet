@@ -23,6 +23,7 @@ pub type Command =
   | moot(Target)
   | adopt
   | drop
+  | counsel
   | yes
   | no
   | laws
@@ -50,6 +51,7 @@ pub fn parse(line: Str, flock: Flock, is_answer: Bool = false) -> Command? {
     ["moot", ..] => :moot(try parse_target(words[1..]))
     ["adopt"] => :adopt
     ["drop"] => :drop
+    ["counsel"] => :counsel
     ["why", ..] => :why(try parse_question(words[1..], flock))
     ["v"] => :why(:v)
     ["flock" | "geese"] => :flock

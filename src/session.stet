@@ -3,6 +3,7 @@ import ./almanac
 import ./bench
 import ./commands { Command, Question, Target }
 import ./comparison
+import ./counsel
 import ./court { CaseId, RulingId }
 import ./evidence { Reason }
 import ./flock { GooseId }
@@ -96,6 +97,7 @@ fn Session.obey(edit self, edit page: Page, command: Command) {
     :overturn(target) | :moot(target) => @moot(edit page, target)
     :adopt => @adopt(edit page)
     :drop => @drop_moot(edit page)
+    :counsel => @advise(edit page)
     :yes | :no => page.say("The law stands as it is.")
     :flock => roster.show_flock(edit page, @game)
     :grudges => roster.show_grudges(edit page, @game)
@@ -228,6 +230,15 @@ fn Session.drop_moot(edit self, edit page: Page) {
   @look(edit page)
 }
 
+fn Session.advise(self, edit page: Page) {
+  if @game.is_over { return page.say("It is too late. The flock has gone.") }
+  if @game.has_rehearing_waiting() {
+    return page.say("The clerk gives no counsel while a rehearing is waiting.")
+  }
+
+  counsel.show(edit page, @game)
+}
+
 // Only `fly` will leave a bird behind, so that a hasty `next` can't end the game.
 fn Session.go_on(edit self, edit page: Page, is_flight: Bool) {
   if @game.is_over { return page.say("The flock has gone.") }
@@ -335,6 +346,10 @@ const help: List<(Text, Text)> = [
   ),
   ("adopt", "Make the whole moot real, once no rehearing is waiting."),
   ("drop", "Abandon the whole moot, at any point."),
+  (
+    "counsel",
+    "Have the clerk try overturning each ruling alone, and name the best three that help.",
+  ),
   ("look", "Show the case, the report or the moot's outcome again."),
   ("quit", "Leave. The game isn't saved."),
 ]

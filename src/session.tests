@@ -116,6 +116,7 @@ test "only fly leaves a bird behind, and then the game is over" {
   expect session.reply("fly").contains("Left behind:") and session.game.is_over
   expect session.reply("next").starts_with("The flock has gone.")
   expect session.reply("overturn 1").starts_with("It is too late.")
+  expect session.reply("counsel").starts_with("It is too late.")
   expect session.reply("moot 1").starts_with("It is too late.") and not session.game.is_moot
   expect session.reply("1").starts_with("No case is before the court.")
 }
@@ -212,6 +213,7 @@ table Word | line: Str {
   grudges  | "grudges"
   look     | "look"
   help     | "help"
+  counsel  | "counsel"
 }
 
 fn Session.lines_for(self, move: Move) -> List<Text> {
@@ -608,12 +610,20 @@ test "a moot can be dropped while a rehearing is waiting, but not adopted" {
   expect session.reply("why").starts_with("Case 1:")
   expect session.reply("adopt")
     .starts_with("The moot can't be adopted while a rehearing is waiting.")
+  expect session.reply("counsel").starts_with("The clerk gives no counsel while a rehearing")
   expect session.reply("look").starts_with("REHEARING of case 2:")
 
   _ = session.respond("drop")
   expect session.reply("why ruling 4").starts_with("There is no ruling 4.")
   expect session.reply("why 1").count(" found for ") == 1
   expect session.reply("why").starts_with("Case 5:")
+
+  advice = session.reply("counsel")
+  expect advice.contains("today: 0 birds left behind, 3 refusals. Ruling 3: the")
+  expect advice.contains(
+    "0 birds left behind, 2 refusals, 1 rehearing. The clerk chose 'older' in case 5. To try"
+  )
+  expect advice.count("If overturned") == 1
 }
 
 test "a moot that's refused opens none" {
@@ -726,4 +736,51 @@ test "what's adopted is what the moot showed, and only first hearings follow it"
   for id, goose in shown.flock.geese {
     expect session.game.flock.geese[id].mate == goose.mate or since.any(change => change.bird == id)
   }
+}
+
+test "counsel gives the best three rulings to overturn, and the first saves the flock" {
+  var session = losing_autumn()
+  expect session.reply("counsel").starts_with(
+    [
+      "COUNSEL. If the flock flew today: 1 bird left behind, 27 refusals.",
+      "Ruling 5: {record.ruling_text(session.game, 4)}.",
+      "If overturned: 0 birds left behind, 23 refusals, 8 rehearings.",
+      "The clerk chose 'louder' in case 11, 'goslings' in case 20 and 'louder' in case 22.",
+      "Ruling 6: {record.ruling_text(session.game, 5)}.",
+      "If overturned: 0 birds left behind, 26 refusals, 2 rehearings.",
+      "The clerk chose 'witness' in case 31 and 'heavier' in case 37.",
+      "Ruling 2: {record.ruling_text(session.game, 1)}.",
+      "If overturned: 0 birds left behind, 26 refusals, 8 rehearings.",
+      "The clerk chose 'older' in case 15, 'louder' in case 21, 'sitting' in case 27, 'louder' in case 29 and 'older' in case 34.",
+      "To try one for yourself, type: moot 5 >",
+    ].join(" ")
+  )
+
+  expect session.reply_to_last("moot 5, louder, goslings, louder")
+    .contains("After: everyone could go")
+  expect session.reply("grudges").cut_text("At 2 or more").0.count("!") == 23
+}
+
+test "a ruling helps if it only ends a refusal, and in a moot counsel starts from the moot's pond" {
+  var (session, advice) = type_in(
+    3729,
+    "louder, heavier, older, heavier, eggs, next, heavier, next, fly, next, next, counsel",
+  )
+  expect advice.contains("today: 1 bird left behind, 24 refusals. Ruling 4: the")
+  expect advice.contains(
+    "1 bird left behind, 23 refusals, 3 rehearings. The clerk chose 'louder' in case 10. To try"
+  )
+  expect advice.count("If overturned") == 1
+
+  expect session.reply_to_last("moot 4, louder, counsel").contains(
+    "today: 1 bird left behind, 23 refusals. The clerk found none that helps by this method"
+  )
+}
+
+test "counsel is given at a first hearing, but not at a real rehearing" {
+  var (session, advice) = type_in(11, "counsel")
+  expect advice.contains("today: 0 birds left behind, 0 refusals. The clerk found none")
+  expect advice.ends_with("> Your ruling in case 1? Type a number, or help.")
+  expect session.reply_to_last("eggs, overturn 1, yes, counsel")
+    .starts_with("The clerk gives no counsel")
 }
