@@ -784,3 +784,89 @@ test "counsel is given at a first hearing, but not at a real rehearing" {
   expect session.reply_to_last("eggs, overturn 1, yes, counsel")
     .starts_with("The clerk gives no counsel")
 }
+
+// Reads the choices off the page, and returns the reason that has the fewest marks, then the least
+// resentment, then the lowest number.
+fn mildest_on_page(page: Page) -> Text {
+  var choices = List<(Int, Int, Int, Text)>()
+  for line in page.lines {
+    words = line.words().map(word => word.trim_chars(",").trim_chars("!"))
+    if words is [number, reason, ..]
+        and number.to_int() is some(n)
+        and line.starts_with("  ")
+        and Reason.from_name(reason) is not none {
+      choices.push((0, 0, n, "{reason}"))
+    } else if edit choices.last() is some(choice) {
+      choice.0 += line.count("!")
+      choice.1 += words.sum(word => word.strip_prefix("+")?.to_int() else 0)
+    }
+  }
+
+  (choices.sorted().first() else panic("there's always a choice")).3
+}
+
+// Returns how many birds `why v` leaves out of its drawing, and how many marks `grudges` shows.
+fn Session.figures_on_page(edit self) -> (Int, Int) {
+  drawing = @reply("why v").cut_text("That leaves out").0.words().list()
+  left = @game.flock.residents().count(id => not drawing.has(@game.flock.name(id)))
+  (left, @reply("grudges").cut_text("At 2 or more").0.count("!"))
+}
+
+fn figures_in_words(left: Int, refusals: Int) -> Text {
+  "{left} {if left == 1 { "bird" } else { "birds" }} left behind, {refusals} refusal{if refusals == 1 { "" } else { "s" }}"
+}
+
+// Does the clerk's work by typing moots and reading the pages. Returns the lines that he should
+// give for each ruling that helps, best first.
+fn Session.counsel_by_hand(edit self) -> List<Text> {
+  today = @figures_on_page()
+  var helpful = List<(Int, Int, Int, Int, Text)>()
+  for ruling in @game.court.book.standing() {
+    var tried = copy self, reasons = List<Text>()
+    var transcript = tried.reply("moot {ruling + 1}")
+    while tried.game.case_at_bench() is some(id) {
+      reason = mildest_on_page(tried.respond("look"))
+      reasons.push("'{reason}' in case {id + 1}")
+      transcript.add(tried.reply(reason))
+    }
+
+    (left, refusals) = tried.figures_on_page()
+    if left > today.0 or (left == today.0 and refusals >= today.1) { continue }
+    held = transcript.lower_ascii().count("rehearing of case")
+    chosen = if reasons.is_empty() {
+      "No case would come to you."
+    } else {
+      "The clerk chose {page.listed(reasons)}."
+    }
+
+    words = "Ruling {ruling + 1}: {record.ruling_text(@game, ruling)}. If overturned: {figures_in_words(left, refusals)}, {held.with_noun("rehearing", "rehearings")}. {chosen}"
+    helpful.push((left, refusals, held, ruling, words))
+  }
+
+  helpful.sorted().map(entry => entry.4)
+}
+
+test "counsel is what I would get by trying each moot myself, and leaves no trace" (
+  seed: u16,
+  seasons_first: u8,
+  is_in_moot: Bool,
+) {
+  set_time_limit(120s)
+  var whim = random.new(seed), session = session_under_way(seed, edit whim)
+  for _ in 0..seasons_first % 8 {
+    helpers.judge_by_whim(edit session.game, edit whim)
+    _ = session.game.take_news()  // Or the first moot would announce these verdicts with its own.
+    _ = session.respond("next")
+  }
+
+  if is_in_moot { _ = session.respond("moot {session.any_ruling(edit whim)}") }
+  while session.game.has_rehearing_waiting() { _ = session.rule_by_whim(edit whim) }
+
+  before = copy session
+  (left, refusals) = session.figures_on_page()
+  best = session.counsel_by_hand().first_items(3).join(" ")
+  rest = if best.is_empty() { "The clerk found none" } else { "{best} To try" }
+  expect session.reply("counsel")
+    .starts_with("COUNSEL. If the flock flew today: {figures_in_words(left, refusals)}. {rest}")
+  expect_same_game(session, before)
+}
