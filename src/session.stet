@@ -322,7 +322,10 @@ fn Session.prompt_for_flight(self, edit page: Page) {
   }
 
   names = reports.names(@game.flock, left_behind)
-  page.marked("> ", "Flying would leave {names} behind and end the game. Try overturn or why v.")
+  page.marked("> ", "Flying would leave {names} behind and end the game.")
+
+  // The advice has a line to itself, so that no command is split.
+  page.say("> Try counsel, overturn or why v.")
 }
 
 const help: List<(Text, Text)> = [

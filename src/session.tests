@@ -480,7 +480,7 @@ test "the autumn prompt warns that flying would end the game, until an overturni
     "eggs, bitten, next, louder, older, next, older, fly, next, next, upset, first, next",
   )
 
-  warning = "> Flying would leave Beryl behind and end the game. Try overturn or why v."
+  warning = "> Flying would leave Beryl behind and end the game. > Try counsel, overturn or why v."
   expect reply.ends_with(warning) and session.reply("laws").ends_with(warning)
   expect session.reply("next").starts_with("That would leave a bird behind")
 
@@ -514,9 +514,11 @@ test "no prompt invites a move that ends the game, and a warning names just who 
     is_fatal = session.game.is_over
     expect (prompt == "The flock is ready to leave. Type fly, or help.")
       == (is_autumn and not is_fatal)
-    for advice in ["end the game", "overturn", "why v"] {
+    for advice in ["end the game", "counsel", "overturn", "why v"] {
       expect prompt.contains(advice) == is_fatal
     }
+
+    expect page.lines.any(line => line.starts_with("> ") and line.contains("why v")) == is_fatal
 
     left = (reply.cut_text("Left behind: ").1 else "").cut_text(", facing").0
     for goose in flock.geese {
@@ -775,6 +777,14 @@ test "a ruling helps if it only ends a refusal, and in a moot counsel starts fro
   expect session.reply_to_last("moot 4, louder, counsel").contains(
     "today: 1 bird left behind, 23 refusals. The clerk found none that helps by this method"
   )
+}
+
+test "help teaches moots and counsel" {
+  var session = Session(1)
+  lines = session.respond("help").lines
+  for command in ["moot 3", "adopt", "drop", "counsel"] {
+    expect lines.any(line => line.starts_with("  {command} "))
+  }
 }
 
 test "counsel is given at a first hearing, but not at a real rehearing" {
