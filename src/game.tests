@@ -1,5 +1,7 @@
 import ./almanac
+import ./counsel
 import ./helpers
+import ./page { Page }
 import ./quarrels { Quarrel }
 
 test "the first case comes to the player, and the geese soon decide some themselves" (seed: u16) {
@@ -233,6 +235,22 @@ test "every gosling begins with what its mother held, whoever retires, and the n
 
     game.run_court()
   }
+}
+
+// No simple player lasts this long, so the scripts can't reach this size in the built program.
+test "the clerk can advise on 1,000 cases and 100 standing rulings" {
+  set_time_limit(120s)
+  var game = Game(1), whim = random.new(1)
+  helpers.judge_by_whim(edit game, edit whim)
+  while game.court.cases.size < 1000 or game.court.book.standing().size < 100 {
+    _ = game.turn_season()
+    game.run_court()
+    helpers.judge_by_whim(edit game, edit whim)
+  }
+
+  var page = Page {}
+  counsel.show(edit page, game)
+  expect helpers.prose(page).count("If overturned:") == 3
 }
 
 // Each pair is a child and one of its parents.

@@ -19,6 +19,21 @@ tail -n 1 game | grep -q '^The court rises'
 for _ in $(seq 1000); do printf 'older\noverturn older\nyes\n'; done | "$PROGRAM" --seed 7 > dither
 test "$(grep -c '^OVERTURNED' dither)" = 1000
 
+# The same in one moot, with counsel each time. Once it's dropped, the game is as if she'd never asked.
+{
+  echo older
+  for _ in $(seq 1000); do printf 'moot older\nolder\ncounsel\n'; done
+  echo drop
+  for _ in $(seq 100); do printf '1\nnext\n'; done
+} | "$PROGRAM" --seed 7 > mooted
+{
+  printf 'older\nlook\n'
+  for _ in $(seq 100); do printf '1\nnext\n'; done
+} | "$PROGRAM" --seed 7 > plain
+test "$(grep -c '^COUNSEL' mooted)" = 1000
+sed '1,/^DROPPED/d' mooted > after_drop
+tail -n "$(wc -l < after_drop)" plain | cmp - after_drop
+
 # One line of ten megabytes.
 head -c 10000000 /dev/zero | tr '\0' h | "$PROGRAM" > honk
 grep -q "The clerk didn't follow that" honk
