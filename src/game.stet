@@ -46,8 +46,14 @@ pub type Game {
   claim every method except [next_season] {
     @date == old @date and @years_south == old @years_south and @is_over == old @is_over
   }
+  claim not (@is_moot and @is_over)
+  claim every method except [open_moot, adopt] { @is_moot == old @is_moot }
+  // A case is filed only when all the others have been heard.
+  claim every id, case in @court.cases {
+    id == @court.cases.size - 1 or not case.verdicts.is_empty()
+  }
   // After any move, the case that's left for the player is one that the laws can't settle.
-  claim every pub method except [take_news] { @bench_needs_player() }
+  claim every pub method except [take_news, open_moot] { @bench_needs_player() }
   // A ruling falls only when the player overturns it.
   claim every method except [overturn] {
     (old @court).book.rulings.is_prefix_of(@court.book.rulings)
@@ -56,7 +62,7 @@ pub type Game {
 pub data Choice { winner: Side, reason: Reason }
 
 pub fn Game.new(seed: Int) -> Game {
-  claim result.bench_needs_player()
+  claim result.bench_needs_player() and not result.is_moot
 
   var rng = random.new(seed)
   flock = Flock(edit rng)
@@ -76,6 +82,8 @@ pub fn Game.case_at_bench(self) -> CaseId? {
 
 // A rehearing comes before any first hearing, so only the next case has to be looked at.
 pub fn Game.has_rehearing_waiting(self) -> Bool {
+  claim result == any case in @court.cases { case.is_waiting and not case.verdicts.is_empty() }
+
   @court.next_case() is some(id) and not @court.cases[id].verdicts.is_empty()
 }
 
@@ -212,6 +220,30 @@ spec fn has_handed_down(
   }
 }
 
+// Nothing has been drawn from chance, and no case has been filed or given a first hearing.
+spec fn holds_only_rehearings(was: Game, now: Game) -> Bool {
+  identical(now.rng, was.rng)
+    and now.agenda == was.agenda
+    and now.court.cases.size == was.court.cases.size
+    and every id, case in was.court.cases {
+      if case.verdicts.is_empty() { now.court.cases[id].verdicts.is_empty() }
+    }
+}
+
+// The laws are the same, and so is every verdict with its grudges. Only a first hearing has changed
+// a marriage.
+pub spec fn holds_only_first_hearings(was: Game, now: Game) -> Bool {
+  now.court.book == was.court.book
+    and now.court.cases.size >= was.court.cases.size
+    and (every id, case in was.court.cases {
+      case.verdicts.is_empty() or now.court.cases[id].verdicts == case.verdicts
+    })
+    and was.register.changes.is_prefix_of(now.register.changes)
+    and every at in was.register.changes.size..now.register.changes.size {
+      now.register.changes[at].cause is :verdict(_, 0)
+    }
+}
+
 // Runs until a case needs the player or the season has no more. A quarrel is drawn only when the
 // one before it is settled, since a verdict changes the facts of the next. A moot draws none.
 fn Game.run_court(edit self) {
@@ -221,12 +253,17 @@ fn Game.run_court(edit self) {
   claim @bench_needs_player()
   claim @court.book == old @court.book
   claim court.works_through_queue(old @court, @court, [])
+  claim if @is_moot { holds_only_rehearings(old self, self) }
+  claim (old self).has_rehearing_waiting() or holds_only_first_hearings(old self, self)
 
   // Every verdict that the geese reach is carried out.
   claim after Court.apply_law(_, heard, _) returned true { Game.enforce(id: heard) called }
 
   loop {
     invariant court.works_through_queue(old @court, @court, [])
+    invariant if @is_moot { holds_only_rehearings(old self, self) }
+    invariant (old self).has_rehearing_waiting()
+      or (holds_only_first_hearings(old self, self) and not @has_rehearing_waiting())
 
     if @case_at_bench() is some(id) {
       if not @court.apply_law(id, @date) { return }
@@ -373,6 +410,7 @@ pub fn Game.choices(self, id: CaseId) -> List<Choice> {
 
 pub fn Game.rule(edit self, choice: Choice) {
   claim court.works_through_queue(old @court, @court, [])
+  claim if @is_moot { holds_only_rehearings(old self, self) }
   claim @court.book.rulings.size == (old @court).book.rulings.size + 1
   claim (old self).case_at_bench() is some(id)
     and @court.cases[id].verdicts.last() is some(verdict)
@@ -395,6 +433,7 @@ pub fn Game.overturn(edit self, rulings: [RulingId]) {
 
   claim law.has_struck_out(old @court.book, @court.book, rulings)
   claim court.works_through_queue(old @court, @court, rulings)
+  claim if @is_moot { holds_only_rehearings(old self, self) }
 
   for at, ruling in rulings {
     invariant every id, case in (old @court).cases {
@@ -412,12 +451,16 @@ pub fn Game.overturn(edit self, rulings: [RulingId]) {
 pub fn Game.open_moot(edit self) {
   require not @is_over
 
+  claim identical(self, Game { ..old self, is_moot: true })
+
   @is_moot = true
 }
 
 // Makes the moot real, and carries on with the season.
 pub fn Game.adopt(edit self) {
   require @is_moot and not @has_rehearing_waiting()
+
+  claim not @is_moot and holds_only_first_hearings(old self, self)
 
   @is_moot = false
   @run_court()

@@ -28,6 +28,10 @@ pub type Session {
   to_overturn: List<RulingId> = [],  // These fall if the very next line is yes.
   pub readonly has_quit: Bool = false,
 }
+  claim @game.is_moot == (@real is not none)
+  claim if @real is some(real) {
+    not real.game.is_moot and not real.game.is_over and @to_overturn.is_empty()
+  }
 
 pub fn Session.new(seed: Int) -> Session { Session { game: Game(seed), seed } }
 
@@ -49,25 +53,52 @@ fn Session.parse(self, line: Str) -> Command? {
   commands.parse(line, @game.flock, is_answer: not @to_overturn.is_empty())
 }
 
-// A move is a ruling, `next`, `fly`, or a yes to a proposal.
+spec fn Session.real_pond(self) -> RealPond {
+  @real else RealPond { game: @game, latest_case: @latest_case }
+}
+
+// A move is a ruling, `next`, `fly`, a yes to a proposal, or a line that opens, adds to or ends a
+// moot.
 spec fn Session.is_move(self, line: Str) -> Bool {
   match @parse(line) {
-    some(:pick(_) | :give(_, _) | :next | :fly) => true
+    some(:pick(_) | :give(_, _) | :moot(_)) => true
+    some(:next | :fly) => not @game.is_moot
+    some(:overturn(_) | :adopt | :drop) => @game.is_moot
     some(:yes) => not @to_overturn.is_empty()
     else => false
   }
+}
+
+spec fn Session.is_adoption(self, line: Str) -> Bool {
+  @parse(line) == :adopt and @game.is_moot and not @game.has_rehearing_waiting()
 }
 
 pub fn Session.respond(edit self, line: Str) -> Page {
   // No other line changes the game, or what chance will bring.
   claim (old self).is_move(line) or identical(@game, old @game)
 
-  // Just the rulings that are waiting to be confirmed fall, and only if this line is yes.
+  // Counsel leaves no trace, and nor does anything in a moot until it's adopted.
+  claim if (old @game).is_moot or (old self).parse(line) is some(:moot(_) | :counsel) {
+    (old self).is_adoption(line) or identical(@real_pond(), (old self).real_pond())
+  }
+
+  // A moot lasts until it's adopted or dropped, and only `moot` opens one.
+  claim if (old @game).is_moot {
+    @game.is_moot != ((old self).is_adoption(line) or (old self).parse(line) == :drop)
+  } else {
+    not @game.is_moot or (old self).parse(line) is some(:moot(_))
+  }
+
+  // On a yes, just the rulings that are waiting to be confirmed fall. What's adopted is what the
+  // moot had. No real ruling falls in any other way.
   claim if not (old @to_overturn).is_empty() and (old self).parse(line) == :yes {
     law.has_struck_out((old @game).court.book, @game.court.book, old @to_overturn)
       and court.works_through_queue((old @game).court, @game.court, old @to_overturn)
+  } else if (old self).is_adoption(line) {
+    game.holds_only_first_hearings(old @game, @game)
   } else {
-    (old @game).court.book.rulings.is_prefix_of(@game.court.book.rulings)
+    (old self).real_pond().game.court.book.rulings
+      .is_prefix_of(@real_pond().game.court.book.rulings)
   }
 
   // Only `fly` can end the game.
@@ -89,6 +120,8 @@ pub fn Session.respond(edit self, line: Str) -> Page {
 }
 
 fn Session.obey(edit self, edit page: Page, command: Command) {
+  proved require @to_overturn.is_empty()
+
   match command {
     :why(question) => @answer(edit page, question)
     :pick(number) => @pick(edit page, number)
@@ -186,6 +219,8 @@ fn Session.rulings_named(self, edit page: Page, target: Target) -> List<RulingId
 }
 
 fn Session.propose(edit self, edit page: Page, target: Target) {
+  proved require not @game.is_moot
+
   rulings = @rulings_named(edit page, target) else return
   statutes.show_queue(edit page, @game, rulings)
   @to_overturn = rulings
@@ -199,6 +234,8 @@ fn Session.overturn(edit self, edit page: Page, rulings: [RulingId]) {
 
 // Opens a moot, or adds to the one that's open.
 fn Session.moot(edit self, edit page: Page, target: Target) {
+  proved require @to_overturn.is_empty()
+
   rulings = @rulings_named(edit page, target) else return
   if @real is none {
     @real = RealPond { game: @game, latest_case: @latest_case }
