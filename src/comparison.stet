@@ -3,6 +3,7 @@
 import ./flock { Flock, GooseId }
 import ./formation { Refusals }
 import ./game { Game }
+import ./grudges
 import ./page { Page }
 import ./reports
 
@@ -12,7 +13,27 @@ data Differences {
   with_other_mates: List<GooseId>,  // This includes a bird who is single on just one of the ponds.
 }
 
+spec fn refuses(game: Game, follower: GooseId, ahead: GooseId) -> Bool {
+  game.flock.lives_here(follower)
+    and game.flock.lives_here(ahead)
+    and grudges.ill_will(game.court, game.flock, follower, ahead) >= 2
+}
+
 fn differences(real: Game, moot: Game) -> Differences {
+  claim every follower: GooseId {
+    every ahead: GooseId {
+      before = refuses(real, follower, ahead)
+      after = refuses(moot, follower, ahead)
+      result.ended.has((follower, ahead)) == (before and not after)
+        and result.begun.has((follower, ahead)) == (after and not before)
+    }
+  }
+
+  claim every id: GooseId {
+    result.with_other_mates.has(id)
+      == (real.flock.lives_here(id) and real.flock.geese[id].mate != moot.flock.geese.get(id)?.mate)
+  }
+
   before = real.refusals()
   after = moot.refusals()
   Differences {

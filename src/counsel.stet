@@ -41,8 +41,32 @@ fn try_overturning(game: Game, ruling: RulingId) -> Trial {
   Trial { ruling, figures: figures_of(moot), rehearings, reasons }
 }
 
+spec fn helps(trial: Trial, today: Figures) -> Bool {
+  trial.figures.left_behind < today.left_behind
+    or (trial.figures.left_behind == today.left_behind and trial.figures.refusals < today.refusals)
+}
+
+spec fn is_better(one: Trial, other: Trial) -> Bool {
+  if one.figures != other.figures { return helps(one, other.figures) }
+  if one.rehearings != other.rehearings { return one.rehearings < other.rehearings }
+  one.ruling < other.ruling
+}
+
 // Returns the best three of the trials that improve on today, best first.
 fn shortlist(today: Figures, trials: [Trial]) -> List<Trial> {
+  claim result.size == min(3, trials.count(trial => helps(trial, today)))
+  claim every trial in result { trials.has(trial) and helps(trial, today) }
+  claim every later in 0..result.size {
+    every at in 0..later { not is_better(result[later], result[at]) }
+  }
+
+  // One that helps is left out only for three that are at least as good.
+  claim every trial in trials {
+    if helps(trial, today) and not result.has(trial) {
+      result.size == 3 and every chosen in result { not is_better(trial, chosen) }
+    }
+  }
+
   helpful = trials.filter(trial => {
     (trial.figures.left_behind, trial.figures.refusals) < (today.left_behind, today.refusals)
   })
