@@ -36,7 +36,26 @@ reason that it believes in. Your score is the number of autumns on which the V t
 | `why ruling 3`, `why older` | see where a law came from |
 | `why v` | draw today's best V, and trace every refusal on the pond if anyone is left out |
 | `overturn 3`, `overturn 3 5`, `overturn older` | see who would queue for a rehearing, and confirm with `yes` |
+| `moot 3`, `moot 3 5`, `moot older` | try an overturning, and see what would come of it |
+| `adopt`, `drop` | make the whole moot real, or abandon it |
+| `counsel` | have the clerk find the best rulings to overturn |
 | `flock`, `grudges`, `laws`, `look`, `help`, `quit` | look around, or leave |
+
+A moot holds the rehearings, and you rule on those that come to you. Then it shows which refusals would
+end or begin, whose mate would differ, and who would be left if the flock flew today. Until you `adopt`
+or `drop` it, the season waits, your questions are answered for the moot's pond, and another `moot` or
+`overturn` adds to it. You can drop it at any point, and adopt it when no rehearing is waiting.
+
+For `counsel`, the clerk tries each standing ruling alone. At each rehearing that would come to you, he
+takes the choice with the fewest `!` marks, then the least resentment, then the lowest number. He names
+the best three that leave fewer birds behind than today, or as many with fewer refusals:
+
+    Ruling 6: the bird who is more upset prevails.
+      If overturned: 0 birds left behind, 26 refusals, 2 rehearings.
+      The clerk chose 'witness' in case 31 and 'heavier' in case 37.
+
+To follow that, type `moot 6`, `witness`, `heavier` and `adopt`. If he finds none, other choices or
+several overturnings may still help.
 
 ## What's proved
 
@@ -63,12 +82,26 @@ of the words on the screen. They don't say that the program never crashes, or th
   lost last time. It changes nothing else about any bird, apart from grudges.
 
 **Overturning**
-- A ruling falls only when you answer `yes` to a proposal. Every ruling in it then falls, and the others
-  stand unchanged. That the proposal is what you typed, on the line just before, is only tested.
+- A ruling of the real pond falls only when you answer `yes` to a proposal, or adopt a moot. On a `yes`,
+  every ruling in the proposal falls, and the others stand unchanged. That the proposal is what you
+  typed, on the line just before, is only tested.
 - That reopens every case that was ever lost by one of them, and no other. No case stays closed on an
   overturned ruling.
 - Only the oldest waiting case is ever heard. So each reopened case is reheard before any newer one,
   once, and under the laws that stand by then.
+
+**Moots and counsel**
+- A moot's overturnings and rehearings follow the rules above. They draw nothing from chance, file no
+  case and give none a first hearing. That a moot overturns the rulings that you typed is only tested.
+- Counsel changes nothing. Nothing that you type in a moot, short of adopting it, changes the real pond,
+  its latest verdict or what chance will bring, and `drop` always returns you to it.
+- `adopt` works just when a moot is open and no rehearing is waiting. The laws are then the moot's, and
+  so is every verdict that it had, with its grudges. Only a first hearing, as the court carries on, can
+  then have changed a marriage.
+- The comparison finds just the refusals that would end or begin, and the birds whose mate would differ.
+  That it prints them all is only tested.
+- Of the clerk's trials, counsel picks the best three that help, or all if there are fewer, in order.
+  How he conducts each trial and arrives at its figures is only tested.
 
 **Grudges**
 - Every verdict causes just the grudges that "Playing" describes, at those weights, and its loser
@@ -91,8 +124,9 @@ of the words on the screen. They don't say that the program never crashes, or th
   leaves and no V can take everyone, and at no other time. Only `fly` can end it.
 
 **Asking**
-- Only a ruling, `next`, `fly` or a `yes` to a proposal changes the game. Asking why, looking around and
-  answering `no` leave it as it was, including what chance will bring.
+- Only a ruling, `next`, `fly`, a `yes` to a proposal, or opening, adding to or ending a moot changes the
+  pond that you see. Asking why, looking around and answering `no` leave it as it was, including what
+  chance will bring.
 
 **Marriages**
 - Every married bird lives on the pond, and is its mate's mate. A new season marries nobody, and ends a
@@ -117,12 +151,17 @@ of the words on the screen. They don't say that the program never crashes, or th
   right rulings and rule out any larger V. A plain model of the marriages checks what the verdicts and
   `why` say of those.
 - That the autumn prompt warns just when flying would end the game, and names who would be left.
+- That adopting a moot of one overturning gives the same game as `overturn`, `yes` and the same rulings.
+- That following counsel gives its figures. In drawn games, a test does the clerk's work by typing each
+  moot and reading the screen, and compares his answer with that.
+- That counsel answers with 1,000 cases and 100 standing rulings. Its time, about a tenth of a second,
+  was measured by hand.
 - That the same pond and the same commands give the same game, and that no input crashes it.
 - That the game is neither hopeless nor a walkover, by simulated judges.
 
 ## What's checked as you play
 
 On every ruling, the game checks that the laws can't settle the case, and that the reason isn't barred.
-It also checks that nothing is overturned once the game is over, and that a season doesn't end with a
-case waiting. The commands refuse those moves first, so only a bug could trip a check, which would stop
-the program.
+It also checks that nothing is overturned once the game is over, that a season doesn't end with a case
+waiting or a moot open, and that there's no adoption or counsel while a rehearing is waiting. The
+commands refuse those moves first, so only a bug could trip a check, which would stop the program.
