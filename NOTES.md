@@ -1,7 +1,9 @@
 # Notes
 
 ## Open questions about the spec
-None.
+- Should the named leader take the front even if that costs a bird its place? The ticket for `lead` says
+  that he takes it, with no exception, but rules 6 and 10 need the V to be as large as any. For now those
+  rules prevail: he leads only if some largest V has him in front.
 
 ## Rules that must always hold
 1. The same facts under the same laws always give the same verdict. Chance changes only the
@@ -27,6 +29,8 @@ None.
 12. Counsel and a dropped moot leave no trace: the game goes on as if I'd never asked, chance included.
 13. What I adopt is exactly what the moot showed: the same rulings, verdicts, grudges and marriages.
 14. If I follow a piece of counsel, in a moot, I get exactly the figures that it gave.
+15. Naming a leader changes no verdict, grudge or marriage, and nothing that chance brings.
+16. With nobody named, the game plays exactly as it would if there were no `lead`.
 
 ## Other rules
 - A ruling on a clash puts its reason above each law on the losing side, so that the same clash never
@@ -73,13 +77,21 @@ None.
   too, in the south.
 - Age counts in whole years and weight in whole pounds. Food that's won adds weight until spring.
 - The V has one leader and two arms that differ by at most one bird. If several Vs are equally large,
-  the places nearest the front go to the birds who have been in the flock longest.
+  the named leader takes the front if any of them allows it. Then the places nearest the front go to the
+  birds who have been in the flock longest. So a name can change who is left behind, but not how many.
+- If every V with the named leader in front is smaller than the best, he is passed over: the V is the one
+  that would form with nobody named, even if it leaves him behind. He keeps the post. `lead`, `why v` and
+  the flight say so, and `why v` then traces every refusal, even if everyone can go.
+- A leader stays named until I name another, type `lead nobody`, or he retires, when that season's news
+  says that the post is vacant. A new game has nobody named, and a moot has the real pond's leader.
+- `lead` refuses a bird who has retired, and a name that the pond has never had. In a moot or once the
+  game is over, it refuses any name, and `nobody`. A bare `lead` always answers.
 - When a bird is left out, `why v` first gives each refusal by or of such a bird, with its cases and
   rulings. The others follow, in one entry for each bird who is refused, with the rulings behind each
   refusal. Like the report, it names any birds whom nobody will follow.
 - `y` is short for `yes`. `n` is short for `no` when the game has just asked for one, and otherwise for
   `next`. Any line but a yes withdraws a proposal to overturn, and is then read as a command. That
-  goes for `moot` and `counsel` too.
+  goes for `moot`, `counsel` and `lead` too, even if they're refused.
 - `moot` takes what `overturn` takes, and is refused where that is. A refused `moot` opens none. In a
   moot, `moot` and `overturn` both add to it without asking, and can overturn a ruling made in it.
 - A moot holds every waiting rehearing by the usual rules, including any that was already waiting on the
