@@ -35,6 +35,15 @@ pub fn largest_v(birds: [GooseId], refusals: Refusals) -> List<GooseId> uses not
   line
 }
 
+// Returns a largest V with the leader in front. If there's none, it's as if nobody had been named.
+pub fn largest_v_led_by(leader: GooseId?, birds: [GooseId], refusals: Refusals) -> List<GooseId>
+    uses nothing {
+  usual = largest_v(birds, refusals)
+  named = leader else return usual
+  led = extend([named], birds, refusals)
+  if led.size == usual.size { led } else { usual }
+}
+
 fn can_join(bird: GooseId, line: [GooseId], refusals: Refusals) -> Bool {
   not line.has(bird) and (line.is_empty() or not refusals.has((bird, line[max(line.size - 2, 0)])))
 }
