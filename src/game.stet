@@ -17,6 +17,7 @@ pub type News =
   | flight(Flight)
   // `passed_over` counts the grudges of its mother that the season's gosling didn't take on.
   | season_began(Date, List<Happening>, passed_over: Int)
+  | leader_retired(GooseId)
   | verdict(CaseId, Size)  // The second number says which of the case's verdicts.
 
 pub data Flight { v: List<GooseId>, left_behind: List<GooseId> }
@@ -26,7 +27,8 @@ pub type Game {
   pub readonly flock: Flock,
   pub readonly court: Court,
   pub readonly register: Register = Register(),
-  pub readonly years_south: Int = 0,  // The score: how many times everyone has made it.
+  pub readonly leader: GooseId? = none,  // The bird that the player has named to lead the V.
+  pub readonly years_south: Int = 0,     // The score: how many times everyone has made it.
   pub readonly is_over: Bool = false,
   pub readonly is_moot: Bool = false,  // A moot holds rehearings, and the season waits for it.
   rng: Rng,
@@ -53,7 +55,7 @@ pub type Game {
     id == @court.cases.size - 1 or not case.verdicts.is_empty()
   }
   // After any move, the case that's left for the player is one that the laws can't settle.
-  claim every pub method except [take_news, open_moot] { @bench_needs_player() }
+  claim every pub method except [take_news, open_moot, name_leader] { @bench_needs_player() }
   // A ruling falls only when the player overturns it.
   claim every method except [overturn] {
     (old @court).book.rulings.is_prefix_of(@court.book.rulings)
@@ -109,7 +111,7 @@ fn Game.begin_season(edit self) {
   claim marriages.is_entered(old @register, @register, old @flock, @flock, :retirement)
 
   // A gosling begins with exactly what it inherits, and the news knows if it passed any over.
-  claim @news.last() is some(:season_began(_, happenings, passed_over))
+  claim @news.get((old @news).size) is some(:season_began(_, happenings, passed_over))
     and (identical(@court, old @court)
       or any happening in happenings { happening is :goslings(_, _) })
     and every happening in happenings {
@@ -147,6 +149,10 @@ fn Game.begin_season(edit self) {
   }
 
   @news.push(:season_began(@date, happenings, passed_over))
+  if @leader is some(named) and @flock.geese[named].is_retired {
+    @leader = none
+    @news.push(:leader_retired(named))
+  }
 }
 
 // Returns how many the gosling passes over, as it believes in the reason for their verdicts.
@@ -466,6 +472,17 @@ pub fn Game.adopt(edit self) {
   @run_court()
 }
 
+// With none, it leaves the post vacant.
+pub fn Game.name_leader(edit self, leader: GooseId?) {
+  require not @is_over and not @is_moot
+  require leader is not some(named)
+    or (named < @flock.geese.size and not @flock.geese[named].is_retired)
+
+  claim identical(self, Game { ..old self, leader })
+
+  @leader = leader
+}
+
 // Only birds of the pond fly, each in one place, and none behind a bird that it resents by 2 or
 // more.
 spec fn Game.can_fly(self, v: [GooseId]) -> Bool {
@@ -515,7 +532,7 @@ pub fn Game.flight(self) -> Flight {
   }
 
   residents = @flock.residents()
-  v = formation.largest_v(residents, @refusals())
+  v = formation.largest_v_led_by(@leader, residents, @refusals())
   prove every other: List<GooseId> {
     if @can_fly(other) and every id in residents { other.has(id) } { v.size >= residents.size }
   } by {

@@ -305,6 +305,8 @@ fn Session.tell_news(edit self, edit page: Page) {
           page.say(almanac.describe(happening, @game.flock, date.season, passed_over))
         }
       }
+      :leader_retired(id) =>
+        page.say("{@game.flock.name(id)} was named to lead the V. The post is vacant.")
       :verdict(id, hearing) => {
         record.announce_verdict(edit page, @game, id, hearing)
         @latest_case = id

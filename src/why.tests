@@ -340,7 +340,7 @@ fn Gossip.check_hearing(self, text: Str, id: CaseId, hearing: Size) {
 fn Gossip.catch_up(edit self, edit game: Game) {
   for news in game.take_news() {
     match news {
-      :flight(_) => {}
+      :flight(_) | :leader_retired(_) => {}
       :season_began(_, happenings, _) => for happening in happenings {
         if happening is :retirement(bird) { @hear_of_retirement(game.flock, bird) }
       }
