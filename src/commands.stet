@@ -15,6 +15,9 @@ pub type Question =
 // The rulings to be overturned: those with these numbers, or all that give the reason.
 pub type Target = numbers(List<Int>) | reason(Reason)
 
+// What came after `lead`. A goose may have retired, and `unknown` is a name that none has ever had.
+pub type Nominee = goose(GooseId) | nobody | unknown
+
 pub type Command =
   | why(Question)
   | pick(Int)               // A choice's number, as it was typed.
@@ -24,6 +27,8 @@ pub type Command =
   | adopt
   | drop
   | counsel
+  | lead(Nominee)
+  | who_leads
   | yes
   | no
   | laws
@@ -52,6 +57,9 @@ pub fn parse(line: Str, flock: Flock, is_answer: Bool = false) -> Command? {
     ["adopt"] => :adopt
     ["drop"] => :drop
     ["counsel"] => :counsel
+    ["lead"] => :who_leads
+    ["lead", "nobody"] => :lead(:nobody)
+    ["lead", name] => :lead(if flock.find(name) is some(id) { :goose(id) } else { :unknown })
     ["why", ..] => :why(try parse_question(words[1..], flock))
     ["v"] => :why(:v)
     ["flock" | "geese"] => :flock

@@ -22,3 +22,6 @@ expect parsed("why?") == :why(:latest) and parsed("why V") == :why(:v)
 expect parsed("why 4") == :why(:case(4)) and parsed("why ruling 4") == :why(:ruling(4))
 expect parsed("why eggs") == :why(:reason(:eggs)) and parsed("why maud") == :why(:goose(0))
 expect parsed("why pickle maud") == :why(:pair(1, 0)) and parsed("why me") is none
+expect parsed("lead?") == :who_leads and parsed("Lead Clive!") == :lead(:goose(5))
+expect parsed("lead nobody") == :lead(:nobody) and parsed("lead clive maud") is none
+expect parsed("lead zebedee") == :lead(:unknown) and parsed("lead older") == :lead(:unknown)

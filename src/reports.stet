@@ -106,6 +106,11 @@ pub fn draw_v(edit page: Page, flock: Flock, v: [GooseId]) {
   page.gap()
 }
 
+pub fn show_leader(edit page: Page, game: Game) {
+  named = game.leader else return page.say("Nobody is named to lead the V.")
+  page.say("{game.flock.name(named)} is named to lead the V.")
+}
+
 fn show_forecast(edit page: Page, game: Game) {
   flight = game.flight()
   if flight.left_behind.is_empty() {

@@ -1,7 +1,7 @@
 // The conversation with the player: a line comes in, and a page goes out.
 import ./almanac
 import ./bench
-import ./commands { Command, Question, Target }
+import ./commands { Command, Nominee, Question, Target }
 import ./comparison
 import ./counsel
 import ./court { CaseId, RulingId }
@@ -57,12 +57,12 @@ spec fn Session.real_pond(self) -> RealPond {
   @real else RealPond { game: @game, latest_case: @latest_case }
 }
 
-// A move is a ruling, `next`, `fly`, a yes to a proposal, or a line that opens, adds to or ends a
-// moot.
+// A move is a ruling, `next`, `fly`, a yes to a proposal, naming a leader, or a line that opens,
+// adds to or ends a moot.
 spec fn Session.is_move(self, line: Str) -> Bool {
   match @parse(line) {
     some(:pick(_) | :give(_, _) | :moot(_)) => true
-    some(:next | :fly) => not @game.is_moot
+    some(:next | :fly | :lead(_)) => not @game.is_moot
     some(:overturn(_) | :adopt | :drop) => @game.is_moot
     some(:yes) => not @to_overturn.is_empty()
     else => false
@@ -131,6 +131,8 @@ fn Session.obey(edit self, edit page: Page, command: Command) {
     :adopt => @adopt(edit page)
     :drop => @drop_moot(edit page)
     :counsel => @advise(edit page)
+    :lead(nominee) => @name_leader(edit page, nominee)
+    :who_leads => reports.show_leader(edit page, @game)
     :yes | :no => page.say("The law stands as it is.")
     :flock => roster.show_flock(edit page, @game)
     :grudges => roster.show_grudges(edit page, @game)
@@ -276,6 +278,23 @@ fn Session.advise(self, edit page: Page) {
   counsel.show(edit page, @game)
 }
 
+fn Session.name_leader(edit self, edit page: Page, nominee: Nominee) {
+  if @game.is_over { return page.say("It is too late. The flock has gone.") }
+  if @game.is_moot {
+    return page.say("The leader can't be changed until the moot is adopted or dropped.")
+  }
+
+  match nominee {
+    :unknown => return page.say("The pond has never had a bird of that name.")
+    :goose(id) if @game.flock.geese[id].is_retired =>
+      return page.say("{@game.flock.name(id)} has retired, and is above such things.")
+    :goose(id) => @game.name_leader(id)
+    :nobody => @game.name_leader(none)
+  }
+
+  reports.show_leader(edit page, @game)
+}
+
 // Only `fly` will leave a bird behind, so that a hasty `next` can't end the game.
 fn Session.go_on(edit self, edit page: Page, is_flight: Bool) {
   if @game.is_over { return page.say("The flock has gone.") }
@@ -371,6 +390,11 @@ const help: List<(Text, Text)> = [
   ("2", "Rule by choice 2. Its word works too, as in: maud older"),
   ("next", "Go on to the next season."),
   ("fly", "Go south at the end of autumn, with whoever can."),
+  (
+    "lead clive",
+    "Name Clive to lead the V, from year to year. He takes the front unless that would leave more birds behind. To clear the post: lead nobody",
+  ),
+  ("lead", "Say who is named to lead."),
   ("why", "Trace the latest verdict back to your rulings."),
   ("why 12", "The same for case 12. Also: why ruling 3, or why older"),
   ("why maud", "Trace Maud's grudges. For just one feud: why maud pickle"),

@@ -198,6 +198,7 @@ type Move =
   | moot(u8)
   | adopt
   | drop
+  | lead(u8)
   | why(u8)
   | why_ruling(u8)
   | why_pair(u8, u8)
@@ -214,6 +215,7 @@ table Word | line: Str {
   look     | "look"
   help     | "help"
   counsel  | "counsel"
+  lead     | "lead"
 }
 
 fn Session.lines_for(self, move: Move) -> List<Text> {
@@ -226,6 +228,7 @@ fn Session.lines_for(self, move: Move) -> List<Text> {
     :moot(number) => ["moot {number % 12}"]
     :adopt => ["adopt"]
     :drop => ["drop"]
+    :lead(bird) => ["lead {geese.get(Int(bird) % (geese.size + 1))?.name else "nobody"}"]
     :why(number) => ["why {number}"]
     :why_ruling(number) => ["why ruling {number % 12}"]
     :why_pair(a, b) => ["why {geese[Int(a) % geese.size].name} {geese[Int(b) % geese.size].name}"]
@@ -879,4 +882,104 @@ test "counsel is what I would get by trying each moot myself, and leaves no trac
   expect session.reply("counsel")
     .starts_with("COUNSEL. If the flock flew today: {figures_in_words(left, refusals)}. {rest}")
   expect_same_game(session, before)
+}
+
+// Reads the V that the line draws, from the front. Its rows are the lines with nothing but names.
+fn Session.v_drawn_by(edit self, line: Str) -> Text {
+  rows = @respond(line).lines.map(row => row.words().map(word => "{word}"))
+  rows
+    .filter(row => row.all(word => @game.flock.find(word) is not none))
+    .flat_map(row => row)
+    .join(", ")
+}
+
+test "lead names the bird at the front, even with a case at the bench" {
+  var session = Session(11)
+  prompt = "> Your ruling in case 1? Type a number, or help."
+  expect session.reply("lead") == "Nobody is named to lead the V. {prompt}"
+
+  named = "Clive is named to lead the V. {prompt}"
+  expect session.reply("lead clive") == named and session.reply("lead") == named
+  expect session.v_drawn_by("why v") == "Clive, Maud, Pickle, Agnes, Hector, Beryl, Winifred"
+  expect session.reply("lead zebedee") == "The pond has never had a bird of that name. {prompt}"
+  expect session.reply("lead") == named and session.game.case_at_bench() == 0
+}
+
+test "the places behind a named leader go by refusals, and then by seniority" {
+  var (session, _) = type_in(1074, "first, please, turn")
+  for (name, v) in [
+    ("pickle", "Pickle, Maud, Agnes, Hector, Beryl, Winifred, Clive"),
+    ("beryl", "Beryl, Maud, Pickle, Agnes, Clive, Hector, Winifred"),
+    ("nobody", "Maud, Pickle, Agnes, Beryl, Hector, Clive, Winifred"),
+  ] {
+    _ = session.respond("lead {name}")
+    expect session.v_drawn_by("why v") == v
+  }
+}
+
+test "a named leader leads the flight, and is still named in a winter that's otherwise the same" {
+  var (plain, _) = type_in(5408, "eggs, bitten, next, louder, older, next, older")
+  var session = copy plain
+  _ = session.respond("lead clive")
+
+  var twin = copy session
+  expect twin.v_drawn_by("fly") == "Clive, Maud, Pickle, Agnes, Beryl, Hector, Winifred, Norbert"
+  expect session.reply("fly").cut_text("All 8 arrive.").1 is some(winter)
+    and winter == plain.reply("fly").cut_text("All 8 arrive.").1
+
+  expect session.reply("lead").starts_with("Clive is named")
+  expect session.v_drawn_by("why v")
+    == "Clive, Maud, Pickle, Winifred, Beryl, Norbert, Hector, Agnes"
+}
+
+test "when the named leader retires the post is vacant, and she can't be named again" {
+  var (session, news) = type_in(87, "older, heavier, next, lead maud, next")
+  expect news.cut_text("Maud, as eldest, retires").1 is some(rest)
+    and rest.contains("Maud was named to lead the V. The post is vacant.")
+
+  expect session.reply("lead").starts_with("Nobody is named")
+  expect session.reply("lead maud").starts_with("Maud has retired")
+  expect session.v_drawn_by("why v")
+    == "Pickle, Agnes, Hector, Beryl, Clive, Winifred, Norbert, Alfred"
+  expect session.reply_to_last("lead alfred, lead maud, lead").starts_with("Alfred is named")
+}
+
+test "a moot has the real pond's leader, who can't be changed in it" {
+  var session = losing_autumn()
+  _ = session.reply_to_last("lead winifred, moot 3")
+  for line in ["lead clive", "lead nobody"] {
+    expect session.reply(line)
+      == "The leader can't be changed until the moot is adopted or dropped. {moot_is_done}"
+  }
+
+  v = "Winifred, Maud, Norbert, Agnes, Beryl, Clive, Hector, Pickle"
+  expect session.reply("lead").starts_with("Winifred is named") and session.v_drawn_by("why v") == v
+
+  var dropped = copy session
+  expect dropped.reply_to_last("drop, lead").starts_with("Winifred is named")
+
+  _ = session.respond("adopt")
+  expect session.v_drawn_by("fly") == v
+}
+
+test "once the game is over the leader can't be changed, but a bare lead still answers" {
+  var session = losing_autumn()
+  _ = session.reply_to_last("lead winifred, fly")
+  for line in ["lead clive", "lead nobody"] {
+    expect session.reply(line).starts_with("It is too late.")
+    expect session.reply("lead").starts_with("Winifred is named")
+  }
+}
+
+test "lead withdraws a proposal to overturn, as any other line does" {
+  (_, reply) = type_in(11, "eggs, overturn 1, {each("lead", "lead clive", "lead zebedee")}, yes")
+  expect reply.starts_with("The law stands as it is.")
+}
+
+test "help teaches lead" {
+  var session = Session(1)
+  lines = session.respond("help").lines
+  for command in ["  lead clive ", "  lead  ", "lead nobody"] {
+    expect lines.any(line => line.contains(command))
+  }
 }
