@@ -20,7 +20,11 @@ pub type News =
   | leader_retired(GooseId)
   | verdict(CaseId, Size)  // The second number says which of the case's verdicts.
 
-pub data Flight { v: List<GooseId>, left_behind: List<GooseId> }
+pub data Flight {
+  v: List<GooseId>,
+  left_behind: List<GooseId>,
+  displaced_leader: GooseId?,  // The named leader, if he isn't in front.
+}
 
 pub type Game {
   pub readonly date: Date = Date {},
@@ -539,7 +543,11 @@ pub fn Game.flight(self) -> Flight {
     pigeonhole(residents, id => id, other)
   }
 
-  Flight { v, left_behind: residents.filter(id => not v.has(id)) }
+  Flight {
+    v,
+    left_behind: residents.filter(id => not v.has(id)),
+    displaced_leader: if v.first() == @leader { none } else { @leader },
+  }
 }
 
 // Autumn ends with the flight south, and the game ends there unless everyone goes.

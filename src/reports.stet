@@ -106,9 +106,16 @@ pub fn draw_v(edit page: Page, flock: Flock, v: [GooseId]) {
   page.gap()
 }
 
+pub fn show_displaced_leader(edit page: Page, flock: Flock, flight: Flight) {
+  id = flight.displaced_leader else return
+  goose = flock.geese[id]
+  page.say("{goose.name} can't lead today: with {goose.sex.them} in front, fewer birds could go.")
+}
+
 pub fn show_leader(edit page: Page, game: Game) {
   named = game.leader else return page.say("Nobody is named to lead the V.")
   page.say("{game.flock.name(named)} is named to lead the V.")
+  show_displaced_leader(edit page, game.flock, game.flight())
 }
 
 fn show_forecast(edit page: Page, game: Game) {
@@ -134,6 +141,7 @@ pub fn show_season(edit page: Page, game: Game) {
 pub fn announce_flight(edit page: Page, game: Game, flight: Flight) {
   page.heading("THE FLIGHT SOUTH")
   draw_v(edit page, game.flock, flight.v)
+  show_displaced_leader(edit page, game.flock, flight)
   if flight.left_behind.is_empty() {
     years = game.years_south.with_noun("year", "years")
     page.say("All {flight.v.size} arrive. You have got everyone south for {years}.")

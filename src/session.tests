@@ -983,3 +983,34 @@ test "help teaches lead" {
     expect lines.any(line => line.contains(command))
   }
 }
+
+test "a named leader who would strand a bird gives way, and lead, why v and the flight say so" {
+  var plain = losing_autumn()
+  _ = plain.reply_to_last("moot 3, adopt")
+  v = plain.v_drawn_by("why v")
+
+  var session = copy plain
+  excuse = "Maud can't lead today: with her in front, fewer birds could go."
+  for line in ["lead maud", "lead"] {
+    expect session.reply(line)
+      == "Maud is named to lead the V. {excuse} > The flock is ready to leave. Type fly, or help."
+  }
+
+  expect session.v_drawn_by("why v") == v
+  expect session.reply("why v").contains("{excuse} That comes of the pond's refusals: - ")
+
+  // She retires as winter begins, so the post is vacant by the time that the flight is announced.
+  var twin = copy session
+  flight = session.reply("fly")
+  expect twin.v_drawn_by("fly") == v
+  expect flight.contains("{excuse} All 8 arrive.") and flight.contains("The post is vacant.")
+}
+
+test "naming the bird who would be left doesn't cost the others their places" {
+  var session = losing_autumn()
+  v = session.v_drawn_by("why v")
+  excuse = "Beryl can't lead today: with her in front, fewer birds could go."
+  expect session.reply("lead beryl").contains("{excuse} > Flying would leave Beryl behind")
+  expect session.reply("why v").contains("That leaves out Beryl. {excuse} - ")
+  expect session.v_drawn_by("fly") == v
+}

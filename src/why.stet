@@ -215,20 +215,27 @@ fn show_in_brief(edit page: Page, game: Game, ledger: Ledger, refusals: Refusals
   }
 }
 
-// Traces every refusal, since those among the birds who can go also decide which places are left.
+// Traces every refusal, since those among the birds who can go also decide which places are left,
+// and whether the named leader can take the front.
 pub fn explain_v(edit page: Page, game: Game) {
   flight = game.flight()
   page.say("The clerk has tried every order, and can do no better than this:")
   reports.draw_v(edit page, game.flock, flight.v)
-  if flight.left_behind.is_empty() { return page.say("Everyone can bear the bird ahead.") }
+  is_whole = flight.left_behind.is_empty()
+  if is_whole { page.say("Everyone can bear the bird ahead.") }
+  if is_whole and flight.displaced_leader is none { return }
 
   ledger = game.ledger()
   refusals = game.refusals()
   others = refusals.filter(((follower, ahead)) => flight.v.has(follower) and flight.v.has(ahead))
-  page.say("That leaves out {reports.names(game.flock, flight.left_behind)}.")
+  if not is_whole {
+    page.say("That leaves out {reports.names(game.flock, flight.left_behind)}.")
+  }
+
+  reports.show_displaced_leader(edit page, game.flock, flight)
   show_in_full(edit page, game, ledger, refusals.difference(others))
   if not others.is_empty() {
-    page.say("Among the rest:")
+    page.say(if is_whole { "That comes of the pond's refusals:" } else { "Among the rest:" })
     show_in_brief(edit page, game, ledger, others)
   }
 

@@ -241,7 +241,9 @@ fn refusals_on_record(game: Game) -> List<(GooseId, GooseId, List<RulingId>)> {
 fn check_why_v(game: Game) {
   answer = said((edit page) => explain_v(edit page, game))
   flight = game.flight()
-  if flight.left_behind.is_empty() {
+  is_displaced = game.leader is some(named) and flight.v[0] != named
+  expect answer.contains("can't lead today") == is_displaced
+  if flight.left_behind.is_empty() and not is_displaced {
     expect answer.ends_with("Everyone can bear the bird ahead.")
     return
   }
@@ -278,6 +280,17 @@ test "in any season, what why v traces is real, and enough to rule out a larger 
   }
 
   check_why_v(game)
+}
+
+test "whoever is named, why v says if he can't lead, and traces that to my rulings" (seed: u16) {
+  set_time_limit(120s)
+  var game = Game(seed), whim = random.new(seed)
+  while not game.is_over and game.date.year <= 10 {
+    helpers.judge_by_whim(edit game, edit whim)
+    game.name_leader(whim.choice(game.flock.residents()))
+    check_why_v(game)
+    game.next_season()
+  }
 }
 
 // A plain model of the pond's marriages, which follows the news one item at a time.
