@@ -1014,3 +1014,33 @@ test "naming the bird who would be left doesn't cost the others their places" {
   expect session.reply("why v").contains("That leaves out Beryl. {excuse} - ")
   expect session.v_drawn_by("fly") == v
 }
+
+test "naming leaders changes no verdict, grudge, marriage or luck, and never costs a year" (
+  seed: u16,
+) {
+  set_time_limit(120s)
+  var whim = random.new(seed), plain = session_under_way(seed, edit whim), fond = copy plain
+  while not plain.game.is_over and plain.game.date.year <= 10 {
+    for line in fond.lines_for(:lead(u8(whim.below(256)))) { _ = fond.respond(line) }
+    if plain.game.case_at_bench() is not none {
+      _ = fond.respond(plain.rule_by_whim(edit whim))
+    } else {
+      line = if plain.game.date.season is :autumn { "fly" } else { "next" }
+      _ = plain.respond(line)
+      _ = fond.respond(line)
+    }
+
+    expect fond.game.court == plain.game.court and fond.game.flock == plain.game.flock
+    expect fond.game.register == plain.game.register
+    expect fond.game.years_south == plain.game.years_south
+    expect fond.game.is_over == plain.game.is_over
+  }
+}
+
+test "counsel is the same whoever is named" {
+  var session = losing_autumn()
+  advice = session.reply("counsel")
+  for id in session.game.flock.residents() {
+    expect session.reply_to_last("lead {session.game.flock.name(id)}, counsel") == advice
+  }
+}

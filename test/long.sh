@@ -34,6 +34,18 @@ test "$(grep -c '^COUNSEL' mooted)" = 1000
 sed '1,/^DROPPED/d' mooted > after_drop
 tail -n "$(wc -l < after_drop)" plain | cmp - after_drop
 
+# A judge who names a leader at every turn lasts just as long as the first one did.
+{
+  for _ in $(seq 1000); do printf 'lead %s\n1\nnext\n' maud beryl winifred; done
+  printf 'fly\nlead\nwhy v\n'
+} | "$PROGRAM" --seed 7 > fond
+grep -q "can't lead today" fond
+test "$(grep '^THE END' fond)" = "$(grep '^THE END' game)"
+
+# A name of ten megabytes.
+{ printf 'lead '; head -c 10000000 /dev/zero | tr '\0' h; } | "$PROGRAM" > nominee
+grep -q '^The pond has never had a bird of that name' nominee
+
 # One line of ten megabytes.
 head -c 10000000 /dev/zero | tr '\0' h | "$PROGRAM" > honk
 grep -q "The clerk didn't follow that" honk
