@@ -35,12 +35,37 @@ pub fn largest_v(birds: [GooseId], refusals: Refusals) -> List<GooseId> uses not
   line
 }
 
+// The bird is at the front of the line, or else every V that it could lead is smaller.
+pub spec fn leads_if_able(
+  bird: GooseId,
+  line: [GooseId],
+  birds: [GooseId],
+  refusals: Refusals,
+) -> Bool {
+  line.first() == bird or every other: List<GooseId> {
+    if is_v(other, birds, refusals) and other.first() == bird { other.size < line.size }
+  }
+}
+
 // Returns a largest V with the leader in front. If there's none, it's as if nobody had been named.
 pub fn largest_v_led_by(leader: GooseId?, birds: [GooseId], refusals: Refusals) -> List<GooseId>
     uses nothing {
+  proved require if leader is some(bird) { birds.has(bird) }
+
+  // Whoever is named, the V is as large as any.
+  claim is_v(result, birds, refusals)
+  claim result.size < birds.size or every bird in birds { result.has(bird) }
+  claim every other: List<GooseId> {
+    if is_v(other, birds, refusals) { result.size >= other.size }
+  }
+
+  claim if leader is some(bird) { leads_if_able(bird, result, birds, refusals) }
+  claim (leader is not none and result.first() == leader) or result == largest_v(birds, refusals)
+
   usual = largest_v(birds, refusals)
   named = leader else return usual
   led = extend([named], birds, refusals)
+  proof pigeonhole(led, bird => bird, birds)
   if led.size == usual.size { led } else { usual }
 }
 
@@ -53,6 +78,7 @@ fn extend(line: [GooseId], birds: [GooseId], refusals: Refusals) -> List<GooseId
   proved require is_v(line, birds, refusals)
 
   claim is_v(result, birds, refusals)
+  claim begins_with(result, line)
   claim every other: List<GooseId> {
     if is_v(other, birds, refusals) and begins_with(other, line) {
       result.size >= min(other.size, birds.size)
@@ -61,7 +87,7 @@ fn extend(line: [GooseId], birds: [GooseId], refusals: Refusals) -> List<GooseId
 
   var best = copy line
   for at, bird in birds {
-    invariant is_v(best, birds, refusals) and best.size >= line.size
+    invariant is_v(best, birds, refusals) and begins_with(best, line)
     invariant every other: List<GooseId> {
       if is_v(other, birds, refusals)
           and begins_with(other, line)

@@ -54,6 +54,8 @@ pub type Game {
   }
   claim not (@is_moot and @is_over)
   claim every method except [open_moot, adopt] { @is_moot == old @is_moot }
+  claim if @leader is some(named) { @flock.lives_here(named) }
+  claim every method except [name_leader, begin_season, next_season] { @leader == old @leader }
   // A case is filed only when all the others have been heard.
   claim every id, case in @court.cases {
     id == @court.cases.size - 1 or not case.verdicts.is_empty()
@@ -69,6 +71,7 @@ pub data Choice { winner: Side, reason: Reason }
 
 pub fn Game.new(seed: Int) -> Game {
   claim result.bench_needs_player() and not result.is_moot
+  claim result.leader is none
 
   var rng = random.new(seed)
   flock = Flock(edit rng)
@@ -109,7 +112,19 @@ spec fn Game.bench_needs_player(self) -> Bool {
 // The pond grows more litigious as the years pass.
 fn quarrels_per_season(year: Int) -> Int { 4 + year / 2 }
 
+// The name stands unless its bird has retired. Then the post is vacant, and that's news.
+spec fn keeps_leader_until_retired(was: Game, now: Game) -> Bool {
+  if was.leader is some(named) and not now.flock.lives_here(named) {
+    now.leader is none and any at in was.news.size..now.news.size {
+      now.news[at] is :leader_retired(id) and id == named
+    }
+  } else {
+    now.leader == was.leader
+  }
+}
+
 fn Game.begin_season(edit self) {
+  claim keeps_leader_until_retired(old self, self)
   claim (old @news).is_prefix_of(@news)
   claim @flock.parts_only_by_retirement(old @flock)
   claim marriages.is_entered(old @register, @register, old @flock, @flock, :retirement)
@@ -132,6 +147,12 @@ fn Game.begin_season(edit self) {
   last_season = copy @flock
   happenings = seasons.begin(edit @flock, @date, edit @rng)
   @register.enter(last_season, @flock, :retirement)
+  retired_leader = if @leader is some(id) and @flock.geese[id].is_retired {
+    @leader.take()
+  } else {
+    none
+  }
+
   prove every case in @court.cases { case.quarrel.is_decent(@flock) }
   @agenda = List.filled(quarrels_per_season(@date.year), none)
   var passed_over = 0
@@ -153,10 +174,7 @@ fn Game.begin_season(edit self) {
   }
 
   @news.push(:season_began(@date, happenings, passed_over))
-  if @leader is some(named) and @flock.geese[named].is_retired {
-    @leader = none
-    @news.push(:leader_retired(named))
-  }
+  if retired_leader is some(id) { @news.push(:leader_retired(id)) }
 }
 
 // Returns how many the gosling passes over, as it believes in the reason for their verdicts.
@@ -476,13 +494,17 @@ pub fn Game.adopt(edit self) {
   @run_court()
 }
 
+pub spec fn differs_only_in_leader(was: Game, now: Game) -> Bool {
+  identical(now, Game { ..was, leader: now.leader })
+}
+
 // With none, it leaves the post vacant.
 pub fn Game.name_leader(edit self, leader: GooseId?) {
   require not @is_over and not @is_moot
   require leader is not some(named)
     or (named < @flock.geese.size and not @flock.geese[named].is_retired)
 
-  claim identical(self, Game { ..old self, leader })
+  claim @leader == leader and differs_only_in_leader(old self, self)
 
   @leader = leader
 }
@@ -535,6 +557,19 @@ pub fn Game.flight(self) -> Flight {
     if formation.is_v(other, @flock.residents(), @refusals()) { other.size <= result.v.size }
   }
 
+  // The named leader is in front if any V as large allows it. If not, the V is as with nobody
+  // named.
+  claim if @leader is some(named) {
+    formation.leads_if_able(named, result.v, @flock.residents(), @refusals())
+  }
+
+  claim if @leader is not none and result.v.first() == @leader {
+    result.displaced_leader is none
+  } else {
+    result.displaced_leader == @leader
+      and result.v == formation.largest_v(@flock.residents(), @refusals())
+  }
+
   residents = @flock.residents()
   v = formation.largest_v_led_by(@leader, residents, @refusals())
   prove every other: List<GooseId> {
@@ -558,11 +593,13 @@ pub fn Game.next_season(edit self) {
   claim @is_over == (is_autumn and not (old self).can_all_fly())
   claim @years_south == old @years_south + if is_autumn and not @is_over { 1 } else { 0 }
   claim @date == if @is_over { old @date } else { (old @date).next() }
+  claim keeps_leader_until_retired(old self, self)
 
   // The V that's announced is one that could fly. Each bird of the pond is either in it or named as
   // left behind, which happens only at the end.
   claim if is_autumn {
     @news.get((old @news).size) is some(:flight(flight))
+      and flight == (old self).flight()
       and (old self).can_fly(flight.v)
       and flight.left_behind.is_empty() != @is_over
       and every id: GooseId {

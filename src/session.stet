@@ -32,6 +32,7 @@ pub type Session {
   claim if @real is some(real) {
     not real.game.is_moot and not real.game.is_over and @to_overturn.is_empty()
   }
+  claim if @real is some(real) { @game.leader == real.game.leader }
 
 pub fn Session.new(seed: Int) -> Session { Session { game: Game(seed), seed } }
 
@@ -73,6 +74,16 @@ spec fn Session.is_adoption(self, line: Str) -> Bool {
   @parse(line) == :adopt and @game.is_moot and not @game.has_rehearing_waiting()
 }
 
+// Returns who should be named after `lead`, which is the same bird if it's refused.
+spec fn leader_after(game: Game, nominee: Nominee) -> GooseId? {
+  if game.is_over or game.is_moot { return game.leader }
+  match nominee {
+    :goose(id) if game.flock.lives_here(id) => id
+    :goose(_) | :unknown => game.leader
+    :nobody => none
+  }
+}
+
 pub fn Session.respond(edit self, line: Str) -> Page {
   // No other line changes the game, or what chance will bring.
   claim (old self).is_move(line) or identical(@game, old @game)
@@ -99,6 +110,17 @@ pub fn Session.respond(edit self, line: Str) -> Page {
   } else {
     (old self).real_pond().game.court.book.rulings
       .is_prefix_of(@real_pond().game.court.book.rulings)
+  }
+
+  // `lead` changes nothing in the game but who is named. After any other line, the name stands
+  // unless its bird has retired.
+  claim if (old self).parse(line) is some(:lead(nominee)) {
+    game.differs_only_in_leader(old @game, @game)
+      and @game.leader == leader_after(old @game, nominee)
+  } else if (old @game).leader is some(named) and @game.flock.lives_here(named) {
+    @game.leader == named
+  } else {
+    @game.leader is none
   }
 
   // Only `fly` can end the game.
