@@ -87,6 +87,7 @@ fn extend(line: [GooseId], birds: [GooseId], refusals: Refusals) -> List<GooseId
 
   var best = copy line
   for at, bird in birds {
+    // The best so far is a V that carries on from the line, so it has the same leader.
     invariant is_v(best, birds, refusals) and begins_with(best, line)
     invariant every other: List<GooseId> {
       if is_v(other, birds, refusals)

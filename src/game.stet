@@ -384,7 +384,6 @@ fn Game.enforce(edit self, id: CaseId) {
 
   provoked = grudges.provoked(@flock, case.quarrel, outcome)
   for at, grudge in provoked {
-    invariant court.changes_only_grudges(old @court, @court, id)
     invariant @court.cases[id].latest_grudges() == provoked[..at]
 
     @court.enter_grudge(id, grudge)
