@@ -31,15 +31,21 @@ reason that it believes in. Your score is the number of autumns on which the V t
 | `2`, `older` or `maud older` | rule on the case |
 | `next` | go on to the next season |
 | `fly` | go south at the end of autumn. The prompt warns if that would leave someone behind, which ends the game |
+| `lead clive`, `lead nobody`, `lead` | name the bird who leads the V, clear the post, or ask who is named |
 | `why`, `why 12` | trace the latest verdict, or case 12, to your rulings |
 | `why maud`, `why maud pickle` | trace a bird's grudges and how it came to be married or single, or one feud |
 | `why ruling 3`, `why older` | see where a law came from |
-| `why v` | draw today's best V, and trace every refusal on the pond if anyone is left out |
+| `why v` | draw today's best V, and trace every refusal on the pond if anyone is left out or your leader can't lead |
 | `overturn 3`, `overturn 3 5`, `overturn older` | see who would queue for a rehearing, and confirm with `yes` |
 | `moot 3`, `moot 3 5`, `moot older` | try an overturning, and see what would come of it |
 | `adopt`, `drop` | make the whole moot real, or abandon it |
 | `counsel` | have the clerk find the best rulings to overturn |
 | `flock`, `grudges`, `laws`, `look`, `help`, `quit` | look around, or leave |
+
+The bird that you name with `lead` takes the front of the V, unless fewer birds could go with him there.
+Then the V forms as if nobody were named, and the game tells you so. He keeps the post from year to
+year, until you change it or he retires. You can change it in any season, even with a case at the bench,
+but not in a moot or once the game is over.
 
 A moot holds the rehearings, and you rule on those that come to you. Then it shows which refusals would
 end or begin, whose mate would differ, and who would be left if the flock flew today. Until you `adopt`
@@ -123,10 +129,20 @@ of the words on the screen. They don't say that the program never crashes, or th
 - Your score is the number of autumns on which everyone went south. The game ends when the flock
   leaves and no V can take everyone, and at no other time. Only `fly` can end it.
 
+**The leader**
+- All that's said of the flight holds whoever is named. The named bird is in front if any V as large as
+  the best can have him there. Otherwise the V is the one that would form with nobody named.
+- `lead` changes nothing on the pond but who is named: no verdict, grudge or marriage, and nothing that
+  chance will bring. It takes any bird who lives there, or `nobody`. With another name, in a moot or
+  once the game is over, it leaves the post as it was.
+- A new game has nobody named, and a moot has the real pond's leader. Only `lead` or the bird's
+  retirement changes who is named. His retirement always leaves the post vacant, and is entered in the
+  news.
+
 **Asking**
-- Only a ruling, `next`, `fly`, a `yes` to a proposal, or opening, adding to or ending a moot changes the
-  pond that you see. Asking why, looking around and answering `no` leave it as it was, including what
-  chance will bring.
+- Only a ruling, `next`, `fly`, a `yes` to a proposal, changing the leader, or opening, adding to or
+  ending a moot changes the pond that you see. Asking why, a bare `lead`, looking around and answering
+  `no` leave it as it was, including what chance will bring.
 
 **Marriages**
 - Every married bird lives on the pond, and is its mate's mate. A new season marries nobody, and ends a
@@ -143,7 +159,8 @@ of the words on the screen. They don't say that the program never crashes, or th
 
 - What the seasons bring and what that does to the birds, who retires, and how many quarrels there are.
 - That each party has something to plead, and that birds who aren't kin still court.
-- Which V is chosen if several are equally large.
+- Which V is chosen if several are equally large, apart from the named leader's place. A test compares
+  it with a list of every possible V.
 - Reading commands, and all that's printed. In drawn games with rehearings, tests compare the record
   with what `why` says of each case, ruling and feud, and with each announcement, the queue for a
   rehearing, the table of grudges, the ill will beside each law and the warning under a choice. They
@@ -163,5 +180,6 @@ of the words on the screen. They don't say that the program never crashes, or th
 
 On every ruling, the game checks that the laws can't settle the case, and that the reason isn't barred.
 It also checks that nothing is overturned once the game is over, that a season doesn't end with a case
-waiting or a moot open, and that there's no adoption or counsel while a rehearing is waiting. The
-commands refuse those moves first, so only a bug could trip a check, which would stop the program.
+waiting or a moot open, that there's no adoption or counsel while a rehearing is waiting, and that no
+leader is named in a moot, after the end or in retirement. The commands refuse those moves first, so
+only a bug could trip a check, which would stop the program.
