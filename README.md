@@ -65,22 +65,25 @@ several overturnings may still help.
 
 ## What's proved
 
-These hold for every pond and every sequence of moves. They're about the game's record, and stop short
-of the words on the screen. They don't say that the program never crashes, or that a move always ends.
+These hold for every pond and every sequence of moves. They're about the game's record. That the game
+acts on the choice, ruling or bird that you typed, and prints the record fully and truly, is only tested.
+Nor do they say that the program never crashes, or that a move always ends.
 
 **Verdicts**
 - The geese decide a case exactly when one of your laws favors a bird and outranks every law that
   favors the other, and that bird wins. Only the other cases come to you.
-- If several laws would settle a case, the one with the earliest standing ruling is given. The verdict
-  cites that ruling, each standing one that put its reason above a law of the loser's, and no other.
+- A ruling stands until you overturn it. If several laws would settle a case, the geese use the one with
+  the earliest standing ruling. The verdict cites that ruling, each standing one that put its reason
+  above a law of the loser's, and no other.
 - Under the same laws, two cases whose facts point the same way have the same winner, the same reason
   and the same rulings cited, whichever bird brings them. The code that decides is given nothing but
   the laws and the facts.
 - When a quarrel is drawn, each fact about the birds themselves, such as age, weight or a limp, favors
   the bird that it's true of, whatever chance brings. By how much is only tested.
-- Your choices are just the reasons that favor a party and aren't barred, and a case with any fact in
-  it leaves you one. Your ruling settles its own case, for the bird and the reason that you chose, and
-  ranks that reason above the loser's laws and nothing else.
+- You may give any reason that favors a party, unless it's barred: you've ranked one of the other bird's
+  laws above it. If that would bar them all, none is barred, so a case with any fact leaves you a choice.
+- Your ruling settles its own case, for the bird and the reason that you chose, and ranks that reason
+  above the loser's laws and nothing else.
 - Every ruling was made in a case that's on the record. No verdict is ever rewritten, except to add a
   grudge.
 - Food goes to the winner of the first hearing. A husband or a wife goes to each new winner, unless one
@@ -89,25 +92,25 @@ of the words on the screen. They don't say that the program never crashes, or th
 
 **Overturning**
 - A ruling of the real pond falls only when you answer `yes` to a proposal, or adopt a moot. On a `yes`,
-  every ruling in the proposal falls, and the others stand unchanged. That the proposal is what you
-  typed, on the line just before, is only tested.
-- That reopens every case that was ever lost by one of them, and no other. No case stays closed on an
-  overturned ruling.
+  every ruling in the proposal falls, and the others stand unchanged. That a proposal lasts for just one
+  line is only tested.
+- That reopens every case in which a verdict ever cited one of them, and no other. No case stays closed
+  on an overturned ruling.
 - Only the oldest waiting case is ever heard. So each reopened case is reheard before any newer one,
   once, and under the laws that stand by then.
 
 **Moots and counsel**
 - A moot's overturnings and rehearings follow the rules above. They draw nothing from chance, file no
-  case and give none a first hearing. That a moot overturns the rulings that you typed is only tested.
+  case and give none a first hearing.
 - Counsel changes nothing. Nothing that you type in a moot, short of adopting it, changes the real pond,
   its latest verdict or what chance will bring, and `drop` always returns you to it.
 - `adopt` works just when a moot is open and no rehearing is waiting. The laws are then the moot's, and
-  so is every verdict that it had, with its grudges. Only a first hearing, as the court carries on, can
-  then have changed a marriage.
+  so is every verdict that it had, with its grudges. So are the marriages, until the court carries on
+  and a new case changes one.
 - The comparison finds just the refusals that would end or begin, and the birds whose mate would differ.
-  That it prints them all is only tested.
-- Of the clerk's trials, counsel picks the best three that help, or all if there are fewer, in order.
-  How he conducts each trial and arrives at its figures is only tested.
+- Counsel names three rulings that help, or all that do if there are fewer, best first. By the clerk's
+  figures, none that's left out is better. That he tries every ruling, gets its figures right and names
+  none twice is only tested.
 
 **Grudges**
 - Every verdict causes just the grudges that "Playing" describes, at those weights, and its loser
@@ -125,16 +128,18 @@ of the words on the screen. They don't say that the program never crashes, or th
 - A goose won't follow a bird exactly when those grudges against it add up to 2 or more. No bird in the
   V flies behind one that it won't follow, and if any V could take everyone, nobody is left behind.
 - The list of refusals that `why v` works from has every real one and no other, and by itself rules out
-  any V larger than the one that's drawn. That `why v` prints all of that list is only tested.
+  any V larger than the one that's drawn.
 - Your score is the number of autumns on which everyone went south. The game ends when the flock
   leaves and no V can take everyone, and at no other time. Only `fly` can end it.
 
 **The leader**
 - All that's said of the flight holds whoever is named. The named bird is in front if any V as large as
   the best can have him there. Otherwise the V is the one that would form with nobody named.
-- `lead` changes nothing on the pond but who is named: no verdict, grudge or marriage, and nothing that
-  chance will bring. It takes any bird who lives there, or `nobody`. With another name, in a moot or
-  once the game is over, it leaves the post as it was.
+- Naming a leader changes no verdict, grudge or marriage, and nothing that chance brings. It's proved
+  that typing `lead` changes nothing but who is named. That the later cases and seasons then go just as
+  they would have is only tested.
+- `lead` takes any bird who lives on the pond, or `nobody`. With another name, in a moot or once the game
+  is over, it leaves the post as it was.
 - A new game has nobody named, and a moot has the real pond's leader. Only `lead` or the bird's
   retirement changes who is named. His retirement always leaves the post vacant, and is entered in the
   news.
@@ -147,10 +152,9 @@ of the words on the screen. They don't say that the program never crashes, or th
 **Marriages**
 - Every married bird lives on the pond, and is its mate's mate. A new season marries nobody, and ends a
   marriage just if one of the two retires.
-- Each hearing and each new season adds one entry to a register for every bird whose mate it changed,
-  with the old mate, the new one and that hearing or the retirement as its cause. Nothing else is ever
-  entered. A bird's latest entry, which is the one that `why` is given, has its mate today, and a bird
-  with no entry is as it arrived. Picking out the entries for a verdict to announce is only tested.
+- Every change of mate is recorded once, with the hearing or the retirement that caused it, and none is
+  recorded that didn't happen. A bird's latest change, which is the one that `why` tells of, gives the
+  mate that it has today. A bird with none is married or single as it arrived.
 - No case is over a husband or a wife who is kin to either party, and no bird is ever married to its
   kin, by a first hearing or a rehearing. Kin are parents, children, brothers and sisters, according to
   the flock's list of parents. That the list has just the right birds on it is only tested.
