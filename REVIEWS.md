@@ -36,3 +36,47 @@ In a scratch copy, all 204 claims still held with both of these slips. A test ca
 - A new season draws once more from chance if a leader is named. So rule 15 is proved of the command
   `lead`, and only tested of the play that follows.
 - Counsel names its best ruling three times, in place of the best three.
+
+## 2027-01-06, second review, at a9f4f7c
+
+**One small bug,** in a figure of the season's report. It changes no verdict, grudge or score.
+
+### The bug: the report credits a ruling with more cases than it settled
+- **Input.** Pond 392: `older`, `louder`, `next`, `heavier`, `next`, `heavier`, `next`, `louder`,
+  `overturn 2`, `yes`, `overturn 4`, `yes`, `heavier`, `overturn 6`, `yes`, `heavier`, `laws`.
+- **The right answer.** Ruling 3 settled 3 cases that winter, in 7 hearings. `why 5`, `why 19` and `why 21`
+  show them. Elsewhere a case is one numbered quarrel, however often it's heard.
+- **What it did.** The report says, "Ruling 3 ('heavier') settled 7 cases". Straight after, `laws` gives
+  that ruling 5 cases in the whole game.
+- **One overturning is enough.** Pond 456: `eggs`, `louder`, `bitten`, `louder`, `overturn 1 4`, `yes`,
+  `older`, `heavier`. The report says that ruling 2 "settled 3 cases". The geese settled two by it, cases
+  5 and 7, and the line names just those two subjects. They heard case 7 twice.
+
+### What I tried
+- I read all the code, and played 600 random games with frequent overturnings through the built program,
+  checking the screens that the first review's model didn't.
+  - About 27,000 season reports, 15,000 queues for a rehearing, and birds' lists of cases won and lost,
+    against `why` for every case and the table of grudges. About 3,000 of the reports had the bug above.
+  - About 14,000 seasons' news and 9,000 cases' facts, against `flock`. There was no difference.
+- I played 12 games that used moots to stay alive, reaching 35 years, 1,828 cases and over 1,400 rulings.
+  Three went past the point where names come round again, as in Clive2. Nothing crashed, and counsel took
+  0.31 s at most.
+- I played on a pseudo-terminal, with backspace, an arrow key, pasted lines and Ctrl-D, and gave the game
+  its own output as input.
+
+### For the owner to decide
+1. **The forecast before an overturning reads as a promise.** It leaves out the rulings that you'll make
+   at the rehearings, and neither the screen, README.md nor NOTES.md says so. Pond 526: `eggs`, `louder`,
+   `overturn 1` says that your other laws would "send 1 back to you". After `yes`, `older`, `witness` and
+   `older`, three have come back. The number differed in 44% of about 12,000 overturnings, and was too low
+   in 2%.
+2. **A ranking that was reversed to break a circle still reads as law.** Pond 872: `first`, `upset`,
+   `older`, `next`, `next`, `first`, `next`, `louder`, `next`, `eggs`, `turn`, `upset`, `turn`, `next`,
+   `goslings`, `turn`, `upset`, `next`, `goslings`, `turn`, `next`, `goslings`. `laws` and `why goslings`
+   now put 'upset' above 'goslings' by ruling 12, and 'goslings' above 'upset' by ruling 15. By NOTES.md
+   the later one prevails, but neither screen says so, and `why ruling 12` gives only the old ranking.
+3. **A question mark doesn't make a question.** Pond 11: `older?` makes ruling 1. At the autumn warning,
+   `fly?` ends the game. A bare `?` gives help, so a player might try either to ask what the word means.
+4. **Overturning several rulings is a little awkward.** Pond 11: `eggs`, `1`. `overturn 1 2` works, but
+   the clerk doesn't follow `overturn 1,2`, or his own wording, `overturn rulings 1 and 2`. With a dozen
+   rulings or so, the prompt wraps and loses its `> `, so its last line can be just "no."
