@@ -1044,3 +1044,51 @@ test "counsel is the same whoever is named" {
     expect session.reply_to_last("lead {session.game.flock.name(id)}, counsel") == advice
   }
 }
+
+const nothing_done = "The clerk has done nothing. Leave off the question mark if you mean it."
+
+test "at the autumn warning, fly with a question mark doesn't end the game" {
+  var session = losing_autumn()
+  warning = "> Flying would leave Beryl behind and end the game. > Try counsel, overturn or why v."
+  expect session.reply("fly?") == "{nothing_done} {warning}"
+  for line in ["why v", "counsel"] { expect session.reply("{line}?") == session.reply(line) }
+
+  expect session.reply("fly").contains("THE END. You got everyone south for 1 year,")
+}
+
+test "a question doesn't rule, name a leader or quit" {
+  var session = Session(11)
+  prompt = "> Your ruling in case 1? Type a number, or help."
+  for line in ["older?", "2?", "maud eggs?", "lead clive?", "quit?", "q?", "maud? eggs", "?1"] {
+    expect session.reply(line) == "{nothing_done} {prompt}"
+    expect session.reply("laws").starts_with("There are no laws.")
+    expect session.reply("lead?") == "Nobody is named to lead the V. {prompt}"
+  }
+}
+
+test "a question doesn't go on or confirm an overturning, and it withdraws a proposal" {
+  var (session, _) = type_in(11, "eggs, 1")
+  declined = "{nothing_done} > The court is in recess. Type next for summer, or help."
+  expect session.reply("next?") == declined
+
+  for line in ["yes?", "next?"] {
+    queue = session.reply("overturn 1?")
+    expect queue.contains("A queue is forming") and queue.ends_with("Type yes or no.")
+    expect session.reply(line) == declined
+    expect session.reply("yes").starts_with("The law stands as it is.")
+    expect session.game.court.book.standing() == [0, 1]
+  }
+
+  expect session.reply_to_last("overturn 1?, yes").starts_with("OVERTURNED: ruling 1.")
+}
+
+test "a question doesn't open, add to, adopt or drop a moot" {
+  var (session, reply) = type_in(11, "eggs, 1, moot 2?")
+  expect reply.starts_with(nothing_done) and not session.game.is_moot
+
+  outcome = session.reply_to_last("moot 2, 1, look")
+  for line in ["overturn 1?", "moot 1?", "adopt?", "drop?"] {
+    expect session.reply(line) == "{nothing_done} {moot_is_done}"
+    expect session.reply("look") == outcome and session.game.court.book.standing() == [0, 2]
+  }
+}
