@@ -88,6 +88,11 @@ pub fn Session.respond(edit self, line: Str) -> Page {
   // No other line changes the game, or what chance will bring.
   claim (old self).is_move(line) or identical(@game, old @game)
 
+  // Whatever its words, a line with a question mark can at most make or withdraw a proposal.
+  claim if line.has('?') {
+    identical(self, Session { ..old self, to_overturn: @to_overturn })
+  }
+
   // Counsel leaves no trace, and nor does anything in a moot until it's adopted.
   claim if (old @game).is_moot or (old self).parse(line) is some(:moot(_) | :counsel) {
     (old self).is_adoption(line) or identical(@real_pond(), (old self).real_pond())

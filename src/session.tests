@@ -1092,3 +1092,32 @@ test "a question doesn't open, add to, adopt or drop a moot" {
     expect session.reply("look") == outcome and session.game.court.book.standing() == [0, 2]
   }
 }
+
+// Returns what the player can see of the game, without disturbing it.
+fn Session.view(self) -> List<Text> {
+  var twin = copy self
+  ["laws", "look", "lead"].map(line => twin.reply(line))
+}
+
+test "a question mark stops just the lines that would have done something, and leaves no trace" (
+  seed: u16,
+  moves: List<Move>,
+) {
+  set_time_limit(120s)
+  var whim = random.new(seed), curious = session_under_way(seed, edit whim), plain = copy curious
+  for line in moves.flat_map(move => curious.lines_for(move)) + ["quit"] {
+    var asking = copy curious
+    asked = asking.reply("{line}?")
+    before = plain.view()
+    ordered = plain.reply(line)
+    if plain.view() == before {
+      expect asked == ordered
+    } else {
+      expect asked.starts_with("{nothing_done} > ")
+    }
+
+    // The game goes on from the question, unless that has withdrawn a proposal.
+    if curious.to_overturn.is_empty() { curious = asking }
+    expect curious.reply(line) == ordered
+  }
+}
