@@ -31,6 +31,8 @@
 14. If I follow a piece of counsel, in a moot, I get exactly the figures that it gave.
 15. Naming a leader changes no verdict, grudge or marriage, and nothing that chance brings.
 16. With nobody named, the game plays exactly as it would if there were no `lead`.
+17. A line with a question mark never changes the pond, a moot or what chance will bring, and never
+    leaves the game.
 
 ## Other rules
 - A ruling on a clash puts its reason above each law on the losing side, so that the same clash never
@@ -91,7 +93,9 @@
   refusal. Like the report, it names any birds whom nobody will follow.
 - `y` is short for `yes`. `n` is short for `no` when the game has just asked for one, and otherwise for
   `next`. Any line but a yes withdraws a proposal to overturn, and is then read as a command. That
-  goes for `moot`, `counsel` and `lead` too, even if they're refused.
+  goes for `moot`, `counsel` and `lead` too, even if they're refused. `yes?` isn't a yes.
+- A line with a question mark that would have changed nothing anyway gets the same answer as without it.
+  So `fly?` in spring is refused as `fly` is, and `lead clive?` says so if Clive is already named.
 - `moot` takes what `overturn` takes, and is refused where that is. A refused `moot` opens none. In a
   moot, `moot` and `overturn` both add to it without asking, and can overturn a ruling made in it.
 - A moot holds every waiting rehearing by the usual rules, including any that was already waiting on the

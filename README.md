@@ -42,6 +42,10 @@ reason that it believes in. Your score is the number of autumns on which the V t
 | `counsel` | have the clerk find the best rulings to overturn |
 | `flock`, `grudges`, `laws`, `look`, `help`, `quit` | look around, or leave |
 
+A line with a question mark is never an order. Where it would have changed something or left the game, as
+`fly?`, `older?` or `yes?` might, the clerk does nothing and tells you so. Lines that only ask, such as
+`why v?`, or `overturn 3?` outside a moot, are answered as usual.
+
 The bird that you name with `lead` takes the front of the V, unless fewer birds could go with him there.
 Then the V forms as if nobody were named, and the game tells you so. He keeps the post from year to
 year, until you change it or he retires. You can change it in any season, even with a case at the bench,
@@ -148,6 +152,8 @@ Nor do they say that the program never crashes, or that a move always ends.
 - Only a ruling, `next`, `fly`, a `yes` to a proposal, changing the leader, or opening, adding to or
   ending a moot changes the pond that you see. Asking why, a bare `lead`, looking around and answering
   `no` leave it as it was, including what chance will bring.
+- A line with a question mark never changes the pond, a moot or what chance will bring, and never leaves
+  the game. At most it makes or withdraws a proposal to overturn. The clerk's answer is only tested.
 
 **Marriages**
 - Every married bird lives on the pond, and is its mate's mate. A new season marries nobody, and ends a

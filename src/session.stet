@@ -133,11 +133,12 @@ pub fn Session.respond(edit self, line: Str) -> Page {
 
   var page = Page {}
   parsed = @parse(line)
+  is_question = line.has('?')
   proposed = replace(edit @to_overturn, [])
   if not proposed.is_empty() and parsed == :yes {
-    @overturn(edit page, proposed)
+    if is_question { decline(edit page) } else { @overturn(edit page, proposed) }
   } else if parsed is some(command) {
-    @obey(edit page, command)
+    @obey(edit page, command, is_question)
   } else if not line.is_blank() {
     page.say("The clerk didn't follow that. Type help for the commands.")
   }
@@ -146,28 +147,35 @@ pub fn Session.respond(edit self, line: Str) -> Page {
   page
 }
 
-fn Session.obey(edit self, edit page: Page, command: Command) {
+fn decline(edit page: Page) {
+  page.say("The clerk has done nothing. Leave off the question mark if you mean it.")
+}
+
+// A question is declined only at the point where it would take effect, so that the clerk never
+// invites an order that he would refuse.
+fn Session.obey(edit self, edit page: Page, command: Command, is_question: Bool) {
   proved require @to_overturn.is_empty()
 
   match command {
     :why(question) => @answer(edit page, question)
-    :pick(number) => @pick(edit page, number)
-    :give(reason, winner) => @give(edit page, reason, winner)
+    :pick(number) => @pick(edit page, number, is_question)
+    :give(reason, winner) => @give(edit page, reason, winner, is_question)
     :overturn(target) if not @game.is_moot => @propose(edit page, target)
-    :overturn(target) | :moot(target) => @moot(edit page, target)
-    :adopt => @adopt(edit page)
-    :drop => @drop_moot(edit page)
+    :overturn(target) | :moot(target) => @moot(edit page, target, is_question)
+    :adopt => @adopt(edit page, is_question)
+    :drop => @drop_moot(edit page, is_question)
     :counsel => @advise(edit page)
-    :lead(nominee) => @name_leader(edit page, nominee)
+    :lead(nominee) => @name_leader(edit page, nominee, is_question)
     :who_leads => reports.show_leader(edit page, @game)
     :yes | :no => page.say("The law stands as it is.")
     :flock => roster.show_flock(edit page, @game)
     :grudges => roster.show_grudges(edit page, @game)
     :laws => statutes.show_laws(edit page, @game)
-    :next => @go_on(edit page, is_flight: false)
-    :fly => @go_on(edit page, is_flight: true)
+    :next => @go_on(edit page, is_question, is_flight: false)
+    :fly => @go_on(edit page, is_question, is_flight: true)
     :look => @look(edit page)
     :help => show_help(edit page)
+    :quit if is_question => decline(edit page)
     :quit => {
       page.say("The court rises.")
       @has_quit = true
@@ -194,16 +202,17 @@ fn Session.answer(self, edit page: Page, question: Question) {
   }
 }
 
-fn Session.pick(edit self, edit page: Page, number: Int) {
+fn Session.pick(edit self, edit page: Page, number: Int, is_question: Bool) {
   id = @game.case_at_bench() else return page.say("No case is before the court.")
   choices = @game.choices(id)
   if not 1 <= number <= choices.size { return page.say("No choice has that number.") }
+  if is_question { return decline(edit page) }
 
   @game.rule(choices[number - 1])
   @tell_news(edit page)
 }
 
-fn Session.give(edit self, edit page: Page, reason: Reason, named: GooseId?) {
+fn Session.give(edit self, edit page: Page, reason: Reason, named: GooseId?, is_question: Bool) {
   id = @game.case_at_bench() else return page.say("No case is before the court.")
   quarrel = @game.court.cases[id].quarrel
   fact =
@@ -216,6 +225,8 @@ fn Session.give(edit self, edit page: Page, reason: Reason, named: GooseId?) {
   if @game.court.book.bar(quarrel.facts, fact.side, reason) is some(bar) {
     return page.say("That reason is barred here by {record.cite([bar])}.")
   }
+
+  if is_question { return decline(edit page) }
 
   @game.rule(game.Choice { winner: fact.side, reason })
   @tell_news(edit page)
@@ -262,10 +273,12 @@ fn Session.overturn(edit self, edit page: Page, rulings: [RulingId]) {
 }
 
 // Opens a moot, or adds to the one that's open.
-fn Session.moot(edit self, edit page: Page, target: Target) {
+fn Session.moot(edit self, edit page: Page, target: Target, is_question: Bool) {
   proved require @to_overturn.is_empty()
 
   rulings = @rulings_named(edit page, target) else return
+  if is_question { return decline(edit page) }
+
   if @real is none {
     @real = RealPond { game: @game, latest_case: @latest_case }
     @game.open_moot()
@@ -276,11 +289,13 @@ fn Session.moot(edit self, edit page: Page, target: Target) {
   @tell_news(edit page)
 }
 
-fn Session.adopt(edit self, edit page: Page) {
+fn Session.adopt(edit self, edit page: Page, is_question: Bool) {
   if not @game.is_moot { return page.say("No moot is open.") }
   if @game.has_rehearing_waiting() {
     return page.say("The moot can't be adopted while a rehearing is waiting.")
   }
+
+  if is_question { return decline(edit page) }
 
   page.say("ADOPTED: the moot is real, and the geese knew it all along.")
   @real = none
@@ -288,7 +303,9 @@ fn Session.adopt(edit self, edit page: Page) {
   @tell_news(edit page)
 }
 
-fn Session.drop_moot(edit self, edit page: Page) {
+fn Session.drop_moot(edit self, edit page: Page, is_question: Bool) {
+  if is_question and @game.is_moot { return decline(edit page) }
+
   RealPond { game, latest_case } = @real.take() else return page.say("No moot is open.")
   @game = game
   @latest_case = latest_case
@@ -305,25 +322,28 @@ fn Session.advise(self, edit page: Page) {
   counsel.show(edit page, @game)
 }
 
-fn Session.name_leader(edit self, edit page: Page, nominee: Nominee) {
+fn Session.name_leader(edit self, edit page: Page, nominee: Nominee, is_question: Bool) {
   if @game.is_over { return page.say("It is too late. The flock has gone.") }
   if @game.is_moot {
     return page.say("The leader can't be changed until the moot is adopted or dropped.")
   }
 
-  match nominee {
+  leader: GooseId? = match nominee {
     :unknown => return page.say("The pond has never had a bird of that name.")
     :goose(id) if @game.flock.geese[id].is_retired =>
       return page.say("{@game.flock.name(id)} has retired, and is above such things.")
-    :goose(id) => @game.name_leader(id)
-    :nobody => @game.name_leader(none)
+    :goose(id) => id
+    :nobody => none
   }
 
+  if is_question and leader != @game.leader { return decline(edit page) }
+
+  @game.name_leader(leader)
   reports.show_leader(edit page, @game)
 }
 
 // Only `fly` will leave a bird behind, so that a hasty `next` can't end the game.
-fn Session.go_on(edit self, edit page: Page, is_flight: Bool) {
+fn Session.go_on(edit self, edit page: Page, is_question: Bool, is_flight: Bool) {
   if @game.is_over { return page.say("The flock has gone.") }
   if @game.is_moot {
     return page.say("The season waits until the moot is adopted or dropped.")
@@ -336,6 +356,8 @@ fn Session.go_on(edit self, edit page: Page, is_flight: Bool) {
   if is_autumn and not is_flight and not @game.flight().left_behind.is_empty() {
     return page.say("That would leave a bird behind and end the game. Type fly if you mean it.")
   }
+
+  if is_question { return decline(edit page) }
 
   @game.next_season()
   @tell_news(edit page)
