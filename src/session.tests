@@ -1121,3 +1121,13 @@ test "a question mark stops just the lines that would have done something, and l
     expect curious.reply(line) == ordered
   }
 }
+
+test "a bird who keeps her husband is said to have lost only the case" {
+  var (session, _) = type_in(658, "1, 1, overturn 1 2, yes, 3, 1")
+  grudge = "was married to Winifred, who lost the case over Pickle (a husband)."
+  expect session.reply("why 3").contains("Pickle {grudge}")
+  expect session.reply("why pickle").contains("Case 3, under ruling 4: he {grudge}")
+  expect session.reply("why 4").count("Beryl lost the case over Pickle (a husband).") == 2
+  expect session.reply("why winifred")
+    .contains("Winifred has been married to Pickle since the first hearing of case 4,")
+}
