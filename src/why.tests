@@ -408,3 +408,44 @@ test "each marriage that's made or ended is told and traced, and none that wasn'
     }
   }
 }
+
+// Returns what the text says after each "lost" or "lose" that tells of a grudge.
+fn losses_in(text: Str) -> List<Text> {
+  told = text.replace("lost last time", "").replace(" lose ", " lost ")
+  told.split_text(" lost ")[1..].map(rest => "{rest.cut('.').0.cut_text(" despite ").0}")
+}
+
+// A verdict can take a thing from its loser, but only the register knows if it took a mate.
+fn loss_in(game: Game, id: CaseId) -> Text {
+  match game.court.cases[id].quarrel.subject {
+    :thing(thing) => thing.title
+    :spouse(prize) =>
+      "the case over {game.flock.name(prize)} (a {game.flock.geese[prize].sex.spouse})"
+  }
+}
+
+test "wherever a grudge is told, and whoever holds it, what was lost is a thing or a case" (
+  seed: u16,
+) {
+  set_time_limit(120s)
+  game = helpers.eventful_game(seed)
+  for id, case in game.court.cases {
+    held = case.verdicts.flat_map(verdict => verdict.grudges)
+    expect losses_in(said((edit page) => explain_case(edit page, game, id)))
+      == held.map(_ => loss_in(game, id))
+  }
+
+  ledger = game.ledger()
+  residents = game.flock.residents()
+  for holder in residents {
+    held = residents.flat_map(other => ledger.between(holder, other))
+    expect losses_in(said((edit page) => explain_goose(edit page, game, holder)))
+      == held.map(entry => loss_in(game, entry.case))
+
+    for other in residents.filter(id => id < holder) {
+      feud = ledger.between(holder, other) + ledger.between(other, holder)
+      expect losses_in(said((edit page) => explain_pair(edit page, game, holder, other)))
+        == feud.map(entry => loss_in(game, entry.case))
+    }
+  }
+}
