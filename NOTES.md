@@ -62,6 +62,8 @@
   rulings cited at that hearing, even if the case has been reheard since. If the last change was its
   mate's retirement, it says that, and if there has been none, nothing. A verdict that gives a bird the
   mate that it already has is no change.
+- A grudge from a case over a husband or a wife says that the loser lost the case, as in "lost the case
+  over Pickle (a husband)", whoever holds it and whether or not a marriage ended.
 - A grudge, inherited or not, lasts until its case is reheard or either bird retires. A mother keeps
   the grudges that she hands down. Nobody resents a retired bird who wins a rehearing.
 - The news says that a gosling was taught all its mother's grudges unless it passed one over for its

@@ -32,12 +32,15 @@ fn grievance(game: Game, id: CaseId, verdict: Verdict, grudge: Grudge) -> Text {
   case = game.court.cases[id]
   holder = game.flock.geese[grudge.holder]
   loser = game.flock.name(case.loser(verdict))
-  prize = record.subject_title(game.flock, case.quarrel.subject)
+  subject = record.subject_title(game.flock, case.quarrel.subject)
+
+  // A bird can lose a case over a husband whom she keeps, or whom she never had.
+  loss = if case.quarrel.subject is :spouse(_) { "the case over {subject}" } else { subject }
   injury = match grudge.role {
-    :loser => "lost {prize}"
-    :mate => "was married to {loser}, who lost {prize}"
-    :onlooker => "saw {loser} lose {prize}"
-    :heir(mother) => "heard from {game.flock.name(mother)} how {loser} lost {prize}"
+    :loser => "lost {loss}"
+    :mate => "was married to {loser}, who lost {loss}"
+    :onlooker => "saw {loser} lose {loss}"
+    :heir(mother) => "heard from {game.flock.name(mother)} how {loser} lost {loss}"
   }
 
   if not grudge.is_principled { return injury }

@@ -411,8 +411,10 @@ test "each marriage that's made or ended is told and traced, and none that wasn'
 
 // Returns what the text says after each "lost" or "lose" that tells of a grudge.
 fn losses_in(text: Str) -> List<Text> {
-  told = text.replace("lost last time", "").replace(" lose ", " lost ")
-  told.split_text(" lost ")[1..].map(rest => "{rest.cut('.').0.cut_text(" despite ").0}")
+  told = text.replace("lost last time", "").replace(" lose ", "|").replace(" lost ", "|")
+  told.replace("a|glove", "a lost glove")
+    .split_text("|")[1..]
+    .map(rest => "{rest.cut('.').0.cut_text(" despite ").0}")
 }
 
 // A verdict can take a thing from its loser, but only the register knows if it took a mate.
