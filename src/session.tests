@@ -1131,3 +1131,26 @@ test "a bird who keeps her husband is said to have lost only the case" {
   expect session.reply("why winifred")
     .contains("Winifred has been married to Pickle since the first hearing of case 4,")
 }
+
+// Ruling 15 has just put 'goslings' above 'upset', which ruling 12 had put the other way.
+fn broken_circle() -> Session {
+  play(
+    872,
+    "first upset older next next first next louder next eggs turn upset turn next goslings turn upset next goslings turn next goslings",
+  ).0
+}
+
+test "a ranking that was reversed is marked, for as long as it doesn't hold" {
+  var session = broken_circle()
+  marked = "even against 'louder' and 'goslings' [no longer holds against 'goslings', because of ruling 15]"
+  for line in ["laws", "why goslings", "why upset", "why ruling 12", "why 29", "overturn 12"] {
+    reply = session.reply(line)
+    expect reply.contains(marked) and reply.count("no longer holds") == 1
+  }
+
+  expect not session.reply_to_last("no, moot 15, laws").contains("no longer holds")
+  expect session.reply_to_last("drop, laws").contains(marked)
+
+  fallen = session.reply_to_last("overturn 12, yes, why ruling 12")
+  expect fallen.contains("since overturned") and not fallen.contains("no longer holds")
+}
