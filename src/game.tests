@@ -3,6 +3,8 @@ import ./counsel
 import ./helpers
 import ./page { Page }
 import ./quarrels { Quarrel }
+import ./statutes
+import ./why
 
 test "the first case comes to the player, and the geese soon decide some themselves" (seed: u16) {
   var game = Game(seed)
@@ -272,6 +274,62 @@ test "the clerk can advise on 1,000 cases and 100 standing rulings" {
   var page = Page {}
   counsel.show(edit page, game)
   expect helpers.prose(page).count("If overturned:") == 3
+}
+
+// Words a ruling as the player should see it, by trying each of its rankings on the geese.
+fn Game.wording_of(self, id: RulingId) -> Text {
+  ruling = @court.book.rulings[id]
+  if ruling.outranks.is_empty() { return ruling.reason.law }
+
+  rivals = page.listed(ruling.outranks.map(low => "'{low.name}'"))
+  var text = "{ruling.reason.law}, even against {rivals}"
+  if not ruling.is_standing { return text }
+
+  for low in ruling.outranks {
+    clash = helpers.facts_of([ruling.reason], [low])
+    decision = @court.book.decide(clash) else panic("a standing ruling ranks the pair")
+    if decision.reason == ruling.reason { continue }
+    latest = decision.grounds[decision.grounds.size - 1]
+    text.add(" [no longer holds against '{low.name}', because of ruling {latest + 1}]")
+  }
+
+  text
+}
+
+fn Game.check_rankings_shown(self) {
+  var laws = Page {}, others = Page {}
+  standing = @court.book.standing()
+  statutes.show_laws(edit laws, self)
+  list = helpers.prose(laws)
+  for id in standing { expect list.contains("{id + 1} {@wording_of(id)} (") }
+
+  for id in 0..@court.book.rulings.size { why.explain_ruling(edit others, self, id) }
+  for reason in Reason.all { why.explain_reason(edit others, self, reason) }
+  why.explain_v(edit others, self)
+  statutes.show_queue(edit others, self, standing)
+  counsel.show(edit others, self)
+
+  var shown = Set<RulingId>()
+  for entry in helpers.prose(others).split_text("Ruling ")[1..] {
+    id = RulingId((entry.cut(':').0.to_int() else panic("a ruling has a number")) - 1)
+    expect entry.cut('.').0 == "{id + 1}: {@wording_of(id)}"
+    shown.add(id)
+  }
+
+  expect shown.size == @court.book.rulings.size
+}
+
+// Most games have broken a circle within five years.
+test "a ranking in a standing ruling is marked just if the geese don't obey it" (seed: u16) {
+  set_time_limit(120s)
+  var game = Game(seed), whim = random.new(seed)
+  helpers.judge_by_whim(edit game, edit whim)
+  for season in 1..=30 {
+    _ = game.turn_season()
+    game.run_court()
+    helpers.judge_by_whim(edit game, edit whim)
+    if season % 15 == 0 { game.check_rankings_shown() }
+  }
 }
 
 // Each pair is a child and one of its parents.
