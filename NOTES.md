@@ -33,6 +33,7 @@
 16. With nobody named, the game plays exactly as it would if there were no `lead`.
 17. A line with a question mark never changes the pond, a moot or what chance will bring, and never
     leaves the game.
+18. Every ranking that's shown unmarked in a standing ruling is one that the geese obey today.
 
 ## Other rules
 - A ruling on a clash puts its reason above each law on the losing side, so that the same clash never
@@ -42,6 +43,9 @@
 - A reason is barred in a case if a ruling put one of the other side's laws above it. If that would
   bar every reason, the rulings go round in a circle: any may be given, and the new ruling prevails
   over the old one on that pair, with no rehearings.
+- The mark on a reversed ranking names the latest standing ruling on that pair. It goes if the ranking
+  holds again, by an overturning or another circle. An overturned ruling is never marked, and nor is a
+  ranking whose lower reason has only ceased to be law.
 - If several laws would settle a case, the one with the earliest standing ruling is cited. A goose
   loses "by" that ruling, and by every standing one that ranked its reason above her laws. Where two
   standing rulings rank the same pair the same way, as circles can leave them, she loses by both, so

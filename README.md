@@ -20,6 +20,10 @@ In pond 11, answer the first case with `maud eggs`:
 A case comes to you when no law fits or your laws disagree. The reason that you give becomes law, and
 outranks the laws on the losing side. Under each choice you see who would resent it.
 
+If your rulings go round in a circle, the one that breaks it reverses an earlier ranking: the latest
+standing ruling on a pair prevails. Wherever the earlier one is shown, it's marked, as in
+`[no longer holds against 'goslings', because of ruling 15]`.
+
 A loser resents the winner by 1 or 2, according to the stakes, and the loser's mate does by 1. Each
 goose believes in one reason. It never resents a verdict given for that reason, and resents by 1 more
 whoever wins against it, even in someone else's case. At 2, a goose won't fly directly behind the one
@@ -88,6 +92,8 @@ Nor do they say that the program never crashes, or that a move always ends.
   laws above it. If that would bar them all, none is barred, so a case with any fact leaves you a choice.
 - Your ruling settles its own case, for the bird and the reason that you chose, and ranks that reason
   above the loser's laws and nothing else.
+- A ranking is found to be reversed just when its ruling stands and the geese don't obey it, and the
+  ruling that's found to prevail is the latest standing one on that pair. Printing the mark is only tested.
 - Every ruling was made in a case that's on the record. No verdict is ever rewritten, except to add a
   grudge.
 - Food goes to the winner of the first hearing. A husband or a wife goes to each new winner, unless one

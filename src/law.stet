@@ -99,6 +99,26 @@ pub fn Lawbook.ranking(self, high: Reason, low: Reason) -> Size? {
   if @rulings[at].puts(high, low) { at } else { none }
 }
 
+// If a standing ruling put its reason above `low` and that no longer holds, returns the ruling that
+// prevails over it.
+pub fn Lawbook.reversal(self, id: Size, low: Reason) -> Size? {
+  require id < @rulings.size
+
+  spec high = @rulings[id].reason
+  claim (result is not none) == (ranks(@rulings[id], high, low) and not is_above(self, high, low))
+  claim if result is some(latest) {
+    id < latest < @rulings.size
+      and ranks(@rulings[latest], low, high)
+      and every later in latest + 1..@rulings.size {
+        not ranks(@rulings[later], low, high) and not ranks(@rulings[later], high, low)
+      }
+  }
+
+  ruling = @rulings[id]
+  if not ruling.puts(ruling.reason, low) or @ranking(ruling.reason, low) is not none { return none }
+  @ranking(low, ruling.reason)
+}
+
 pub fn Lawbook.laws_for(self, facts: Facts, side: Side) -> List<Reason> {
   claim every reason: Reason {
     result.has(reason) == (is_law(self, reason) and facts.favors(reason, side))

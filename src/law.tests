@@ -40,7 +40,8 @@ test "ranks don't chain, and a reason can't be given against a law that outranks
   expect book.allows(facts, :respondent, :please) and not book.allows(facts, :claimant, :please)
 }
 
-test "if two circles leave two rulings that rank the same pair, a verdict cites both" {
+// 'first' is put above 'older', then below it, and then above it again.
+fn book_with_two_circles() -> Lawbook {
   var book = Lawbook()
   for reason in [Reason.limp, :older, :first, :eggs, :please, :guest] { book.lay_down(reason, []) }
   book.lay_down(:first, [:older])  // 6
@@ -53,13 +54,25 @@ test "if two circles leave two rulings that rank the same pair, a verdict cites 
   book.lay_down(:limp, [:guest])
   book.lay_down(:first, [:limp])
   book.add_ruling(facts_of([:first, :guest], [:older, :limp]), :claimant, :first)  // 14
+  book
+}
 
+test "if two circles leave two rulings that rank the same pair, a verdict cites both" {
+  var book = book_with_two_circles()
   clash = facts_of([:first], [:older])
   expect book.decide(clash)?.grounds == [2, 6, 14]
   book.overturn(10)
   expect book.decide(clash)?.grounds == [2, 6, 14]
   book.overturn(14)
   expect book.decide(clash)?.grounds == [2, 6]
+}
+
+test "a ranking that's reversed twice holds again, and an overturned one isn't reversed" {
+  var book = book_with_two_circles()
+  expect book.reversal(6, :older) is none and book.reversal(10, :first) == 14
+  book.overturn(14)
+  expect book.reversal(6, :older) == 10 and book.reversal(10, :first) is none
+  expect book.reversal(14, :older) is none
 }
 
 // With so few reasons, generated cases often clash.

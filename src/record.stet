@@ -90,10 +90,17 @@ pub fn numbered(noun: Str, ids: [Size]) -> Text {
 
 pub fn cite(rulings: [RulingId]) -> Text { numbered("ruling", rulings) }
 
+// Every screen words a ruling by this, so that none can show a reversed ranking without its mark.
 pub fn ruling_text(game: Game, id: RulingId) -> Text {
   ruling = game.court.book.rulings[id]
   if ruling.outranks.is_empty() { return ruling.reason.law }
-  "{ruling.reason.law}, even against {quoted(ruling.outranks)}"
+
+  marks = ruling.outranks.filter_map(low => {
+    prevailing = try game.court.book.reversal(id, low)
+    " [no longer holds against {quoted([low])}, because of {cite([prevailing])}]"
+  })
+
+  "{ruling.reason.law}, even against {quoted(ruling.outranks)}{marks.join("")}"
 }
 
 // Returns a sentence for each bird whom the verdict left single, apart from its loser. `why`
