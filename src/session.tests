@@ -1154,3 +1154,30 @@ test "a ranking that was reversed is marked, for as long as it doesn't hold" {
   fallen = session.reply_to_last("overturn 12, yes, why ruling 12")
   expect fallen.contains("since overturned") and not fallen.contains("no longer holds")
 }
+
+test "the report counts a reheard case once under each ruling that settled it" {
+  (_, winter) = type_in(
+    392,
+    "older, louder, next, heavier, next, heavier, next, louder, overturn 2, yes, overturn 4, yes, heavier, overturn 6, yes, heavier",
+  )
+
+  // Case 16 is under both ruling 2 and ruling 5.
+  for line in [
+    "Ruling 1 ('older') settled 2 cases:",
+    "Ruling 2 ('louder') settled 1 case:",
+    "Ruling 3 ('heavier') settled 3 cases:",
+    "Ruling 5 ('louder') settled 5 cases:",
+    "Beryl lost 10 times",
+  ] {
+    expect winter.contains(line)
+  }
+
+  (_, spring) = type_in(456, "eggs, louder, bitten, louder, overturn 1 4, yes, older, heavier")
+  for line in [
+    "Ruling 1 ('eggs') settled 2 cases:",
+    "Ruling 2 ('louder') settled 2 cases:",
+    "Ruling 5 ('older') settled 1 case:",
+  ] {
+    expect spring.contains(line)
+  }
+}
