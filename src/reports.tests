@@ -1,3 +1,4 @@
+import random
 import ./helpers
 
 test "the V is drawn with each bird behind the one that it follows" {
@@ -24,6 +25,33 @@ test "a season's report counts each case that the geese settled in it" (seed: u8
   })
 
   expect tallies(game).values().sum(tally => tally.cases) == settled
+}
+
+test "after any rehearings, a ruling is credited once with each case that the news gave it" (
+  seed: u16,
+) {
+  var game = Game(seed), whim = random.new(seed)
+  while not game.is_over and game.date.year <= 2 {
+    helpers.judge_by_whim(edit game, edit whim)
+    game.overturn(whim.sample(game.court.book.standing(), 2))
+    helpers.judge_by_whim(edit game, edit whim)
+
+    var settled = Set<(RulingId, Size)>(), page = Page {}
+    for news in game.take_news() {
+      :verdict(id, hearing) = news else continue
+      verdict = game.court.cases[id].verdicts[hearing]
+      if verdict.new_ruling is none { settled.add((verdict.decision.grounds[0], id)) }
+    }
+
+    show_season(edit page, game)
+    report = helpers.prose(page)
+    for id, ruling in game.court.book.rulings {
+      line = report.cut_text("Ruling {id + 1} ('{ruling.reason.name}') settled ").1 else "0"
+      expect line.cut(' ').0.to_int() == settled.count(((by, _)) => by == id)
+    }
+
+    game.next_season()
+  }
 }
 
 test "a bird's stance names whichever are fewer" {
