@@ -55,6 +55,9 @@
   since, or she has left the flock.
 - Beside each ruling, `laws` counts the cases that overturning it would reopen, and the grudges that
   `why` traces to it today. A grudge from a rehearing rests only on the rulings cited there.
+- The season's report counts a case once under a ruling, however often the geese settled it by that ruling
+  that season. A hearing goes under the first ruling that it cites, so a case can count under two rulings
+  only by different hearings. "Beryl lost 10 times" counts hearings.
 - A case keeps the facts that it was filed with, even if it waits through an overturning whose rehearings
   change who lost last time.
 - A rehearing uses the facts on the record and today's laws, and comes before any newer case. It

@@ -1,5 +1,5 @@
 // The report that ends each season, and the flight south.
-import ./court { RulingId }
+import ./court { CaseId, RulingId }
 import ./flock { Flock, GooseId }
 import ./game { Flight, Game }
 import ./grudges { Ledger }
@@ -9,15 +9,15 @@ import ./record
 pub fn names(flock: Flock, birds: [GooseId]) -> Text { listed(birds.map(id => "{flock.name(id)}")) }
 
 // What the geese decided by themselves this season under one ruling.
-data Tally { cases: Int = 0, subjects: List<Text> = [] }
+data Tally { cases: Set<CaseId> = Set(), subjects: List<Text> = [] }
 
 fn tallies(game: Game) -> Map<RulingId, Tally> {
   var by_ruling = Map<RulingId, Tally>()
-  for case in game.court.cases {
+  for id, case in game.court.cases {
     for verdict in case.verdicts {
       if verdict.date != game.date or verdict.new_ruling is not none { continue }
       edit tally = by_ruling.get_or_insert(verdict.decision.grounds[0], Tally {})
-      tally.cases += 1
+      tally.cases.add(id)
       tally.subjects.push_unique(record.subject_title(game.flock, case.quarrel.subject))
     }
   }
@@ -33,7 +33,7 @@ fn show_laws_at_work(edit page: Page, game: Game) {
   for id in by_ruling.keys().sorted() {
     tally = by_ruling.get(id) else panic("the id is one of the keys")
     reason = record.quoted([game.court.book.rulings[id].reason])
-    cases = tally.cases.with_noun("case", "cases")
+    cases = tally.cases.size.with_noun("case", "cases")
     page.item("  ", "Ruling {id + 1} ({reason}) settled {cases}: {listed(tally.subjects)}.")
   }
 }

@@ -24,7 +24,7 @@ test "a season's report counts each case that the geese settled in it" (seed: u8
     case.quarrel.date == game.date and case.verdicts.any(verdict => verdict.new_ruling is none)
   })
 
-  expect tallies(game).values().sum(tally => tally.cases) == settled
+  expect tallies(game).values().sum(tally => tally.cases.size) == settled
 }
 
 test "after any rehearings, a ruling is credited once with each case that the news gave it" (
@@ -36,7 +36,7 @@ test "after any rehearings, a ruling is credited once with each case that the ne
     game.overturn(whim.sample(game.court.book.standing(), 2))
     helpers.judge_by_whim(edit game, edit whim)
 
-    var settled = Set<(RulingId, Size)>(), page = Page {}
+    var settled = Set<(RulingId, CaseId)>(), page = Page {}
     for news in game.take_news() {
       :verdict(id, hearing) = news else continue
       verdict = game.court.cases[id].verdicts[hearing]
