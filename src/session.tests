@@ -1181,3 +1181,17 @@ test "the report counts a reheard case once under each ruling that settled it" {
     expect spring.contains(line)
   }
 }
+
+const forecast_limit = "These figures hold only until you make a new ruling."
+
+test "the forecast says how long it holds, and more cases may come back than it gave" {
+  var (session, queue) = type_in(526, "eggs, louder, overturn 1")
+  expect queue.contains("would reverse 2, uphold 1 and send 1 back to you. {forecast_limit}")
+  expect queue.contains("To see the whole outcome, type: moot 1 >")
+
+  for at, line in ["yes", "older", "witness"] {
+    expect session.reply(line).contains("REHEARING of case {at + 1}:")
+  }
+
+  expect not session.reply("older").contains("REHEARING")
+}
