@@ -1195,3 +1195,40 @@ test "the forecast says how long it holds, and more cases may come back than it 
 
   expect not session.reply("older").contains("REHEARING")
 }
+
+test "every forecast gives its limit, holds until I rule, and points to a moot of the same rulings" (
+  seed: u16,
+) {
+  set_time_limit(120s)
+  var whim = random.new(seed), session = session_under_way(seed, edit whim)
+  rulings = whim.sample(session.game.court.book.standing(), 1 + whim.below(3))
+  queue = session.reply("overturn {rulings.map(id => "{id + 1}").join(" ")}")
+  (forecast, some(rest)) = (queue.cut_text("Your other laws").1 else "").cut_text(
+    forecast_limit
+  ) else {
+    panic("the forecast doesn't give its limit")
+  }
+
+  [reversed, upheld, returned] = forecast.words()
+      .filter_map(word => word.trim_chars(",").to_int()) else {
+    panic("a forecast has three figures")
+  }
+
+  before = copy session.game
+  var tried = copy session
+  _ = tried.respond((rest.cut_text("To see the whole outcome, type:").1 else "").cut('>').0)
+  _ = session.respond("yes")
+  expect tried.game.is_moot and tried.game.court.book == session.game.court.book
+
+  // The court has now got as far as it can without a new ruling.
+  queued = statutes.cases_lost_by(before, rulings)
+  reheard = queued.filter(id => not session.game.court.cases[id].is_waiting)
+  changed = reheard.count(id => {
+    session.game.court.cases[id].verdicts.last()?.decision.winner
+      != before.court.cases[id].verdicts.last()?.decision.winner
+  })
+
+  expect reversed + upheld + returned == queued.size
+  expect changed <= reversed and reheard.size - changed <= upheld
+  if session.game.case_at_bench() is some(id) and queued.has(id) { expect returned > 0 }
+}
