@@ -55,6 +55,10 @@ Then the V forms as if nobody were named, and the game tells you so. He keeps th
 year, until you change it or he retires. You can change it in any season, even with a case at the bench,
 but not in a moot or once the game is over.
 
+Before an overturning, the clerk forecasts how many cases your other laws would reverse, uphold or send
+back to you. Those figures hold only until you make a new ruling, which can change the rehearings that
+follow it. `moot` shows the whole outcome.
+
 A moot holds the rehearings, and you rule on those that come to you. Then it shows which refusals would
 end or begin, whose mate would differ, and who would be left if the flock flew today. Until you `adopt`
 or `drop` it, the season waits, your questions are answered for the moot's pond, and another `moot` or
@@ -183,6 +187,8 @@ Nor do they say that the program never crashes, or that a move always ends.
   also check the news of each hatching, and that the refusals printed by `why v` are real, cite the
   right rulings and rule out any larger V. A plain model of the marriages checks what the verdicts and
   `why` say of those.
+- What each grudge says was lost, the marks on reversed rankings, the counts of cases in the season's
+  report, and that a forecast holds until you rule. Tests read each off the screen in drawn games.
 - That the autumn prompt warns just when flying would end the game, and names who would be left.
 - That adopting a moot of one overturning gives the same game as `overturn`, `yes` and the same rulings.
 - That following counsel gives its figures. In drawn games, a test does the clerk's work by typing each

@@ -93,5 +93,7 @@ pub fn show_queue(edit page: Page, game: Game, rulings: [RulingId]) {
   page.say(
     "Your other laws would reverse {counts.reversed}, uphold {counts.upheld} and send {counts.returned} back to you."
   )
+  page.say("These figures hold only until you make a new ruling.")
   page.say("A rehearing replaces a case's grudges, and its loser resents it by 1 more.")
+  page.say("To see the whole outcome, type: moot {rulings.map(id => "{id + 1}").join(" ")}")
 }
