@@ -1,9 +1,7 @@
 # Notes
 
 ## Open questions about the spec
-- Should the named leader take the front even if that costs a bird its place? The ticket for `lead` says
-  that he takes it, with no exception, but rules 6 and 10 need the V to be as large as any. For now those
-  rules prevail: he leads only if some largest V has him in front.
+None.
 
 ## Rules that must always hold
 1. The same facts under the same laws always give the same verdict. Chance changes only the

@@ -44,7 +44,8 @@ reason that it believes in. Your score is the number of autumns on which the V t
 | `moot 3`, `moot 3 5`, `moot older` | try an overturning, and see what would come of it |
 | `adopt`, `drop` | make the whole moot real, or abandon it |
 | `counsel` | have the clerk find the best rulings to overturn |
-| `flock`, `grudges`, `laws`, `look`, `help`, `quit` | look around, or leave |
+| `flock`, `grudges`, `laws`, `look`, `help` | look around |
+| `quit` or `q` | leave at once. You aren't asked to confirm, and the game isn't saved |
 
 A line with a question mark is never an order. Where it would have changed something or left the game, as
 `fly?`, `older?` or `yes?` might, the clerk does nothing and tells you so. Lines that only ask, such as
