@@ -54,6 +54,11 @@ fn Session.parse(self, line: Str) -> Command? {
   commands.parse(line, @game.flock, is_answer: not @to_overturn.is_empty())
 }
 
+// A line with a question mark orders nothing.
+spec fn Session.order(self, line: Str) -> Command? {
+  if line.has('?') { none } else { @parse(line) }
+}
+
 spec fn Session.real_pond(self) -> RealPond {
   @real else RealPond { game: @game, latest_case: @latest_case }
 }
@@ -61,7 +66,7 @@ spec fn Session.real_pond(self) -> RealPond {
 // A move is a ruling, `next`, `fly`, a yes to a proposal, naming a leader, or a line that opens,
 // adds to or ends a moot.
 spec fn Session.is_move(self, line: Str) -> Bool {
-  match @parse(line) {
+  match @order(line) {
     some(:pick(_) | :give(_, _) | :moot(_)) => true
     some(:next | :fly | :lead(_)) => not @game.is_moot
     some(:overturn(_) | :adopt | :drop) => @game.is_moot
@@ -71,7 +76,7 @@ spec fn Session.is_move(self, line: Str) -> Bool {
 }
 
 spec fn Session.is_adoption(self, line: Str) -> Bool {
-  @parse(line) == :adopt and @game.is_moot and not @game.has_rehearing_waiting()
+  @order(line) == :adopt and @game.is_moot and not @game.has_rehearing_waiting()
 }
 
 // Returns who should be named after `lead`, which is the same bird if it's refused.
@@ -94,20 +99,20 @@ pub fn Session.respond(edit self, line: Str) -> Page {
   }
 
   // Counsel leaves no trace, and nor does anything in a moot until it's adopted.
-  claim if (old @game).is_moot or (old self).parse(line) is some(:moot(_) | :counsel) {
+  claim if (old @game).is_moot or (old self).order(line) is some(:moot(_) | :counsel) {
     (old self).is_adoption(line) or identical(@real_pond(), (old self).real_pond())
   }
 
   // A moot lasts until it's adopted or dropped, and only `moot` opens one.
   claim if (old @game).is_moot {
-    @game.is_moot != ((old self).is_adoption(line) or (old self).parse(line) == :drop)
+    @game.is_moot != ((old self).is_adoption(line) or (old self).order(line) == :drop)
   } else {
-    not @game.is_moot or (old self).parse(line) is some(:moot(_))
+    not @game.is_moot or (old self).order(line) is some(:moot(_))
   }
 
   // On a yes, just the rulings that are waiting to be confirmed fall. What's adopted is what the
   // moot had. No real ruling falls in any other way.
-  claim if not (old @to_overturn).is_empty() and (old self).parse(line) == :yes {
+  claim if not (old @to_overturn).is_empty() and (old self).order(line) == :yes {
     law.has_struck_out((old @game).court.book, @game.court.book, old @to_overturn)
       and court.works_through_queue((old @game).court, @game.court, old @to_overturn)
   } else if (old self).is_adoption(line) {
@@ -119,7 +124,7 @@ pub fn Session.respond(edit self, line: Str) -> Page {
 
   // `lead` changes nothing in the game but who is named. After any other line, the name stands
   // unless its bird has retired.
-  claim if (old self).parse(line) is some(:lead(nominee)) {
+  claim if (old self).order(line) is some(:lead(nominee)) {
     game.differs_only_in_leader(old @game, @game)
       and @game.leader == leader_after(old @game, nominee)
   } else if (old @game).leader is some(named) and @game.flock.lives_here(named) {
@@ -129,7 +134,7 @@ pub fn Session.respond(edit self, line: Str) -> Page {
   }
 
   // Only `fly` can end the game.
-  claim if @game.is_over and not (old @game).is_over { (old self).parse(line) == :fly }
+  claim if @game.is_over and not (old @game).is_over { (old self).order(line) == :fly }
 
   var page = Page {}
   parsed = @parse(line)
