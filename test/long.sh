@@ -42,6 +42,14 @@ tail -n "$(wc -l < after_drop)" plain | cmp - after_drop
 grep -q "can't lead today" fond
 test "$(grep '^THE END' fond)" = "$(grep '^THE END' game)"
 
+# So does one who asks about every move before she makes it.
+{
+  for _ in $(seq 1000); do printf '1?\n1\nfly?\nquit?\nnext?\nnext\n'; done
+  echo fly
+} | "$PROGRAM" --seed 7 > unsure
+grep -q '^The clerk has done nothing' unsure
+test "$(grep -e '^RULING' -e '^THE END' unsure)" = "$(grep -e '^RULING' -e '^THE END' game)"
+
 # A name of ten megabytes.
 { printf 'lead '; head -c 10000000 /dev/zero | tr '\0' h; } | "$PROGRAM" > nominee
 grep -q '^The pond has never had a bird of that name' nominee
