@@ -1,9 +1,9 @@
 import random
+import ./helpers { page_of }
 
 test "a case lists each choice under its number" {
   game = Game(1)
-  var page = Page {}
-  show_case(edit page, game, 0)
+  page = page_of((edit page) => show_case(edit page, game, 0))
   expect page.lines.has("No law fits.")
   for at, choice in game.choices(0) {
     expect page.lines.any(line => line.starts_with("   {at + 1}  {choice.reason.name} "))
@@ -29,7 +29,7 @@ test "a choice's warning comes true late in a game too, and at a rehearing" (see
   for season in 0..6 {
     if season > 0 { game.overturn(whim.sample(game.court.book.standing(), 1)) }
     while game.case_at_bench() is some(id) {
-      choice = whim.choice(game.choices(id)) else panic("there's always a choice")
+      choice = helpers.choice_by_whim(game, edit whim)
       winner = game.court.cases[id].quarrel.party(choice.winner)
       shown = ill_will(game, id, choice)
       others = game.ledger().entries.filter(entry => entry.case != id and entry.against == winner)

@@ -1,15 +1,9 @@
 import random
-import ./helpers
-
-fn shown(real: Game, moot: Game) -> Text {
-  var page = Page {}
-  show(edit page, real, moot)
-  helpers.prose(page)
-}
+import ./helpers { said }
 
 test "a moot that changes nothing says so" {
   all_go = "everyone could go, and nobody would be left."
-  expect shown(Game(1), Game(1))
+  expect said((edit page) => show(edit page, Game(1), Game(1)))
     == "THE MOOT, compared with the real pond No refusal would end. No refusal would begin. No mate would differ. If the flock flew today: Before: {all_go} After: {all_go}"
 }
 
@@ -30,7 +24,7 @@ test "the comparison gives every refusal, mate and bird left behind that differs
   moot.open_moot()
   moot.overturn(whim.sample(moot.court.book.standing(), 2))
   helpers.judge_by_whim(edit moot, edit whim)
-  text = shown(real, moot)
+  text = said((edit page) => show(edit page, real, moot))
   before = real.ledger()
   after = moot.ledger()
   birds = real.flock.residents()

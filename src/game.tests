@@ -1,7 +1,7 @@
 import ./almanac
 import ./counsel
-import ./helpers
-import ./page { Page }
+import ./helpers { said }
+import ./page
 import ./quarrels { Quarrel }
 import ./statutes
 import ./why
@@ -271,9 +271,7 @@ test "the clerk can advise on 1,000 cases and 100 standing rulings" {
     helpers.judge_by_whim(edit game, edit whim)
   }
 
-  var page = Page {}
-  counsel.show(edit page, game)
-  expect helpers.prose(page).count("If overturned:") == 3
+  expect said((edit page) => counsel.show(edit page, game)).count("If overturned:") == 3
 }
 
 // Words a ruling as the player should see it, by trying each of its rankings on the geese.
@@ -297,20 +295,20 @@ fn Game.wording_of(self, id: RulingId) -> Text {
 }
 
 fn Game.check_rankings_shown(self) {
-  var laws = Page {}, others = Page {}
   standing = @court.book.standing()
-  statutes.show_laws(edit laws, self)
-  list = helpers.prose(laws)
+  list = said((edit page) => statutes.show_laws(edit page, self))
   for id in standing { expect list.contains("{id + 1} {@wording_of(id)} (") }
 
-  for id in 0..@court.book.rulings.size { why.explain_ruling(edit others, self, id) }
-  for reason in Reason.all { why.explain_reason(edit others, self, reason) }
-  why.explain_v(edit others, self)
-  statutes.show_queue(edit others, self, standing)
-  counsel.show(edit others, self)
+  others = said((edit page) => {
+    for id in 0..@court.book.rulings.size { why.explain_ruling(edit page, self, id) }
+    for reason in Reason.all { why.explain_reason(edit page, self, reason) }
+    why.explain_v(edit page, self)
+    statutes.show_queue(edit page, self, standing)
+    counsel.show(edit page, self)
+  })
 
   var shown = Set<RulingId>()
-  for entry in helpers.prose(others).split_text("Ruling ")[1..] {
+  for entry in others.split_text("Ruling ")[1..] {
     id = RulingId((entry.cut(':').0.to_int() else panic("a ruling has a number")) - 1)
     expect entry.cut('.').0 == "{id + 1}: {@wording_of(id)}"
     shown.add(id)

@@ -2,7 +2,7 @@ import random { Rng }
 import ./calendar { Date }
 import ./court { Court }
 import ./evidence { Fact, Facts, Reason }
-import ./game { Game }
+import ./game { Choice, Game }
 import ./page { Page }
 import ./quarrels { Quarrel }
 
@@ -31,13 +31,16 @@ pub fn rule_through_season(edit game: Game) {
   while game.case_at_bench() is some(id) { game.rule(game.choices(id)[0]) }
 }
 
-// Rules by chance until the season ends, and then sometimes overturns a ruling and does so again.
+// Returns any one of the choices in the case at the bench.
+pub fn choice_by_whim(game: Game, edit whim: Rng) -> Choice {
+  id = game.case_at_bench() else panic("there's no case")
+  whim.choice(game.choices(id)) else panic("there's always a choice")
+}
+
+// Rules by whim until the season ends, and then sometimes overturns a ruling and does so again.
 pub fn judge_by_whim(edit game: Game, edit whim: Rng) {
   loop {
-    while game.case_at_bench() is some(id) {
-      game.rule(whim.choice(game.choices(id)) else panic("there's always a choice"))
-    }
-
+    while game.case_at_bench() is not none { game.rule(choice_by_whim(game, edit whim)) }
     if whim.below(6) > 0 { return }
     game.overturn(whim.sample(game.court.book.standing(), 1))
   }
@@ -84,3 +87,13 @@ pub fn court_in_a_circle() -> Court {
 pub fn prose(page: Page) -> Text {
   page.lines.flat_map(line => line.words().map(word => "{word}")).join(" ")
 }
+
+// Returns the page that `show` writes.
+pub fn page_of(show: fn(edit Page)) -> Page {
+  var page = Page {}
+  show(edit page)
+  page
+}
+
+// The same, as prose.
+pub fn said(show: fn(edit Page)) -> Text { prose(page_of(show)) }

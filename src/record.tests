@@ -1,5 +1,5 @@
 import random
-import ./helpers { quarrel_of }
+import ./helpers { quarrel_of, said }
 
 test "a fact is worded for the bird that it favors, and for what's at stake" {
   var rng = random.new(1)
@@ -20,9 +20,7 @@ test "a verdict is announced with its winner, and the ruling that it makes or re
   game = helpers.eventful_game(seed)
   for id, case in game.court.cases {
     for hearing, verdict in case.verdicts {
-      var page = Page {}
-      announce_verdict(edit page, game, id, hearing)
-      text = helpers.prose(page)
+      text = said((edit page) => announce_verdict(edit page, game, id, hearing))
       winner = game.flock.name(case.winner(verdict))
       if verdict.new_ruling is some(made) {
         expect text.starts_with("The court finds for {winner}:")

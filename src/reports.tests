@@ -1,10 +1,8 @@
 import random
-import ./helpers
+import ./helpers { page_of, said }
 
 test "the V is drawn with each bird behind the one that it follows" {
-  var page = Page {}
-  draw_v(edit page, Game(1).flock, [0, 1, 2, 3])
-  expect page.lines == [
+  expect page_of((edit page) => draw_v(edit page, Game(1).flock, [0, 1, 2, 3])).lines == [
     "",
     "                              Maud",
     "                       Pickle      Agnes",
@@ -36,15 +34,14 @@ test "after any rehearings, a ruling is credited once with each case that the ne
     game.overturn(whim.sample(game.court.book.standing(), 2))
     helpers.judge_by_whim(edit game, edit whim)
 
-    var settled = Set<(RulingId, CaseId)>(), page = Page {}
+    var settled = Set<(RulingId, CaseId)>()
     for news in game.take_news() {
       :verdict(id, hearing) = news else continue
       verdict = game.court.cases[id].verdicts[hearing]
       if verdict.new_ruling is none { settled.add((verdict.decision.grounds[0], id)) }
     }
 
-    show_season(edit page, game)
-    report = helpers.prose(page)
+    report = said((edit page) => show_season(edit page, game))
     for id, ruling in game.court.book.rulings {
       line = report.cut_text("Ruling {id + 1} ('{ruling.reason.name}') settled ").1 else "0"
       expect line.cut(' ').0.to_int() == settled.count(((by, _)) => by == id)

@@ -627,10 +627,11 @@ test "a moot that's refused opens none" {
   for line in ["adopt", "drop"] { expect player.reply(line) == "No moot is open. {prompt}" }
 }
 
-// Gives any one of the choices in the case at the bench, and returns the line that it typed.
+// Types the number of a choice that's made by whim, and returns that line.
 fn Player.rule_by_whim(edit self, edit whim: Rng) -> Text {
   id = @game().case_at_bench() else panic("there's no case")
-  line = "{whim.below(@game().choices(id).size) + 1}"
+  choice = helpers.choice_by_whim(@game(), edit whim)
+  line = "{(@game().choices(id).find(choice) else panic("it's one of the choices")) + 1}"
   _ = @enter(line)
   line
 }

@@ -1,4 +1,4 @@
-import ./helpers
+import ./helpers { page_of, said }
 
 test "the outlook is what the rehearings come to, if none returns to the player" (seed: u8) {
   var game = Game(seed)
@@ -32,18 +32,17 @@ test "the player is told if a reason would outlive the ruling" {
   }
 
   both = game.court.book.standing_for(:older)
-  var one = Page {}, all = Page {}
-  show_queue(edit one, game, both[..1])
-  show_queue(edit all, game, both)
-  expect helpers.prose(one).contains("'older' would still be law, by ruling {both[1] + 1}.")
-  expect not helpers.prose(all).contains("still be law")
+  one = said((edit page) => show_queue(edit page, game, both[..1]))
+  all = said((edit page) => show_queue(edit page, game, both))
+  expect one.contains("'older' would still be law, by ruling {both[1] + 1}.")
+  expect not all.contains("still be law")
 }
 
 test "the queue names each goose who ever lost by the rulings, retired or not" (seed: u16) {
   game = helpers.eventful_game(seed)
   for rulings in game.court.book.standing().chunks(2) {
-    var page = Page {}, cases = Set<CaseId>()
-    show_queue(edit page, game, rulings)
+    queue = said((edit page) => show_queue(edit page, game, rulings))
+    var cases = Set<CaseId>()
     for bird, goose in game.flock.geese {
       var lost = List<CaseId>()
       for id, case in game.court.cases {
@@ -54,21 +53,20 @@ test "the queue names each goose who ever lost by the rulings, retired or not" (
 
       cases.extend(lost)
       if lost.is_empty() {
-        expect not helpers.prose(page).contains("{goose.name} (")
+        expect not queue.contains("{goose.name} (")
       } else {
-        expect helpers.prose(page).contains("{goose.name} ({helpers.spelled("case", lost)})")
+        expect queue.contains("{goose.name} ({helpers.spelled("case", lost)})")
       }
     }
 
-    expect helpers.prose(page).contains("for {cases.size} rehearing")
+    expect queue.contains("for {cases.size} rehearing")
   }
 }
 
 test "each law is listed with the cases and the grudges that rest on it" {
-  var game = Game(1403), page = Page {}
+  var game = Game(1403)
   helpers.rule_through_season(edit game)
-  show_laws(edit page, game)
-  expect page.lines[1..] == [
+  expect page_of((edit page) => show_laws(edit page, game)).lines[1..] == [
     "   2  the bird who lost last time prevails (2 cases, grudges 7)",
     "   3  the bird who lost last time prevails, even against 'older' (1 case,",
     "      grudges 5)",
@@ -77,9 +75,8 @@ test "each law is listed with the cases and the grudges that rest on it" {
 
 test "after any rehearings, a law's ill will is that of the verdicts that now cite it" (seed: u16) {
   game = helpers.eventful_game(seed)
-  var page = Page {}
-  show_laws(edit page, game)
-  shown = helpers.prose(page).split_text(", grudges ")[1..].map(rest => rest.cut(')').0.to_int())
+  laws = said((edit page) => show_laws(edit page, game))
+  shown = laws.split_text(", grudges ")[1..].map(rest => rest.cut(')').0.to_int())
 
   standing = game.court.book.standing()
   expect shown.size == standing.size

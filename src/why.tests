@@ -2,30 +2,27 @@ import random
 import ./flock { Flock }
 import ./formation
 import ./game { Choice }
-import ./helpers { prose, spelled }
+import ./helpers { said, spelled }
 
 const first_ruling = "Ruling 1: the older bird prevails. You made it in the spring of year 1, finding for Maud in case 1 (Maud v. Pickle, over the sunny rock)."
 
 test "a case, its grudge and its ruling each lead back to the player's words" {
   var game = Game(1)
   game.rule(Choice { winner: :claimant, reason: :older })
-  var case = Page {}, pair = Page {}, ruling = Page {}
-  explain_case(edit case, game, 0)
-  explain_pair(edit pair, game, 0, 1)
-  explain_ruling(edit ruling, game, 0)
-  expect prose(case).contains("you found for Maud under ruling 1: she is older, by 3 years.")
-  expect prose(pair).contains("Case 1, under ruling 1: he lost the sunny rock")
-  expect prose(ruling).contains("Pickle (case")
-  expect [case, pair, ruling].all(page => prose(page).contains(first_ruling))
+  case = said((edit page) => explain_case(edit page, game, 0))
+  pair = said((edit page) => explain_pair(edit page, game, 0, 1))
+  ruling = said((edit page) => explain_ruling(edit page, game, 0))
+  expect case.contains("you found for Maud under ruling 1: she is older, by 3 years.")
+  expect pair.contains("Case 1, under ruling 1: he lost the sunny rock")
+  expect ruling.contains("Pickle (case")
+  expect [case, pair, ruling].all(text => text.contains(first_ruling))
 
   game.overturn([0])
-  var reheard = Page {}
-  explain_case(edit reheard, game, 0)
-  expect prose(reheard).contains("{first_ruling} You have since overturned it.")
+  reheard = said((edit page) => explain_case(edit page, game, 0))
+  expect reheard.contains("{first_ruling} You have since overturned it.")
 }
 
-fn names_origins(page: Page, rulings: [RulingId]) -> Bool {
-  text = prose(page)
+fn names_origins(text: Str, rulings: [RulingId]) -> Bool {
   not rulings.is_empty() and rulings.all(id => text.contains("Ruling {id + 1}: the"))
 }
 
@@ -42,18 +39,16 @@ test "every verdict and grudge of a game is traced to each ruling behind it" (se
   }
 
   for id, case in game.court.cases {
-    var page = Page {}
-    explain_case(edit page, game, id)
-    expect case.verdicts.all(verdict => names_origins(page, verdict.decision.grounds))
+    text = said((edit page) => explain_case(edit page, game, id))
+    expect case.verdicts.all(verdict => names_origins(text, verdict.decision.grounds))
   }
 
   ledger = game.ledger()
   for holder in game.flock.residents() {
-    var page = Page {}
-    explain_goose(edit page, game, holder)
+    text = said((edit page) => explain_goose(edit page, game, holder))
     for entry in ledger.entries.filter(entry => entry.grudge.holder == holder) {
       grounds = entry.verdict(game.court).decision.grounds
-      expect prose(page).contains("Case {entry.case + 1}, under") and names_origins(page, grounds)
+      expect text.contains("Case {entry.case + 1}, under") and names_origins(text, grounds)
     }
   }
 }
@@ -65,27 +60,25 @@ test "each refusal by or of a bird who was left behind is traced" (seed: u8) {
     game.next_season()
   }
 
-  var page = Page {}
-  explain_v(edit page, game)
+  text = said((edit page) => explain_v(edit page, game))
   ledger = game.ledger()
   for id in game.flight().left_behind {
     for entry in ledger.entries.filter(entry => entry.grudge.holder == id or entry.against == id) {
       expect ledger.will_follow(entry.grudge.holder, entry.against)
-        or names_origins(page, entry.verdict(game.court).decision.grounds)
+        or names_origins(text, entry.verdict(game.court).decision.grounds)
     }
 
     for other in game.flock.residents() {
       for (follower, ahead) in [(id, other), (other, id)] {
         feud = "{game.flock.name(follower)} won't follow {game.flock.name(ahead)}:"
         if ledger.will_follow(follower, ahead) {
-          expect not prose(page).contains(feud)
+          expect not text.contains(feud)
           continue
         }
 
         cases = ledger.between(follower, ahead).map(entry => entry.case)
         grounds = cases.flat_map(case => latest_grounds(game, case))
-        expect prose(page)
-          .contains("{feud} {spelled("case", cases)}, under {spelled("ruling", grounds)}.")
+        expect text.contains("{feud} {spelled("case", cases)}, under {spelled("ruling", grounds)}.")
       }
     }
   }
@@ -94,12 +87,6 @@ test "each refusal by or of a bird who was left behind is traced" (seed: u8) {
 fn latest_grounds(game: Game, id: CaseId) -> List<RulingId> {
   verdicts = game.court.cases[id].verdicts
   verdicts[verdicts.size - 1].decision.grounds
-}
-
-fn said(explain: fn(edit Page)) -> Text {
-  var page = Page {}
-  explain(edit page)
-  prose(page)
 }
 
 test "why tells each hearing of a case: who found for whom, under what, and who minded" (
@@ -391,8 +378,8 @@ test "each marriage that's made or ended is told and traced, and none that wasn'
     if game.is_over { break }
     if whim.below(6) == 0 {
       game.overturn(whim.sample(game.court.book.standing(), 1))  // A case may be at the bench.
-    } else if game.case_at_bench() is some(id) {
-      game.rule(whim.choice(game.choices(id)) else panic("there's always a choice"))
+    } else if game.case_at_bench() is not none {
+      game.rule(helpers.choice_by_whim(game, edit whim))
     } else {
       game.next_season()
     }
