@@ -6,6 +6,31 @@ import ./quarrels { Quarrel }
 import ./statutes
 import ./why
 
+// Puts a staged quarrel in place of the first season's.
+pub fn game_with(quarrel: Quarrel) -> Game {
+  // The birds have to be among the seven founders, or the result would break Game's claims.
+  require quarrel.claimant < 7 and quarrel.respondent < 7
+  require quarrel.subject is not :spouse(prize) or prize < 7
+
+  var game = Game(1)
+  game.court = Court()
+  game.agenda = []
+  game.court.file(quarrel)
+  game
+}
+
+// Begins the next season, before any case is heard. There's no flight, so that a game can last for
+// generations.
+pub fn turn_season(edit game: Game) -> News {
+  if game.date.season is :autumn { game.years_south += 1 }
+  game.date = game.date.next()
+  game.begin_season()
+  game.take_news().last() else panic("a season makes news")
+}
+
+// Lets the geese hear the season's cases, until one needs the player.
+pub fn hear_cases(edit game: Game) { game.run_court() }
+
 test "the first case comes to the player, and the geese soon decide some themselves" (seed: u16) {
   var game = Game(seed)
   expect game.case_at_bench() == 0
@@ -20,19 +45,6 @@ test "the first case comes to the player, and the geese soon decide some themsel
   expect game.court.cases.any(case => case.verdicts.any(verdict => verdict.new_ruling is none))
 }
 
-// Puts a staged quarrel in place of the first season's.
-fn game_with(quarrel: Quarrel) -> Game {
-  // The birds have to be among the seven founders, or the result would break Game's claims.
-  require quarrel.claimant < 7 and quarrel.respondent < 7
-  require quarrel.subject is not :spouse(prize) or prize < 7
-
-  var game = Game(1)
-  game.court = Court()
-  game.agenda = []
-  game.court.file(quarrel)
-  game
-}
-
 test "a husband goes to the winner, and food goes to the waist" {
   plain = helpers.quarrel_of([:please], [:sitting])
   var game = game_with(Quarrel { ..plain, claimant: 4, respondent: 0, subject: :spouse(3) })
@@ -42,7 +54,7 @@ test "a husband goes to the winner, and food goes to the waist" {
 
   ounces = game.flock.geese[0].ounces
   game.court.file(Quarrel { ..plain, subject: :thing(:sandwich) })
-  game.run_court()
+  hear_cases(edit game)
   expect game.flock.geese[0].ounces == ounces + 8 and not game.flock.geese[0].lost_last_time
 }
 
@@ -109,7 +121,7 @@ test "several rulings fall together, and their cases are reheard in order before
 
   game.court.file(helpers.quarrel_of([:older, :first, :please], [:limp]))
   game.court.file(helpers.quarrel_of([:eggs], [:guest]))
-  game.run_court()
+  hear_cases(edit game)
   expect game.case_at_bench() == 4
 
   game.overturn([1, 0])
@@ -181,15 +193,6 @@ test "a gosling takes on its mother's grudges, which still name the case" {
   expect entry.grudge.weight == game.ledger().total(0, 1)
 }
 
-// Begins the next season, before any case is heard. There's no flight, so that a game can last for
-// generations.
-fn Game.turn_season(edit self) -> News {
-  if @date.season is :autumn { @years_south += 1 }
-  @date = @date.next()
-  @begin_season()
-  @take_news().last() else panic("a season makes news")
-}
-
 // Returns each grudge that the record has ever had for the bird, as its case and its weight.
 fn Game.ever_held_by(self, holder: GooseId) -> List<(CaseId, Int)> {
   var held = List<(CaseId, Int)>()
@@ -210,7 +213,8 @@ test "every gosling begins with what its mother held, whoever retires, and the n
   while game.date.year <= 8 {
     helpers.judge_by_whim(edit game, edit whim)
     before = game.ledger().entries
-    :season_began(date, happenings, passed_over) = game.turn_season() else panic("no season began")
+    :season_began(date, happenings, passed_over) =
+      turn_season(edit game) else panic("no season began")
     for happening in happenings {
       :goslings(mother, gosling) = happening else continue
       creed = game.flock.geese[gosling].creed
@@ -235,7 +239,7 @@ test "every gosling begins with what its mother held, whoever retires, and the n
       expect news.contains("taught all") == (taught == hers)
     }
 
-    game.run_court()
+    hear_cases(edit game)
   }
 }
 
@@ -258,20 +262,6 @@ test "a leader stays named from year to year until he retires, and only that is 
     expect news.filter(item => item is :leader_retired(_))
       == if has_retired { [:leader_retired(named)] } else { [] }
   }
-}
-
-// No simple player lasts this long, so the scripts can't reach this size in the built program.
-test "the clerk can advise on 1,000 cases and 100 standing rulings" {
-  set_time_limit(120s)
-  var game = Game(1), whim = random.new(1)
-  helpers.judge_by_whim(edit game, edit whim)
-  while game.court.cases.size < 1000 or game.court.book.standing().size < 100 {
-    _ = game.turn_season()
-    game.run_court()
-    helpers.judge_by_whim(edit game, edit whim)
-  }
-
-  expect said((edit page) => counsel.show(edit page, game)).count("If overturned:") == 3
 }
 
 // Words a ruling as the player should see it, by trying each of its rankings on the geese.
@@ -323,8 +313,8 @@ test "a ranking in a standing ruling is marked just if the geese don't obey it" 
   var game = Game(seed), whim = random.new(seed)
   helpers.judge_by_whim(edit game, edit whim)
   for season in 1..=30 {
-    _ = game.turn_season()
-    game.run_court()
+    _ = turn_season(edit game)
+    hear_cases(edit game)
     helpers.judge_by_whim(edit game, edit whim)
     if season % 15 == 0 { game.check_rankings_shown() }
   }
@@ -346,14 +336,14 @@ test "over the generations no bird courts or marries its kin, and no quarrel is 
   while game.date.year <= 10 {
     mates = game.flock.geese.map(goose => goose.mate)
     filed = game.court.cases.size
-    :season_began(date, happenings, _) = game.turn_season() else panic("no season began")
+    :season_began(date, happenings, _) = turn_season(edit game) else panic("no season began")
     for happening in happenings {
       :goslings(mother, gosling) = happening else continue
       births.push((gosling, mother))
       if mates[mother] is some(father) { births.push((gosling, father)) }
     }
 
-    game.run_court()
+    hear_cases(edit game)
     helpers.judge_by_whim(edit game, edit whim)
     extras = happenings.sum(happening => happening.prizes().size)
     expect game.court.cases.size - filed == 4 + date.year / 2 + extras

@@ -1,6 +1,9 @@
-import random { Rng }
+import random
 import ./helpers
-import ./players { Player, play }
+import ./players {
+  Move, Player, Word, doomed_player, losing_autumn, moot_is_done, play, player_under_way, prompt_of,
+  road_to_losing_autumn,
+}
 
 // These two let other modules' tests see inside a session.
 pub fn game_of(session: Session) -> edit Game { session.game }
@@ -106,15 +109,6 @@ test "the flock flies only in autumn, and the player is told the score" {
   expect flights > 0
 }
 
-// Rules by the first choice, until the autumn on which a bird would be left behind.
-fn doomed_player() -> Player {
-  var player = Player(1)
-  loop {
-    helpers.rule_through_season(edit player.game())
-    if player.reply("next").starts_with("That would leave a bird behind") { return player }
-  }
-}
-
 test "only fly leaves a bird behind, and then the game is over" {
   var player = doomed_player()
   expect not player.game().is_over
@@ -191,52 +185,6 @@ test "a bare why explains the latest verdict, or the V once the game is over" {
   var doomed = doomed_player()
   _ = doomed.enter("fly")
   expect doomed.reply("why").contains("That leaves out")
-}
-
-type Move =
-  | rule(u8)
-  | next
-  | fly
-  | overturn(u8)
-  | moot(u8)
-  | adopt
-  | drop
-  | lead(u8)
-  | why(u8)
-  | why_ruling(u8)
-  | why_pair(u8, u8)
-  | ask(Word)
-
-table Word | line: Str {
-  why      | "why"
-  v        | "why v"
-  older    | "why older"
-  maud     | "why maud"
-  laws     | "laws"
-  flock    | "flock"
-  grudges  | "grudges"
-  look     | "look"
-  help     | "help"
-  counsel  | "counsel"
-  lead     | "lead"
-}
-
-fn Player.lines_for(self, move: Move) -> List<Text> {
-  geese = @game().flock.geese
-  match move {
-    :rule(number) => ["{number % 4 + 1}"]
-    :next => ["1", "2", "1", "1", "next"]
-    :fly => ["fly"]
-    :overturn(number) => ["overturn {number % 12}", "yes"]
-    :moot(number) => ["moot {number % 12}"]
-    :adopt => ["adopt"]
-    :drop => ["drop"]
-    :lead(bird) => ["lead {geese.get(Int(bird) % (geese.size + 1))?.name else "nobody"}"]
-    :why(number) => ["why {number}"]
-    :why_ruling(number) => ["why ruling {number % 12}"]
-    :why_pair(a, b) => ["why {geese[Int(a) % geese.size].name} {geese[Int(b) % geese.size].name}"]
-    :ask(word) => [word.line]
-  }
 }
 
 test "any moves, early or late in a game, get an answer that fits the terminal and ends in a prompt" (
@@ -479,11 +427,6 @@ test "the autumn prompt warns that flying would end the game, until an overturni
   expect player.reply("yes").ends_with("> The flock is ready to leave. Type fly, or help.")
 }
 
-// Returns what the page's prompt says, which may take several lines.
-fn prompt_of(page: Page) -> Text {
-  page.lines.filter_map(line => line.strip_prefix("> ")).join(" ")
-}
-
 test "no prompt invites a move that ends the game, and a warning names just who would be left" (
   seed: u16,
   word: Word,
@@ -515,358 +458,12 @@ test "no prompt invites a move that ends the game, and a warning names just who 
   }
 }
 
-const road_to_losing_autumn =
-  "eggs, bitten, next, louder, older, next, older, fly, next, next, upset, first, next"
-
-// Flying would leave Beryl behind.
-fn losing_autumn() -> Player { play(5408, road_to_losing_autumn) }
-
-const moot_is_done = "> This is a moot. Type adopt to make it real, drop to abandon it, or help."
-
-test "a moot shows what an overturning would do, and can be dropped or adopted" {
-  var player = losing_autumn(), plain = losing_autumn()
-  reply = player.reply("moot 3")
-  outcome = [
-    "THE MOOT, compared with the real pond",
-    "1 refusal would end: Beryl would follow Norbert.",
-    "1 refusal would begin: Maud wouldn't follow Hector.",
-    "No mate would differ.",
-    "If the flock flew today: Before: Beryl would be left behind.",
-    "After: everyone could go, and nobody would be left.",
-    moot_is_done,
-  ].join(" ")
-
-  expect reply.count("Rehearing of case") == 5 and reply.ends_with(outcome)
-  expect not reply.contains("REPORT") and player.reply("look") == outcome
-  for line in ["fly", "next", "n"] {
-    expect player.reply(line)
-      == "The season waits until the moot is adopted or dropped. {moot_is_done}"
-  }
-
-  expect not player.reply("laws").contains(" 3 the ")
-
-  dropped = player.reply("drop")
-  expect dropped.ends_with(plain.reply("look")) and dropped.contains("> Flying would leave Beryl")
-  expect player.reply("laws").contains(" 3 the ")
-
-  expect not player.reply("moot 3, adopt").contains("Rehearing")
-  flight = player.reply("fly")
-  expect flight == plain.reply("overturn 3, yes, fly") and flight.contains("WINTER OF YEAR 2")
-}
-
-test "a moot gives no case a first hearing, and the court takes it up once the moot is adopted" {
-  var player = Player(5037)
-  reply = player.reply("first, moot 1, older")
-  expect player.game().court.cases.map(case => case.verdicts.size) == [2, 2, 2, 0]
-  expect not reply.contains("ase 4")
-  expect reply.contains(
-    "3 refusals would end: Maud would follow Pickle and Winifred. Hector would follow Winifred. 3 refusals would begin: Pickle wouldn't follow Maud. Agnes wouldn't follow Maud. Winifred wouldn't follow Maud."
-  )
-  expect reply.contains(
-    "Mates that would differ: Maud would be married to Hector, instead of single. Hector would be married to Maud, instead of married to Winifred. Winifred would be single, instead of married to Hector. If"
-  )
-  for line in ["1", "older"] {
-    expect player.reply(line) == "No case is before the court. {moot_is_done}"
-  }
-
-  expect player.reply("why 5").starts_with("There is no case 5.")
-
-  adopted = player.reply("adopt")
-  expect adopted.contains(
-    "Maud wins under ruling 2: she is older, by 3 years. Maud has left Hector, who is single"
-  )
-  expect adopted.contains("CASE 5: Agnes v. Beryl, over some pondweed")
-  expect adopted.ends_with("> Your ruling in case 5? Type a number, or help.")
-}
-
-test "in a moot, overturn adds to it without asking, and can strike out a ruling made in it" {
-  var player = Player(5037)
-  reply = player.reply("first, moot 1, older, overturn 2")
-  expect reply.ends_with("> This is a moot. Your ruling in case 1? Type a number, drop, or help.")
-  expect player.reply("first").contains(
-    "No refusal would end. 1 refusal would begin: Agnes wouldn't follow Maud. No mate would differ."
-  )
-
-  expect player.game().court.cases.map(case => case.verdicts.size) == [3, 3, 3, 0]
-  expect player.reply("adopt").ends_with("> Your ruling in case 4? Type a number, or help.")
-  expect player.reply("laws").starts_with("3 the ") and player.game().court.book.standing() == [2]
-  expect player.reply("why 2").count(" found for ") == 3
-}
-
-test "a moot can be dropped while a rehearing is waiting, but not adopted" {
-  var player = Player(1074)
-  reply = player.reply("first, please, turn, moot 1 2 3, older")
-  expect reply.contains("RULING 4:") and reply.contains("REHEARING of case 2:")
-  expect player.reply("why").starts_with("Case 1:")
-  expect player.reply("adopt")
-    .starts_with("The moot can't be adopted while a rehearing is waiting.")
-  expect player.reply("counsel").starts_with("The clerk gives no counsel while a rehearing")
-  expect player.reply("look").starts_with("REHEARING of case 2:")
-
-  _ = player.enter("drop")
-  expect player.reply("why ruling 4").starts_with("There is no ruling 4.")
-  expect player.reply("why 1").count(" found for ") == 1
-  expect player.reply("why").starts_with("Case 5:")
-
-  advice = player.reply("counsel")
-  expect advice.contains("today: 0 birds left behind, 3 refusals. Ruling 3: the")
-  expect advice.contains(
-    "0 birds left behind, 2 refusals, 1 rehearing. The clerk chose 'older' in case 5. To try"
-  )
-  expect advice.count("If overturned") == 1
-}
-
-test "a moot that's refused opens none" {
-  var player = Player(11)
-  prompt = "> Your ruling in case 1? Type a number, or help."
-  expect player.reply("moot 1") == "There is no standing ruling 1. {prompt}"
-  for line in ["moot", "moot older"] {
-    expect player.reply(line) == "Name a standing ruling. Type laws to see them. {prompt}"
-  }
-
-  for line in ["adopt", "drop"] { expect player.reply(line) == "No moot is open. {prompt}" }
-}
-
-// Types the number of a choice that's made by whim, and returns that line.
-fn Player.rule_by_whim(edit self, edit whim: Rng) -> Text {
-  id = @game().case_at_bench() else panic("there's no case")
-  choice = helpers.choice_by_whim(@game(), edit whim)
-  line = "{(@game().choices(id).find(choice) else panic("it's one of the choices")) + 1}"
-  _ = @enter(line)
-  line
-}
-
-fn Player.any_ruling(self, edit whim: Rng) -> Int {
-  (whim.choice(@game().court.book.standing()) else 0) + 1
-}
-
-// Stops at a first hearing, at a rehearing or between seasons, with at least one standing ruling.
-fn player_under_way(seed: Int, edit whim: Rng) -> Player {
-  var player = Player(seed), steps = 1 + whim.below(30)
-  while steps > 0 or player.game().court.book.standing().is_empty() {
-    steps -= 1
-    if whim.below(8) == 0 {
-      _ = player.enter("overturn {player.any_ruling(edit whim)}, yes")
-    } else if player.game().case_at_bench() is not none {
-      _ = player.rule_by_whim(edit whim)
-    } else {
-      _ = player.enter("next")
-    }
-  }
-
-  player
-}
-
-// Chance can't be compared directly, so both games are played on for a while.
-fn expect_same_game(take one: Player, take other: Player) {
-  for line in "why look 1 1 next 1 1 fly 1 next 1 1 next".words() {
-    expect one.enter(line) == other.enter(line)
-    expect one.game().court == other.game().court and one.game().flock == other.game().flock
-    expect one.game().register == other.game().register
-  }
-}
-
-test "adopting a moot of one overturning is the same as overturning, with the same rulings" (
-  seed: u16,
-) {
-  set_time_limit(120s)
-  var whim = random.new(seed), tried = player_under_way(seed, edit whim), plain = copy tried
-  ruling = tried.any_ruling(edit whim)
-  _ = tried.enter("moot {ruling}")
-  _ = plain.enter("overturn {ruling}, yes")
-  while tried.game().case_at_bench() is not none { _ = plain.enter(tried.rule_by_whim(edit whim)) }
-
-  _ = tried.enter("adopt")
-  expect_same_game(tried, plain)
-}
-
-test "whatever is done in a moot, it draws nothing, says it's a moot, and leaves no trace if dropped" (
-  seed: u16,
-  moves: List<Move>,
-) {
-  set_time_limit(120s)
-  var whim = random.new(seed), player = player_under_way(seed, edit whim)
-  before = copy player
-  _ = player.enter("moot {player.any_ruling(edit whim)}")
-  for move in moves.filter(move => move is not :adopt | :drop) {
-    for line in player.lines_for(move) {
-      expect prompt_of(player.enter(line)).starts_with("This is a moot.")
-    }
-  }
-
-  expect player.game().date == before.game().date
-  expect player.game().court.cases.map(case => case.verdicts.is_empty())
-    == before.game().court.cases.map(case => case.verdicts.is_empty())
-
-  _ = player.enter("drop")
-  expect_same_game(player, before)
-}
-
-test "what's adopted is what the moot showed, and only first hearings follow it" (seed: u16) {
-  set_time_limit(120s)
-  var whim = random.new(seed), player = player_under_way(seed, edit whim)
-  for _ in 0..=whim.below(3) {
-    _ = player.enter("moot {player.any_ruling(edit whim)}")
-    if player.game().case_at_bench() is not none { _ = player.rule_by_whim(edit whim) }
-  }
-
-  while player.game().case_at_bench() is not none { _ = player.rule_by_whim(edit whim) }
-  shown = copy player.game()
-  reply = player.reply("adopt")
-  expect reply.starts_with("ADOPTED") and not reply.lower_ascii().contains("rehearing")
-
-  heard = shown.court.cases.count(case => not case.verdicts.is_empty())
-  changes = player.game().register.changes
-  expect player.game().court.book == shown.court.book
-  expect player.game().court.cases[..heard] == shown.court.cases[..heard]
-  expect changes[..shown.register.changes.size] == shown.register.changes
-
-  since = changes[shown.register.changes.size..]
-  expect since.all(change => change.cause is :verdict(id, 0) and id >= heard)
-  for id, goose in shown.flock.geese {
-    expect player.game().flock.geese[id].mate == goose.mate
-      or since.any(change => change.bird == id)
-  }
-}
-
-test "counsel gives the best three rulings to overturn, and the first saves the flock" {
-  var player = losing_autumn()
-  expect player.reply("counsel").starts_with(
-    [
-      "COUNSEL. If the flock flew today: 1 bird left behind, 27 refusals.",
-      "Ruling 5: {record.ruling_text(player.game(), 4)}.",
-      "If overturned: 0 birds left behind, 23 refusals, 8 rehearings.",
-      "The clerk chose 'louder' in case 11, 'goslings' in case 20 and 'louder' in case 22.",
-      "Ruling 6: {record.ruling_text(player.game(), 5)}.",
-      "If overturned: 0 birds left behind, 26 refusals, 2 rehearings.",
-      "The clerk chose 'witness' in case 31 and 'heavier' in case 37.",
-      "Ruling 2: {record.ruling_text(player.game(), 1)}.",
-      "If overturned: 0 birds left behind, 26 refusals, 8 rehearings.",
-      "The clerk chose 'older' in case 15, 'louder' in case 21, 'sitting' in case 27, 'louder' in case 29 and 'older' in case 34.",
-      "To try one for yourself, type: moot 5 >",
-    ].join(" ")
-  )
-
-  expect player.reply("moot 5, louder, goslings, louder").contains("After: everyone could go")
-  expect player.reply("grudges").cut_text("At 2 or more").0.count("!") == 23
-}
-
-test "a ruling helps if it only ends a refusal, and in a moot counsel starts from the moot's pond" {
-  var player = Player(3729)
-  advice = player.reply(
-    "louder, heavier, older, heavier, eggs, next, heavier, next, fly, next, next, counsel"
-  )
-  expect advice.contains("today: 1 bird left behind, 24 refusals. Ruling 4: the")
-  expect advice.contains(
-    "1 bird left behind, 23 refusals, 3 rehearings. The clerk chose 'louder' in case 10. To try"
-  )
-  expect advice.count("If overturned") == 1
-
-  expect player.reply("moot 4, louder, counsel").contains(
-    "today: 1 bird left behind, 23 refusals. The clerk found none that helps by this method"
-  )
-}
-
 test "help teaches moots and counsel" {
   var player = Player(1)
   lines = player.enter("help").lines
   for command in ["moot 3", "adopt", "drop", "counsel"] {
     expect lines.any(line => line.starts_with("  {command} "))
   }
-}
-
-test "counsel is given at a first hearing, but not at a real rehearing" {
-  var player = Player(11)
-  advice = player.reply("counsel")
-  expect advice.contains("today: 0 birds left behind, 0 refusals. The clerk found none")
-  expect advice.ends_with("> Your ruling in case 1? Type a number, or help.")
-  expect player.reply("eggs, overturn 1, yes, counsel").starts_with("The clerk gives no counsel")
-}
-
-// Reads the choices off the page, and returns the reason that has the fewest marks, then the least
-// resentment, then the lowest number.
-fn mildest_on_page(page: Page) -> Text {
-  var choices = List<(Int, Int, Int, Text)>()
-  for line in page.lines {
-    words = line.words().map(word => word.trim_chars(",").trim_chars("!"))
-    if words is [number, reason, ..]
-        and number.to_int() is some(n)
-        and line.starts_with("  ")
-        and Reason.from_name(reason) is not none {
-      choices.push((0, 0, n, "{reason}"))
-    } else if edit choices.last() is some(choice) {
-      choice.0 += line.count("!")
-      choice.1 += words.sum(word => word.strip_prefix("+")?.to_int() else 0)
-    }
-  }
-
-  (choices.sorted().first() else panic("there's always a choice")).3
-}
-
-// Returns how many birds `why v` leaves out of its drawing, and how many marks `grudges` shows.
-fn Player.figures_on_page(edit self) -> (Int, Int) {
-  drawing = @reply("why v").cut_text("That leaves out").0.words().list()
-  left = @game().flock.residents().count(id => not drawing.has(@game().flock.name(id)))
-  (left, @reply("grudges").cut_text("At 2 or more").0.count("!"))
-}
-
-fn figures_in_words(left: Int, refusals: Int) -> Text {
-  "{left} {if left == 1 { "bird" } else { "birds" }} left behind, {refusals} refusal{if refusals == 1 { "" } else { "s" }}"
-}
-
-// Does the clerk's work by typing moots and reading the pages. Returns the lines that he should
-// give for each ruling that helps, best first.
-fn Player.counsel_by_hand(edit self) -> List<Text> {
-  today = @figures_on_page()
-  var helpful = List<(Int, Int, Int, Int, Text)>()
-  for ruling in @game().court.book.standing() {
-    var tried = copy self, reasons = List<Text>()
-    var transcript = tried.reply("moot {ruling + 1}")
-    while tried.game().case_at_bench() is some(id) {
-      reason = mildest_on_page(tried.enter("look"))
-      reasons.push("'{reason}' in case {id + 1}")
-      transcript.add(tried.reply(reason))
-    }
-
-    (left, refusals) = tried.figures_on_page()
-    if left > today.0 or (left == today.0 and refusals >= today.1) { continue }
-    held = transcript.lower_ascii().count("rehearing of case")
-    chosen = if reasons.is_empty() {
-      "No case would come to you."
-    } else {
-      "The clerk chose {page.listed(reasons)}."
-    }
-
-    words = "Ruling {ruling + 1}: {record.ruling_text(@game(), ruling)}. If overturned: {figures_in_words(left, refusals)}, {held.with_noun("rehearing", "rehearings")}. {chosen}"
-    helpful.push((left, refusals, held, ruling, words))
-  }
-
-  helpful.sorted().map(entry => entry.4)
-}
-
-test "counsel is what I would get by trying each moot myself, and leaves no trace" (
-  seed: u16,
-  seasons_first: u8,
-  is_in_moot: Bool,
-) {
-  set_time_limit(120s)
-  var whim = random.new(seed), player = player_under_way(seed, edit whim)
-  for _ in 0..seasons_first % 8 {
-    helpers.judge_by_whim(edit player.game(), edit whim)
-    _ = player.game().take_news()  // Or the first moot would announce these verdicts with its own.
-    _ = player.enter("next")
-  }
-
-  if is_in_moot { _ = player.enter("moot {player.any_ruling(edit whim)}") }
-  while player.game().has_rehearing_waiting() { _ = player.rule_by_whim(edit whim) }
-
-  before = copy player
-  (left, refusals) = player.figures_on_page()
-  best = player.counsel_by_hand().first_items(3).join(" ")
-  rest = if best.is_empty() { "The clerk found none" } else { "{best} To try" }
-  expect player.reply("counsel")
-    .starts_with("COUNSEL. If the flock flew today: {figures_in_words(left, refusals)}. {rest}")
-  expect_same_game(player, before)
 }
 
 // Reads the V that the line draws, from the front. Its rows are the lines with nothing but names.
@@ -1021,14 +618,6 @@ test "naming leaders changes no verdict, grudge, marriage or luck, and never cos
     expect fond.game().register == plain.game().register
     expect fond.game().years_south == plain.game().years_south
     expect fond.game().is_over == plain.game().is_over
-  }
-}
-
-test "counsel is the same whoever is named" {
-  var player = losing_autumn()
-  advice = player.reply("counsel")
-  for id in player.game().flock.residents() {
-    expect player.reply("lead {player.game().flock.name(id)}, counsel") == advice
   }
 }
 
