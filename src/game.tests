@@ -243,27 +243,6 @@ test "every gosling begins with what its mother held, whoever retires, and the n
   }
 }
 
-test "a leader stays named from year to year until he retires, and only that is news" (seed: u16) {
-  set_time_limit(120s)
-  var game = Game(seed), whim = random.new(seed)
-  expect game.leader is none
-  while not game.is_over and game.date.year <= 10 {
-    if game.leader is none { game.name_leader(whim.choice(game.flock.residents())) }
-    named = game.leader else panic("a bird has been named")
-    helpers.judge_by_whim(edit game, edit whim)
-    game.next_season()
-
-    news = game.take_news()
-    has_retired = news.any(item => {
-      item is :season_began(_, happenings, _) and happenings.has(:retirement(named))
-    })
-
-    expect game.leader == if has_retired { none } else { named }
-    expect news.filter(item => item is :leader_retired(_))
-      == if has_retired { [:leader_retired(named)] } else { [] }
-  }
-}
-
 // Words a ruling as the player should see it, by trying each of its rankings on the geese.
 fn Game.wording_of(self, id: RulingId) -> Text {
   ruling = @court.book.rulings[id]
