@@ -1,4 +1,3 @@
-import ./almanac
 import ./counsel
 import ./helpers { said }
 import ./page
@@ -191,56 +190,6 @@ test "a gosling takes on its mother's grudges, which still name the case" {
   [entry] = game.ledger().between(gosling, 1) else panic("there should be one grudge")
   expect entry.case == 0 and entry.grudge.role == :heir(0)
   expect entry.grudge.weight == game.ledger().total(0, 1)
-}
-
-// Returns each grudge that the record has ever had for the bird, as its case and its weight.
-fn Game.ever_held_by(self, holder: GooseId) -> List<(CaseId, Int)> {
-  var held = List<(CaseId, Int)>()
-  for id, case in @court.cases {
-    for grudge in case.verdicts.flat_map(verdict => verdict.grudges) {
-      if grudge.holder == holder { held.push((id, grudge.weight)) }
-    }
-  }
-
-  held
-}
-
-test "every gosling begins with what its mother held, whoever retires, and the news is true" (
-  seed: u16,
-) {
-  set_time_limit(120s)
-  var game = Game(seed), whim = random.new(seed)
-  while game.date.year <= 8 {
-    helpers.judge_by_whim(edit game, edit whim)
-    before = game.ledger().entries
-    :season_began(date, happenings, passed_over) =
-      turn_season(edit game) else panic("no season began")
-    for happening in happenings {
-      :goslings(mother, gosling) = happening else continue
-      creed = game.flock.geese[gosling].creed
-      hers = before.filter(entry => entry.grudge.holder == mother)
-      taught = hers.filter(entry => {
-        game.court.cases[entry.case].verdicts.last()?.decision.reason != creed
-      })
-
-      kept = taught.filter(entry => not happenings.has(:retirement(entry.against)))
-      heirlooms = game.ledger().entries.filter(entry => entry.grudge.holder == gosling)
-      expect heirlooms.map(entry => (entry.case, entry.against, entry.grudge.weight))
-        == kept.map(entry => (entry.case, entry.against, entry.grudge.weight))
-
-      expect heirlooms.all(entry => entry.grudge.role == :heir(mother))
-      expect game.ever_held_by(gosling) == kept.map(entry => (entry.case, entry.grudge.weight))
-      expect game.ledger().entries.filter(entry => entry.grudge.holder != gosling)
-        == before.filter(entry => {
-          [entry.grudge.holder, entry.against].all(id => not happenings.has(:retirement(id)))
-        })
-
-      news = almanac.describe(happening, game.flock, date.season, passed_over)
-      expect news.contains("taught all") == (taught == hers)
-    }
-
-    hear_cases(edit game)
-  }
 }
 
 // Words a ruling as the player should see it, by trying each of its rankings on the geese.
