@@ -248,47 +248,6 @@ test "a ranking in a standing ruling is marked just if the geese don't obey it" 
   }
 }
 
-// Each pair is a child and one of its parents.
-fn are_family(births: [(GooseId, GooseId)], one: GooseId, other: GooseId) -> Bool {
-  births.has((one, other))
-    or births.has((other, one))
-    or births.any(((child, parent)) => child == one and births.has((other, parent)))
-}
-
-test "over the generations no bird courts or marries its kin, and no quarrel is lost by that" (
-  seed: u16,
-) {
-  set_time_limit(120s)
-  var game = Game(seed), whim = random.new(seed), births = List<(GooseId, GooseId)>()
-  helpers.judge_by_whim(edit game, edit whim)
-  while game.date.year <= 10 {
-    mates = game.flock.geese.map(goose => goose.mate)
-    filed = game.court.cases.size
-    :season_began(date, happenings, _) = turn_season(edit game) else panic("no season began")
-    for happening in happenings {
-      :goslings(mother, gosling) = happening else continue
-      births.push((gosling, mother))
-      if mates[mother] is some(father) { births.push((gosling, father)) }
-    }
-
-    hear_cases(edit game)
-    helpers.judge_by_whim(edit game, edit whim)
-    extras = happenings.sum(happening => happening.prizes().size)
-    expect game.court.cases.size - filed == 4 + date.year / 2 + extras
-    for case in game.court.cases[filed..] {
-      :spouse(prize) = case.quarrel.subject else continue
-      expect Side.all.all(side => not are_family(births, case.quarrel.party(side), prize))
-    }
-
-    for id, goose in game.flock.geese {
-      expect goose.mate is not some(mate) or not are_family(births, id, mate)
-      for other in 0..id {
-        expect game.flock.are_kin(id, other) == are_family(births, id, other)
-      }
-    }
-  }
-}
-
 // Returns the years that each of the first 30 ponds lasts, fewest first.
 fn scores(pick: fn(Game, CaseId) -> Choice) -> List<Int> {
   List

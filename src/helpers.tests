@@ -1,6 +1,6 @@
 import random { Rng }
 import ./calendar { Date }
-import ./court { Court }
+import ./court { CaseId, Court, RulingId }
 import ./evidence { Fact, Facts, Reason }
 import ./game { Choice, Game }
 import ./page { Page }
@@ -97,3 +97,8 @@ pub fn page_of(show: fn(edit Page)) -> Page {
 
 // The same, as prose.
 pub fn said(show: fn(edit Page)) -> Text { prose(page_of(show)) }
+
+pub fn latest_grounds(game: Game, id: CaseId) -> List<RulingId> {
+  verdicts = game.court.cases[id].verdicts
+  verdicts[verdicts.size - 1].decision.grounds
+}

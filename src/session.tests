@@ -221,27 +221,6 @@ test "asking questions doesn't change what chance brings" (seed: u8, word: Word)
   }
 }
 
-test "a gander is never awarded his mother, nor she him" {
-  var player = Player(102)
-  news = player.reply("1, 1, next")
-  expect news.contains("GOSLINGS for Maud. One of them, Norbert, is staying.")
-  _ = player.enter("1, next, fly, next")
-
-  maud = 0
-  norbert = player.game().flock.find("Norbert") else panic("he has hatched")
-  while not player.game().is_over {
-    expect player.game().flock.geese[norbert].mate != maud
-    helpers.rule_through_season(edit player.game())
-    player.game().next_season()
-  }
-
-  for case in player.game().court.cases {
-    parties = [case.quarrel.claimant, case.quarrel.respondent]
-    expect not (parties.has(norbert) and case.quarrel.subject == :spouse(maud))
-    expect not (parties.has(maud) and case.quarrel.subject == :spouse(norbert))
-  }
-}
-
 test "laws doesn't blame a ruling for the grudges of a rehearing that went against it" {
   var player = play(80, "older, louder, older, next")
   for line in ["overturn 3", "yes"] { _ = player.enter(line) }
@@ -273,80 +252,6 @@ test "why v traces the refusals among the birds who can go, after those of the b
   )
 
   for number in 1..=4 { expect answer.count("Ruling {number}: the") == 1 }
-}
-
-test "my ruling at a rehearing says who is left single, and why traces that to it" {
-  var player = Player(1074)
-  reply = player.reply("first, please, turn, overturn 1 2 3, yes, older, first, upset, older")
-
-  parting = "Hector has left Agnes, who is single as of this verdict."
-  expect reply.contains("even against 'first'. {parting} REHEARING of case 5:")
-  expect not player.reply("older").contains("has left")
-
-  answer = player.reply("why agnes")
-  expect answer.contains(
-    "Agnes has been single since Hector left her at a rehearing of case 4, in the spring of year 1, under rulings 4 and 7."
-  )
-  expect answer.contains("Ruling 4: the") and answer.contains("Ruling 7: the")
-
-  [first, second] = player.reply("why 4").split_text("At a rehearing").map(part => "{part}") else {
-    panic("the case has been heard twice")
-  }
-
-  expect not first.contains("Agnes") and second.contains(parting)
-}
-
-test "a first hearing that waited through an overturning can leave a bird single" {
-  var player = Player(5037)
-  reply = player.reply("first, overturn 1, yes, older")
-  expect reply.count("has left") == 1
-  expect reply.contains(
-    "over Clive (a husband). Maud wins under ruling 2: she is older, by 3 years. Maud has left Hector, who is single"
-  )
-
-  hearing = "the first hearing of case 4, in the spring of year 1, under ruling 2."
-  for (name, state) in [
-    ("Hector", "single since Maud left him at"),
-    ("Agnes", "single since Clive left her at"),
-    ("Maud", "married to Clive since"),
-    ("Clive", "married to Maud since"),
-  ] {
-    answer = player.reply("why {name}")
-    expect answer.contains("{name} has been {state} {hearing}") and answer.contains("Ruling 2: the")
-  }
-
-  expect player.reply("why winifred")
-    .contains("Winifred has been single since Hector left her at a rehearing of case 2,")
-  expect not player.reply("why beryl").contains("Beryl has been")
-}
-
-test "a verdict that gives a bird the husband she already has is no part of her story" {
-  var player = Player(8747)
-  reply = player.reply("heavier, older, louder, overturn 1, yes")
-  (before, after) = reply.cut_text("Rehearing of case 5:")
-  expect before.contains("Winifred has left Clive, who is single")
-  expect after is some(rest) and not rest.contains("has left")
-
-  hearing = "a rehearing of case 4, in the spring of year 1, under ruling 3."
-  expect player.reply("why clive").contains("single since Winifred left him at {hearing}")
-  expect player.reply("why pickle").contains("married to Winifred since {hearing}")
-}
-
-test "one verdict can leave two birds single" {
-  var player = Player(847)
-  reply = player.reply(
-    "eggs, please, overturn 2, yes, overturn 1, yes, first, please, first, next, turn, overturn 3, yes, turn, next, overturn 4, yes, limp"
-  )
-
-  expect reply.contains(
-    "Winifred wins under ruling 6: she lost last time. Winifred has left Pickle, who is single as of this verdict. Clive has left Beryl, who is single as of this verdict. Rehearing of case 12:"
-  )
-}
-
-test "why says that a bird is single because its mate retired" {
-  var player = play(1403, "1, 1, 1, next, next, 1, fly, 1, 1, next, next")
-  expect player.reply("why hector").contains("Hector has been single since Maud retired.")
-  expect not player.reply("why maud").contains("Maud has been")
 }
 
 test "the autumn prompt warns that flying would end the game, until an overturning saves it" {

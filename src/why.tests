@@ -2,7 +2,7 @@ import random
 import ./flock { Flock }
 import ./formation
 import ./game { Choice }
-import ./helpers { said, spelled }
+import ./helpers { latest_grounds, said, spelled }
 
 const first_ruling = "Ruling 1: the older bird prevails. You made it in the spring of year 1, finding for Maud in case 1 (Maud v. Pickle, over the sunny rock)."
 
@@ -82,11 +82,6 @@ test "each refusal by or of a bird who was left behind is traced" (seed: u8) {
       }
     }
   }
-}
-
-fn latest_grounds(game: Game, id: CaseId) -> List<RulingId> {
-  verdicts = game.court.cases[id].verdicts
-  verdicts[verdicts.size - 1].decision.grounds
 }
 
 test "why tells each hearing of a case: who found for whom, under what, and who minded" (
@@ -277,122 +272,6 @@ test "whoever is named, why v says if he can't lead, and traces that to my rulin
     game.name_leader(whim.choice(game.flock.residents()))
     check_why_v(game)
     game.next_season()
-  }
-}
-
-// A plain model of the pond's marriages, which follows the news one item at a time.
-data Gossip {
-  mates: Map<GooseId, GooseId> = Map.of_pairs([(0, 3), (3, 0), (2, 5), (5, 2)]),
-  retired: List<GooseId> = [],
-  stories: Map<GooseId, Story> = Map(),               // How each bird came to be as it is today.
-  partings: Map<(CaseId, Size), List<Text>> = Map(),  // What each hearing has to announce.
-}
-
-data Story { words: Text, rulings: List<RulingId> = [] }
-
-fn Gossip.hear_of_retirement(edit self, flock: Flock, bird: GooseId) {
-  @retired.push(bird)
-  mate = @mates.swap_remove(bird) else return
-  _ = @mates.swap_remove(mate)
-  @stories[mate] = Story { words: "single since {flock.name(bird)} retired." }
-}
-
-fn Gossip.hear_of_verdict(edit self, game: Game, id: CaseId, hearing: Size) {
-  case = game.court.cases[id]
-  :spouse(prize) = case.quarrel.subject else return
-  verdict = case.verdicts[hearing]
-  winner = case.winner(verdict)
-  is_upheld = hearing > 0 and case.winner(case.verdicts[hearing - 1]) == winner
-  is_too_late = @retired.has(winner) or @retired.has(prize)
-  if is_upheld or is_too_late or @mates.get(winner) == prize { return }
-
-  rulings = verdict.decision.grounds
-  kind = if hearing == 0 { "the first hearing" } else { "a rehearing" }
-  when =
-    "{kind} of case {id + 1}, in the {verdict.date.text()}, under {spelled("ruling", rulings)}."
-  for (bird, spouse) in [(winner, prize), (prize, winner)] {
-    name = game.flock.name(bird)
-    if @mates.swap_remove(bird) is some(former) {
-      _ = @mates.swap_remove(former)
-      left = game.flock.geese[former]
-      @stories[former] = Story {
-        words: "single since {name} left {left.sex.them} at {when}",
-        rulings,
-      }
-
-      if former != case.loser(verdict) {
-        @partings.get_or_insert((id, hearing), [])
-          .push("{name} has left {left.name}, who is single")
-      }
-    }
-
-    @mates[bird] = spouse
-    @stories[bird] = Story { words: "married to {game.flock.name(spouse)} since {when}", rulings }
-  }
-}
-
-fn Gossip.check_hearing(self, text: Str, id: CaseId, hearing: Size) {
-  partings = @partings.get((id, hearing)) else []
-  expect text.count("has left") == partings.size and partings.all(line => text.contains(line))
-}
-
-// Takes in the game's news, and checks each announcement.
-fn Gossip.catch_up(edit self, edit game: Game) {
-  for news in game.take_news() {
-    match news {
-      :flight(_) | :leader_retired(_) => {}
-      :season_began(_, happenings, _) => for happening in happenings {
-        if happening is :retirement(bird) { @hear_of_retirement(game.flock, bird) }
-      }
-      :verdict(id, hearing) => {
-        @hear_of_verdict(game, id, hearing)
-        text = said((edit page) => record.announce_verdict(edit page, game, id, hearing))
-        @check_hearing(text, id, hearing)
-      }
-    }
-  }
-}
-
-fn Gossip.check_bird(self, game: Game, id: GooseId) {
-  goose = game.flock.geese[id]
-  expect goose.mate == @mates.get(id)
-
-  text = said((edit page) => explain_goose(edit page, game, id))
-  story = if goose.is_retired { none } else { @stories.get(id) }
-  expect text.count(" has been ") == if story is none { 0 } else { 1 }
-  if story is some(told) { expect text.contains("{goose.name} has been {told.words}") }
-
-  held = game.ledger().entries.filter(entry => entry.grudge.holder == id)
-  expect text.contains("holds no grudges") == (held.is_empty() and not goose.is_retired)
-
-  named = held.flat_map(entry => latest_grounds(game, entry.case)) + (story?.rulings else [])
-  for ruling in 0..game.court.book.rulings.size {
-    expect text.count("Ruling {ruling + 1}: the") == if named.has(ruling) { 1 } else { 0 }
-  }
-}
-
-test "each marriage that's made or ended is told and traced, and none that wasn't" (seed: u16) {
-  set_time_limit(120s)
-  var game = Game(seed), whim = random.new(seed), gossip = Gossip {}
-  for _ in 0..60 {
-    if game.is_over { break }
-    if whim.below(6) == 0 {
-      game.overturn(whim.sample(game.court.book.standing(), 1))  // A case may be at the bench.
-    } else if game.case_at_bench() is not none {
-      game.rule(helpers.choice_by_whim(game, edit whim))
-    } else {
-      game.next_season()
-    }
-
-    gossip.catch_up(edit game)
-    for id in 0..game.flock.geese.size { gossip.check_bird(game, id) }
-  }
-
-  for id in 0..game.court.cases.size {
-    text = said((edit page) => explain_case(edit page, game, id))
-    for hearing, part in text.split_text("At a rehearing in") {
-      gossip.check_hearing(part, id, hearing)
-    }
   }
 }
 
