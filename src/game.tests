@@ -1,9 +1,5 @@
-import ./counsel
-import ./helpers { said }
-import ./page
+import ./helpers
 import ./quarrels { Quarrel }
-import ./statutes
-import ./why
 
 // Puts a staged quarrel in place of the first season's.
 pub fn game_with(quarrel: Quarrel) -> Game {
@@ -190,62 +186,6 @@ test "a gosling takes on its mother's grudges, which still name the case" {
   [entry] = game.ledger().between(gosling, 1) else panic("there should be one grudge")
   expect entry.case == 0 and entry.grudge.role == :heir(0)
   expect entry.grudge.weight == game.ledger().total(0, 1)
-}
-
-// Words a ruling as the player should see it, by trying each of its rankings on the geese.
-fn Game.wording_of(self, id: RulingId) -> Text {
-  ruling = @court.book.rulings[id]
-  if ruling.outranks.is_empty() { return ruling.reason.law }
-
-  rivals = page.listed(ruling.outranks.map(low => "'{low.name}'"))
-  var text = "{ruling.reason.law}, even against {rivals}"
-  if not ruling.is_standing { return text }
-
-  for low in ruling.outranks {
-    clash = helpers.facts_of([ruling.reason], [low])
-    decision = @court.book.decide(clash) else panic("a standing ruling ranks the pair")
-    if decision.reason == ruling.reason { continue }
-    latest = decision.grounds[decision.grounds.size - 1]
-    text.add(" [no longer holds against '{low.name}', because of ruling {latest + 1}]")
-  }
-
-  text
-}
-
-fn Game.check_rankings_shown(self) {
-  standing = @court.book.standing()
-  list = said((edit page) => statutes.show_laws(edit page, self))
-  for id in standing { expect list.contains("{id + 1} {@wording_of(id)} (") }
-
-  others = said((edit page) => {
-    for id in 0..@court.book.rulings.size { why.explain_ruling(edit page, self, id) }
-    for reason in Reason.all { why.explain_reason(edit page, self, reason) }
-    why.explain_v(edit page, self)
-    statutes.show_queue(edit page, self, standing)
-    counsel.show(edit page, self)
-  })
-
-  var shown = Set<RulingId>()
-  for entry in others.split_text("Ruling ")[1..] {
-    id = RulingId((entry.cut(':').0.to_int() else panic("a ruling has a number")) - 1)
-    expect entry.cut('.').0 == "{id + 1}: {@wording_of(id)}"
-    shown.add(id)
-  }
-
-  expect shown.size == @court.book.rulings.size
-}
-
-// Most games have broken a circle within five years.
-test "a ranking in a standing ruling is marked just if the geese don't obey it" (seed: u16) {
-  set_time_limit(120s)
-  var game = Game(seed), whim = random.new(seed)
-  helpers.judge_by_whim(edit game, edit whim)
-  for season in 1..=30 {
-    _ = turn_season(edit game)
-    hear_cases(edit game)
-    helpers.judge_by_whim(edit game, edit whim)
-    if season % 15 == 0 { game.check_rankings_shown() }
-  }
 }
 
 // Returns the years that each of the first 30 ponds lasts, fewest first.

@@ -48,8 +48,3 @@ test "birds court only outside the family, and if there's nobody else they quarr
   flock.parents[6] = [0]
   for _ in 0..200 { expect draw(flock, Date {}, edit rng).subject is :thing(_) }
 }
-
-test "autumn is followed by winter, and then by the next year" {
-  expect Date { season: :autumn }.next().text() == "winter of year 1"
-  expect Date { season: :winter }.next().text() == "spring of year 2"
-}

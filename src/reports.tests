@@ -1,5 +1,6 @@
 import random
 import ./helpers { page_of, said }
+import ./players { Player }
 
 test "the V is drawn with each bird behind the one that it follows" {
   expect page_of((edit page) => draw_v(edit page, Game(1).flock, [0, 1, 2, 3])).lines == [
@@ -23,6 +24,34 @@ test "a season's report counts each case that the geese settled in it" (seed: u8
   })
 
   expect tallies(game).values().sum(tally => tally.cases.size) == settled
+}
+
+test "the report counts a reheard case once under each ruling that settled it" {
+  var in_winter = Player(392)
+  winter = in_winter.reply(
+    "older, louder, next, heavier, next, heavier, next, louder, overturn 2, yes, overturn 4, yes, heavier, overturn 6, yes, heavier"
+  )
+
+  // Case 16 is under both ruling 2 and ruling 5.
+  for line in [
+    "Ruling 1 ('older') settled 2 cases:",
+    "Ruling 2 ('louder') settled 1 case:",
+    "Ruling 3 ('heavier') settled 3 cases:",
+    "Ruling 5 ('louder') settled 5 cases:",
+    "Beryl lost 10 times",
+  ] {
+    expect winter.contains(line)
+  }
+
+  var in_spring = Player(456)
+  spring = in_spring.reply("eggs, louder, bitten, louder, overturn 1 4, yes, older, heavier")
+  for line in [
+    "Ruling 1 ('eggs') settled 2 cases:",
+    "Ruling 2 ('louder') settled 2 cases:",
+    "Ruling 5 ('older') settled 1 case:",
+  ] {
+    expect spring.contains(line)
+  }
 }
 
 test "after any rehearings, a ruling is credited once with each case that the news gave it" (

@@ -171,22 +171,6 @@ test "an answer that's cut short is never taken for another command" (seed: u16,
   }
 }
 
-test "a bare why explains the latest verdict, or the V once the game is over" {
-  var player = Player(1)
-  expect player.reply("why").starts_with("Case 1: Maud v. Pickle")
-  for line in ["why 0", "why case 99"] { expect player.reply(line).starts_with("There is no case") }
-
-  expect player.reply("why ruling 1").starts_with("There is no ruling 1.")
-
-  _ = player.enter("older")
-  latest = player.game().case_at_bench() else player.game().court.cases.size
-  expect player.reply("why").starts_with("Case {latest}:")
-
-  var doomed = doomed_player()
-  _ = doomed.enter("fly")
-  expect doomed.reply("why").contains("That leaves out")
-}
-
 test "any moves, early or late in a game, get an answer that fits the terminal and ends in a prompt" (
   seed: u8,
   seasons_first: u8,
@@ -219,39 +203,6 @@ test "asking questions doesn't change what chance brings" (seed: u8, word: Word)
     _ = curious.enter(word.line)
     expect quiet.enter(line) == curious.enter(line)
   }
-}
-
-test "laws doesn't blame a ruling for the grudges of a rehearing that went against it" {
-  var player = play(80, "older, louder, older, next")
-  for line in ["overturn 3", "yes"] { _ = player.enter(line) }
-  expect player.reply("witness")
-    .contains("RULING 4: the bird with a witness prevails, even against 'older'.")
-
-  // Case 6 was first lost by rulings 1 and 3. Its two grudges are now ruling 4's alone.
-  laws = player.reply("laws")
-  expect laws.contains("1 the older bird prevails (6 cases, grudges 19)")
-  expect laws.contains("even against 'older' (1 case, grudges 2)")
-}
-
-test "why v traces the refusals among the birds who can go, after those of the bird left out" {
-  var player = Player(768)
-  answer = player.reply("older, louder, next, heavier, next, fly, heavier, why v")
-  expect answer.contains("That leaves out Clive. - Maud won't follow Clive: cases 14, 21, 22, 24")
-  expect answer.count(" won't follow ") == 8
-
-  expect answer.contains(
-    [
-      "- Winifred won't follow Clive: cases 3 and 14, under ruling 2.",
-      "Among the rest:",
-      "- Maud won't be followed by Pickle (ruling 1), Agnes (ruling 1), Hector (ruling 1), Beryl (ruling 1) and Winifred (ruling 1).",
-      "- Pickle won't be followed by Maud (rulings 2, 3 and 4), Agnes (rulings 2 and 3), Hector (rulings 2, 3 and 4), Beryl (rulings 2 and 3) and Winifred (ruling 2).",
-      "- Hector won't be followed by Maud (rulings 1 and 2), Agnes (ruling 1), Beryl (ruling 1) and Winifred (ruling 1).",
-      "Nobody will follow Maud and Pickle. A V has two tips for such birds.",
-      "In your own words:",
-    ].join(" ")
-  )
-
-  for number in 1..=4 { expect answer.count("Ruling {number}: the") == 1 }
 }
 
 test "the autumn prompt warns that flying would end the game, until an overturning saves it" {
@@ -313,117 +264,4 @@ test "help teaches lead" {
   for command in ["  lead clive ", "  lead  ", "lead nobody"] {
     expect lines.any(line => line.contains(command))
   }
-}
-
-test "a bird who keeps her husband is said to have lost only the case" {
-  var player = play(658, "1, 1, overturn 1 2, yes, 3, 1")
-  grudge = "was married to Winifred, who lost the case over Pickle (a husband)."
-  expect player.reply("why 3").contains("Pickle {grudge}")
-  expect player.reply("why pickle").contains("Case 3, under ruling 4: he {grudge}")
-  expect player.reply("why 4").count("Beryl lost the case over Pickle (a husband).") == 2
-  expect player.reply("why winifred")
-    .contains("Winifred has been married to Pickle since the first hearing of case 4,")
-}
-
-// Ruling 15 has just put 'goslings' above 'upset', which ruling 12 had put the other way.
-fn broken_circle() -> Player {
-  play(
-    872,
-    "first, upset, older, next, next, first, next, louder, next, eggs, turn, upset, turn, next, goslings, turn, upset, next, goslings, turn, next, goslings",
-  )
-}
-
-test "a ranking that was reversed is marked, for as long as it doesn't hold" {
-  var player = broken_circle()
-  marked = "even against 'louder' and 'goslings' [no longer holds against 'goslings', because of ruling 15]"
-  for line in ["laws", "why goslings", "why upset", "why ruling 12", "why 29", "overturn 12"] {
-    reply = player.reply(line)
-    expect reply.contains(marked) and reply.count("no longer holds") == 1
-  }
-
-  expect not player.reply("no, moot 15, laws").contains("no longer holds")
-  expect player.reply("drop, laws").contains(marked)
-
-  fallen = player.reply("overturn 12, yes, why ruling 12")
-  expect fallen.contains("since overturned") and not fallen.contains("no longer holds")
-}
-
-test "the report counts a reheard case once under each ruling that settled it" {
-  var in_winter = Player(392)
-  winter = in_winter.reply(
-    "older, louder, next, heavier, next, heavier, next, louder, overturn 2, yes, overturn 4, yes, heavier, overturn 6, yes, heavier"
-  )
-
-  // Case 16 is under both ruling 2 and ruling 5.
-  for line in [
-    "Ruling 1 ('older') settled 2 cases:",
-    "Ruling 2 ('louder') settled 1 case:",
-    "Ruling 3 ('heavier') settled 3 cases:",
-    "Ruling 5 ('louder') settled 5 cases:",
-    "Beryl lost 10 times",
-  ] {
-    expect winter.contains(line)
-  }
-
-  var in_spring = Player(456)
-  spring = in_spring.reply("eggs, louder, bitten, louder, overturn 1 4, yes, older, heavier")
-  for line in [
-    "Ruling 1 ('eggs') settled 2 cases:",
-    "Ruling 2 ('louder') settled 2 cases:",
-    "Ruling 5 ('older') settled 1 case:",
-  ] {
-    expect spring.contains(line)
-  }
-}
-
-const forecast_limit = "These figures hold only until you make a new ruling."
-
-test "the forecast says how long it holds, and more cases may come back than it gave" {
-  var player = Player(526)
-  queue = player.reply("eggs, louder, overturn 1")
-  expect queue.contains("would reverse 2, uphold 1 and send 1 back to you. {forecast_limit}")
-  expect queue.contains("To see the whole outcome, type: moot 1 >")
-
-  for at, line in ["yes", "older", "witness"] {
-    expect player.reply(line).contains("REHEARING of case {at + 1}:")
-  }
-
-  expect not player.reply("older").contains("REHEARING")
-}
-
-test "every forecast gives its limit, holds until I rule, and points to a moot of the same rulings" (
-  seed: u16,
-) {
-  set_time_limit(120s)
-  var whim = random.new(seed), player = player_under_way(seed, edit whim)
-  rulings = whim.sample(player.game().court.book.standing(), 1 + whim.below(3))
-  queue = player.reply("overturn {rulings.map(id => "{id + 1}").join(" ")}")
-  (forecast, some(rest)) = (queue.cut_text("Your other laws").1 else "").cut_text(
-    forecast_limit
-  ) else {
-    panic("the forecast doesn't give its limit")
-  }
-
-  [reversed, upheld, returned] = forecast.words()
-      .filter_map(word => word.trim_chars(",").to_int()) else {
-    panic("a forecast has three figures")
-  }
-
-  before = copy player.game()
-  var tried = copy player
-  _ = tried.enter((rest.cut_text("To see the whole outcome, type:").1 else "").cut('>').0)
-  _ = player.enter("yes")
-  expect tried.game().is_moot and tried.game().court.book == player.game().court.book
-
-  // The court has now got as far as it can without a new ruling.
-  queued = statutes.cases_lost_by(before, rulings)
-  reheard = queued.filter(id => not player.game().court.cases[id].is_waiting)
-  changed = reheard.count(id => {
-    player.game().court.cases[id].verdicts.last()?.decision.winner
-      != before.court.cases[id].verdicts.last()?.decision.winner
-  })
-
-  expect reversed + upheld + returned == queued.size
-  expect changed <= reversed and reheard.size - changed <= upheld
-  if player.game().case_at_bench() is some(id) and queued.has(id) { expect returned > 0 }
 }

@@ -3,6 +3,7 @@ import ./flock { Flock }
 import ./formation
 import ./game { Choice }
 import ./helpers { latest_grounds, said, spelled }
+import ./players { Player, doomed_player, play }
 
 const first_ruling = "Ruling 1: the older bird prevails. You made it in the spring of year 1, finding for Maud in case 1 (Maud v. Pickle, over the sunny rock)."
 
@@ -53,35 +54,20 @@ test "every verdict and grudge of a game is traced to each ruling behind it" (se
   }
 }
 
-test "each refusal by or of a bird who was left behind is traced" (seed: u8) {
-  var game = Game(seed)
-  while not game.is_over {
-    helpers.rule_through_season(edit game)
-    game.next_season()
-  }
+test "a bare why explains the latest verdict, or the V once the game is over" {
+  var player = Player(1)
+  expect player.reply("why").starts_with("Case 1: Maud v. Pickle")
+  for line in ["why 0", "why case 99"] { expect player.reply(line).starts_with("There is no case") }
 
-  text = said((edit page) => explain_v(edit page, game))
-  ledger = game.ledger()
-  for id in game.flight().left_behind {
-    for entry in ledger.entries.filter(entry => entry.grudge.holder == id or entry.against == id) {
-      expect ledger.will_follow(entry.grudge.holder, entry.against)
-        or names_origins(text, entry.verdict(game.court).decision.grounds)
-    }
+  expect player.reply("why ruling 1").starts_with("There is no ruling 1.")
 
-    for other in game.flock.residents() {
-      for (follower, ahead) in [(id, other), (other, id)] {
-        feud = "{game.flock.name(follower)} won't follow {game.flock.name(ahead)}:"
-        if ledger.will_follow(follower, ahead) {
-          expect not text.contains(feud)
-          continue
-        }
+  _ = player.enter("older")
+  latest = player.game().case_at_bench() else player.game().court.cases.size
+  expect player.reply("why").starts_with("Case {latest}:")
 
-        cases = ledger.between(follower, ahead).map(entry => entry.case)
-        grounds = cases.flat_map(case => latest_grounds(game, case))
-        expect text.contains("{feud} {spelled("case", cases)}, under {spelled("ruling", grounds)}.")
-      }
-    }
-  }
+  var doomed = doomed_player()
+  _ = doomed.enter("fly")
+  expect doomed.reply("why").contains("That leaves out")
 }
 
 test "why tells each hearing of a case: who found for whom, under what, and who minded" (
@@ -182,6 +168,58 @@ test "why lists the cases that a bird has won and lost, as they stand today" (se
   }
 }
 
+test "why v traces the refusals among the birds who can go, after those of the bird left out" {
+  var player = Player(768)
+  answer = player.reply("older, louder, next, heavier, next, fly, heavier, why v")
+  expect answer.contains("That leaves out Clive. - Maud won't follow Clive: cases 14, 21, 22, 24")
+  expect answer.count(" won't follow ") == 8
+
+  expect answer.contains(
+    [
+      "- Winifred won't follow Clive: cases 3 and 14, under ruling 2.",
+      "Among the rest:",
+      "- Maud won't be followed by Pickle (ruling 1), Agnes (ruling 1), Hector (ruling 1), Beryl (ruling 1) and Winifred (ruling 1).",
+      "- Pickle won't be followed by Maud (rulings 2, 3 and 4), Agnes (rulings 2 and 3), Hector (rulings 2, 3 and 4), Beryl (rulings 2 and 3) and Winifred (ruling 2).",
+      "- Hector won't be followed by Maud (rulings 1 and 2), Agnes (ruling 1), Beryl (ruling 1) and Winifred (ruling 1).",
+      "Nobody will follow Maud and Pickle. A V has two tips for such birds.",
+      "In your own words:",
+    ].join(" ")
+  )
+
+  for number in 1..=4 { expect answer.count("Ruling {number}: the") == 1 }
+}
+
+test "each refusal by or of a bird who was left behind is traced" (seed: u8) {
+  var game = Game(seed)
+  while not game.is_over {
+    helpers.rule_through_season(edit game)
+    game.next_season()
+  }
+
+  text = said((edit page) => explain_v(edit page, game))
+  ledger = game.ledger()
+  for id in game.flight().left_behind {
+    for entry in ledger.entries.filter(entry => entry.grudge.holder == id or entry.against == id) {
+      expect ledger.will_follow(entry.grudge.holder, entry.against)
+        or names_origins(text, entry.verdict(game.court).decision.grounds)
+    }
+
+    for other in game.flock.residents() {
+      for (follower, ahead) in [(id, other), (other, id)] {
+        feud = "{game.flock.name(follower)} won't follow {game.flock.name(ahead)}:"
+        if ledger.will_follow(follower, ahead) {
+          expect not text.contains(feud)
+          continue
+        }
+
+        cases = ledger.between(follower, ahead).map(entry => entry.case)
+        grounds = cases.flat_map(case => latest_grounds(game, case))
+        expect text.contains("{feud} {spelled("case", cases)}, under {spelled("ruling", grounds)}.")
+      }
+    }
+  }
+}
+
 // Reads back each refusal that `why v` traces, as its follower, the bird ahead and the citation.
 fn traced_by(answer: Str, flock: Flock) -> List<(GooseId, GooseId, Text)> {
   var traced = List<(GooseId, GooseId, Text)>()
@@ -273,6 +311,16 @@ test "whoever is named, why v says if he can't lead, and traces that to my rulin
     check_why_v(game)
     game.next_season()
   }
+}
+
+test "a bird who keeps her husband is said to have lost only the case" {
+  var player = play(658, "1, 1, overturn 1 2, yes, 3, 1")
+  grudge = "was married to Winifred, who lost the case over Pickle (a husband)."
+  expect player.reply("why 3").contains("Pickle {grudge}")
+  expect player.reply("why pickle").contains("Case 3, under ruling 4: he {grudge}")
+  expect player.reply("why 4").count("Beryl lost the case over Pickle (a husband).") == 2
+  expect player.reply("why winifred")
+    .contains("Winifred has been married to Pickle since the first hearing of case 4,")
 }
 
 // Returns what the text says after each "lost" or "lose" that tells of a grudge.
