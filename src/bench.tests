@@ -10,20 +10,7 @@ test "a case lists each choice under its number" {
   }
 }
 
-test "the grudges that a choice is shown with are those that it causes" (seed: u8, pick: u8) {
-  var game = Game(seed)
-  choices = game.choices(0)
-  choice = choices[Int(pick) % choices.size]
-  shown = ill_will(game, 0, choice)
-  game.rule(choice)
-  caused = game.court.cases[0].verdicts[0].grudges.map(grudge => {
-    "{game.flock.name(grudge.holder)} +{grudge.weight}{if grudge.weight >= 2 { "!" } else { "" }}"
-  })
-
-  expect shown == if caused.is_empty() { "nobody would mind" } else { caused.join(", ") }
-}
-
-test "a choice's warning comes true late in a game too, and at a rehearing" (seed: u16) {
+test "a choice's warning comes true, early or late in a game, and at a rehearing" (seed: u16) {
   set_time_limit(120s)
   var game = Game(seed), whim = random.new(seed)
   for season in 0..6 {

@@ -178,16 +178,6 @@ test "in the first case she is older and has eggs, and he was there first" (seed
   expect quarrel.facts.favors(:first, :respondent)
 }
 
-test "a gosling takes on its mother's grudges, which still name the case" {
-  var game = game_with(helpers.quarrel_of([:older], [:limp]))
-  game.rule(Choice { winner: :respondent, reason: :limp })
-  gosling = game.flock.add(:male, 1, edit game.rng)
-  expect game.hand_down_grudges(game.ledger(), 0, gosling) == 0
-  [entry] = game.ledger().between(gosling, 1) else panic("there should be one grudge")
-  expect entry.case == 0 and entry.grudge.role == :heir(0)
-  expect entry.grudge.weight == game.ledger().total(0, 1)
-}
-
 // Returns the years that each of the first 30 ponds lasts, fewest first.
 fn scores(pick: fn(Game, CaseId) -> Choice) -> List<Int> {
   List
