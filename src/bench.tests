@@ -1,5 +1,6 @@
 import random
 import ./helpers { page_of }
+import ./players { Player }
 
 test "a case lists each choice under its number" {
   game = Game(1)
@@ -8,6 +9,23 @@ test "a case lists each choice under its number" {
   for at, choice in game.choices(0) {
     expect page.lines.any(line => line.starts_with("   {at + 1}  {choice.reason.name} "))
   }
+}
+
+test "a case says which laws disagree, and marks just those choices as law" {
+  var player = Player(80)
+  case = player.reply("older, louder").cut_text("CASE 6:").1 else ""
+  expect case.contains("Your laws disagree: 'older' for Hector, but 'louder' for Beryl.")
+  expect case.contains("1 older he is older, by 3 years (law) ->")
+  expect case.contains("4 louder she is louder, by 1 decibel (law) ->")
+  expect case.count("(law)") == 2 and case.count("->") == 5
+}
+
+test "a barred reason has no number and no arrow, and says which ruling bars it" {
+  var player = Player(2)
+  case = player.reply("1, 1, 1, 1, next").cut_text("CASE 10:").1 else ""
+  expect case.contains(
+    "For Beryl: - older she is older, by 3 years (barred: ruling 3 put 'heavier' above it) 3 louder "
+  )
 }
 
 test "a choice's warning comes true, early or late in a game, and at a rehearing" (seed: u16) {

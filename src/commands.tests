@@ -1,4 +1,5 @@
 import random
+import ./players { play }
 
 fn parsed(line: Str) -> Command? {
   var rng = random.new(1)
@@ -25,3 +26,15 @@ expect parsed("why pickle maud") == :why(:pair(1, 0)) and parsed("why me") is no
 expect parsed("lead?") == :who_leads and parsed("Lead Clive!") == :lead(:goose(5))
 expect parsed("lead nobody") == :lead(:nobody) and parsed("lead clive maud") is none
 expect parsed("lead zebedee") == :lead(:unknown) and parsed("lead older") == :lead(:unknown)
+
+test "a command's other spelling gets the same answer" {
+  var player = play(11, "eggs, 1")
+  for (other, usual) in [
+    ("rulings", "laws"),
+    ("geese", "flock"),
+    ("v", "why v"),
+    ("why law 2", "why ruling 2"),
+  ] {
+    expect player.enter(other) == player.enter(usual)
+  }
+}

@@ -58,6 +58,27 @@ test "a question doesn't open, add to, adopt or drop a moot" {
   }
 }
 
+test "a question that would have changed nothing gets its usual answer" {
+  var player = Player(11)
+  prompt = "> Your ruling in case 1? Type a number, or help."
+  expect player.reply("fly?") == "The parties are still waiting. {prompt}"
+  for line in ["drop?", "adopt?"] { expect player.reply(line) == "No moot is open. {prompt}" }
+
+  expect player.reply("lead clive, lead clive?") == "Clive is named to lead the V. {prompt}"
+  expect player.reply("lead nobody?") == "{nothing_done} {prompt}"
+  expect player.reply("eggs, 1, fly?").starts_with("The flock flies at the end of autumn. >")
+}
+
+test "once the game is over, a question is too late as well" {
+  var player = losing_autumn()
+  expect player.reply("fly").contains(
+    "THE END. You got everyone south for 1 year, on 7 rulings. You will be remembered, as geese remember everything."
+  )
+  for line in ["lead clive?", "counsel?"] {
+    expect player.reply(line).starts_with("It is too late. The flock has gone. >")
+  }
+}
+
 test "a question mark stops just the lines that would have done something, and leaves no trace" (
   seed: u16,
   moves: List<Move>,

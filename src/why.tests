@@ -7,6 +7,24 @@ import ./players { Player, doomed_player, play }
 
 const first_ruling = "Ruling 1: the older bird prevails. You made it in the spring of year 1, finding for Maud in case 1 (Maud v. Pickle, over the sunny rock)."
 
+test "before any ruling, why has pleas to give, but no law and no grudge" {
+  var player = Player(11)
+  prompt = "> Your ruling in case 1? Type a number, or help."
+  expect player.reply("why 1")
+    == "Case 1: Maud v. Pickle, over the sunny rock. For Maud: she is older, by 3 years; she has 6 more eggs. For Pickle: he was there first, by 2 seconds. It is waiting to be heard. {prompt}"
+  expect player.reply("why older") == "It is not law that the older bird prevails. {prompt}"
+  expect player.reply("why maud pickle") == "There is no grudge between them. {prompt}"
+}
+
+test "why gives the laws that disagree over a case that's waiting" {
+  var player = play(80, "older, louder")
+  answer = player.reply("why 6")
+  expect answer.contains(
+    "It is waiting to be heard. In your own words: Ruling 1: the older bird prevails. You made it"
+  )
+  expect answer.contains("Ruling 2: the louder bird prevails. You made it")
+}
+
 test "a case, its grudge and its ruling each lead back to the player's words" {
   var game = Game(1)
   game.rule(Choice { winner: :claimant, reason: :older })
@@ -150,6 +168,30 @@ test "why lists both sides of a feud, with each grudge's weight, case and ruling
       }
     }
   }
+}
+
+test "why says which belief of an onlooker lost" {
+  var player = play(11, "eggs, 1")
+  expect player.reply("why clive").contains(
+    "Case 3, under ruling 1: he saw Hector lose right of way on the bank despite 'older', in which he believes."
+  )
+}
+
+test "a bird who has retired keeps her cases, and why says where she is" {
+  var player = play(1403, "1, 1, 1, next, next, 1, fly, 1, 1, next, next")
+  losers = player.reply("why ruling 2")
+  expect losers.contains("Maud (cases 5, 8 and 20), from the vicarage lawn")
+  expect losers.count("vicarage") == 1
+  expect player.reply("why maud").contains(
+    "Cases won: 1, 3, 6, 14, 18, 19 and 21 Cases lost: 5, 8 and 20 Maud has retired, and is above such things. >"
+  )
+}
+
+test "why lists the cases in which a bird was awarded, and leaves out a list that's empty" {
+  var player = play(658, "1, 1, overturn 1 2, yes, 3, 1")
+  answer = player.reply("why pickle")
+  expect answer.contains("Cases won: 1 Cases awarded in: 3 and 4")
+    and not answer.contains("Cases lost")
 }
 
 test "why lists the cases that a bird has won and lost, as they stand today" (seed: u16) {
