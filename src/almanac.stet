@@ -1,6 +1,7 @@
 // The wording of what each season brings.
-import ./calendar { Season }
+import ./calendar { Date, Season }
 import ./flock { Flock }
+import ./page { Page }
 import ./record
 import ./reports { names }
 import ./seasons { Happening }
@@ -50,5 +51,18 @@ pub fn describe(happening: Happening, flock: Flock, season: Season, passed_over:
     :retirement(id) =>
       "The pond is full. {flock.name(id)}, as eldest, retires to the vicarage lawn."
     :lull => lull_in(season)
+  }
+}
+
+pub fn announce_season(
+  edit page: Page,
+  flock: Flock,
+  date: Date,
+  happenings: [Happening],
+  passed_over: Int,
+) {
+  page.heading(date.text().upper_ascii())
+  for happening in happenings {
+    page.say(describe(happening, flock, date.season, passed_over))
   }
 }

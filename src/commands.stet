@@ -2,8 +2,8 @@
 import ./evidence { Reason }
 import ./flock { Flock, GooseId }
 
-// Numbers are as they were typed, and haven't been checked.
-pub type Question =
+// What came after `why`. Numbers are as they were typed, and haven't been checked.
+pub type Topic =
   | latest
   | case(Int)
   | ruling(Int)
@@ -19,7 +19,7 @@ pub type Target = numbers(List<Int>) | reason(Reason)
 pub type Nominee = goose(GooseId) | nobody | unknown
 
 pub type Command =
-  | why(Question)
+  | why(Topic)
   | pick(Int)               // A choice's number, as it was typed.
   | give(Reason, GooseId?)  // A reason, and the winner if one was named.
   | overturn(Target)
@@ -60,7 +60,7 @@ pub fn parse(line: Str, flock: Flock, is_answer: Bool = false) -> Command? {
     ["lead"] => :who_leads
     ["lead", "nobody"] => :lead(:nobody)
     ["lead", name] => :lead(if flock.find(name) is some(id) { :goose(id) } else { :unknown })
-    ["why", ..] => :why(try parse_question(words[1..], flock))
+    ["why", ..] => :why(try parse_topic(words[1..], flock))
     ["v"] => :why(:v)
     ["flock" | "geese"] => :flock
     ["grudges"] => :grudges
@@ -77,7 +77,7 @@ pub fn parse(line: Str, flock: Flock, is_answer: Bool = false) -> Command? {
   }
 }
 
-fn parse_question(words: [Str], flock: Flock) -> Question? {
+fn parse_topic(words: [Str], flock: Flock) -> Topic? {
   match words {
     [] => :latest
     ["v"] => :v

@@ -118,6 +118,10 @@ pub fn show_leader(edit page: Page, game: Game) {
   show_displaced_leader(edit page, game.flock, game.flight())
 }
 
+pub fn announce_vacancy(edit page: Page, flock: Flock, retired: GooseId) {
+  page.say("{flock.name(retired)} was named to lead the V. The post is vacant.")
+}
+
 fn show_forecast(edit page: Page, game: Game) {
   flight = game.flight()
   if flight.left_behind.is_empty() {

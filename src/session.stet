@@ -1,16 +1,17 @@
 // The conversation with the player: a line comes in, and a page goes out.
 import ./almanac
 import ./bench
-import ./commands { Command, Nominee, Question, Target }
+import ./commands { Command, Nominee, Target }
 import ./comparison
 import ./counsel
 import ./court { CaseId, RulingId }
 import ./evidence { Reason }
 import ./flock { GooseId }
 import ./game { Game }
-import ./grudges
+import ./help
 import ./law
 import ./page { Page }
+import ./prompts
 import ./record
 import ./reports
 import ./roster
@@ -38,17 +39,11 @@ pub fn Session.new(seed: Int) -> Session { Session { game: Game(seed), seed } }
 
 pub fn Session.open(edit self) -> Page {
   var page = Page {}
-  page.say("GOOSE LAW (pond {@seed})")
-  page.gap()
-  page.say(introduction)
+  help.introduce(edit page, @seed)
   @tell_news(edit page)
-  @prompt(edit page)
+  prompts.show(edit page, @game, @to_overturn)
   page
 }
-
-const introduction = """
-  You have been appointed to the bench, which is by the bins. Whatever reason you give for a ruling becomes law, and the geese will apply it to everything. Losers hold grudges. In autumn the flock forms its V, and no bird will fly behind one that it can't abide. Get everyone south, for as many years as you can.
-  """
 
 fn Session.parse(self, line: Str) -> Command? {
   commands.parse(line, @game.flock, is_answer: not @to_overturn.is_empty())
@@ -148,7 +143,7 @@ pub fn Session.respond(edit self, line: Str) -> Page {
     page.say("The clerk didn't follow that. Type help for the commands.")
   }
 
-  if not @has_quit { @prompt(edit page) }
+  if not @has_quit { prompts.show(edit page, @game, @to_overturn) }
   page
 }
 
@@ -162,7 +157,7 @@ fn Session.obey(edit self, edit page: Page, command: Command, is_question: Bool)
   proved require @to_overturn.is_empty()
 
   match command {
-    :why(question) => @answer(edit page, question)
+    :why(topic) => why.explain(edit page, @game, topic, @latest_case)
     :pick(number) => @pick(edit page, number, is_question)
     :give(reason, winner) => @give(edit page, reason, winner, is_question)
     :overturn(target) if not @game.is_moot => @propose(edit page, target)
@@ -179,31 +174,12 @@ fn Session.obey(edit self, edit page: Page, command: Command, is_question: Bool)
     :next => @go_on(edit page, is_question, is_flight: false)
     :fly => @go_on(edit page, is_question, is_flight: true)
     :look => @look(edit page)
-    :help => show_help(edit page)
+    :help => help.show(edit page)
     :quit if is_question => decline(edit page)
     :quit => {
       page.say("The court rises.")
       @has_quit = true
     }
-  }
-}
-
-fn Session.answer(self, edit page: Page, question: Question) {
-  court = @game.court
-  match question {
-    :latest if @game.is_over => why.explain_v(edit page, @game)
-    :latest => why.explain_case(edit page, @game, @latest_case)
-    :case(number) if 1 <= number <= court.cases.size =>
-      why.explain_case(edit page, @game, number - 1)
-    :case(number) => page.say("There is no case {number}.")
-    :ruling(number) if 1 <= number <= court.book.rulings.size => {
-      why.explain_ruling(edit page, @game, number - 1)
-    }
-    :ruling(number) => page.say("There is no ruling {number}.")
-    :reason(reason) => why.explain_reason(edit page, @game, reason)
-    :goose(id) => why.explain_goose(edit page, @game, id)
-    :pair(one, other) => why.explain_pair(edit page, @game, one, other)
-    :v => why.explain_v(edit page, @game)
   }
 }
 
@@ -372,14 +348,9 @@ fn Session.tell_news(edit self, edit page: Page) {
   for news in @game.take_news() {
     match news {
       :flight(flight) => reports.announce_flight(edit page, @game, flight)
-      :season_began(date, happenings, passed_over) => {
-        page.heading(date.text().upper_ascii())
-        for happening in happenings {
-          page.say(almanac.describe(happening, @game.flock, date.season, passed_over))
-        }
-      }
-      :leader_retired(id) =>
-        page.say("{@game.flock.name(id)} was named to lead the V. The post is vacant.")
+      :season_began(date, happenings, passed_over) =>
+        almanac.announce_season(edit page, @game.flock, date, happenings, passed_over)
+      :leader_retired(id) => reports.announce_vacancy(edit page, @game.flock, id)
       :verdict(id, hearing) => {
         record.announce_verdict(edit page, @game, id, hearing)
         @latest_case = id
@@ -401,85 +372,3 @@ fn Session.look(self, edit page: Page) {
     reports.show_season(edit page, @game)
   }
 }
-
-fn Session.prompt(self, edit page: Page) {
-  page.gap()
-  if not @to_overturn.is_empty() {
-    page.say("> Overturn {record.cite(@to_overturn)}? Type yes or no.")
-  } else if @game.is_moot {
-    @prompt_in_moot(edit page)
-  } else if @game.case_at_bench() is some(id) {
-    page.say("> Your ruling in case {id + 1}? Type a number, or help.")
-  } else if @game.is_over {
-    page.say("> The court has no further business. Ask why, or quit.")
-  } else if @game.date.season is :autumn {
-    @prompt_for_flight(edit page)
-  } else {
-    page.say("> The court is in recess. Type next for {@game.date.next().season.name}, or help.")
-  }
-}
-
-fn Session.prompt_in_moot(self, edit page: Page) {
-  if @game.case_at_bench() is some(id) {
-    page.say("> This is a moot. Your ruling in case {id + 1}? Type a number, drop, or help.")
-  } else {
-    page.say("> This is a moot. Type adopt to make it real, drop to abandon it, or help.")
-  }
-}
-
-fn Session.prompt_for_flight(self, edit page: Page) {
-  left_behind = @game.flight().left_behind
-  if left_behind.is_empty() {
-    return page.say("> The flock is ready to leave. Type fly, or help.")
-  }
-
-  names = reports.names(@game.flock, left_behind)
-  page.marked("> ", "Flying would leave {names} behind and end the game.")
-
-  // The advice has a line to itself, so that no command is split.
-  page.say("> Try counsel, overturn or why v.")
-}
-
-const help: List<(Text, Text)> = [
-  ("2", "Rule by choice 2. Its word works too, as in: maud older"),
-  ("next", "Go on to the next season."),
-  ("fly", "Go south at the end of autumn, with whoever can."),
-  (
-    "lead clive",
-    "Name Clive to lead the V, from year to year. He takes the front unless that would leave more birds behind. To clear the post: lead nobody",
-  ),
-  ("lead", "Say who is named to lead."),
-  ("why", "Trace the latest verdict back to your rulings."),
-  ("why 12", "The same for case 12. Also: why ruling 3, or why older"),
-  ("why maud", "Trace Maud's grudges. For just one feud: why maud pickle"),
-  ("why v", "Draw today's best V, and trace why anyone is left out."),
-  ("flock", "List the geese, and what each believes in."),
-  ("grudges", "Show who resents whom, and how much."),
-  ("laws", "List your rulings, and the ill will that rests on each."),
-  (
-    "overturn 3",
-    "Strike out ruling 3, and rehear every case that was lost by it. You see the queue first. You can name several, or a whole reason, as in: overturn older",
-  ),
-  (
-    "moot 3",
-    "Try overturning ruling 3, and see what would come of it. It takes what overturn takes. Another moot adds to the one that's open.",
-  ),
-  ("adopt", "Make the whole moot real, once no rehearing is waiting."),
-  ("drop", "Abandon the whole moot, at any point."),
-  (
-    "counsel",
-    "Have the clerk try overturning each ruling alone, and name the best three that help.",
-  ),
-  ("look", "Show the case, the report or the moot's outcome again."),
-  ("quit", "Leave. The game isn't saved."),
-]
-
-fn show_help(edit page: Page) {
-  for (command, meaning) in help { page.item("  {command.pad_end(18)}", meaning) }
-  page.gap()
-  page.say(customs)
-}
-
-const customs = """
-  A loser resents the winner by 1 or 2, according to the stakes, and the loser's mate resents the winner by 1. Each goose believes in one reason. It never resents a verdict given for that reason, and resents by 1 more whoever wins against it, even in someone else's case. At {grudges.breaking_point}, a goose won't fly directly behind the one that it resents. A grudge lasts until its case is reheard, or either bird retires.
-  """

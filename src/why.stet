@@ -1,4 +1,5 @@
 // Answers to "why". Each one ends at the player's own rulings, and says when they were made.
+import ./commands { Topic }
 import ./court { CaseId, Grudge, RulingId, Verdict }
 import ./evidence { Reason, Side }
 import ./flock { GooseId }
@@ -245,4 +246,23 @@ pub fn explain_v(edit page: Page, game: Game) {
   reports.show_shunned(edit page, game, ledger)
   entries = ledger.entries.filter(entry => refusals.has((entry.grudge.holder, entry.against)))
   show_origins(edit page, game, rulings_behind(game, entries))
+}
+
+// `latest_case` is the one whose verdict was announced last.
+pub fn explain(edit page: Page, game: Game, topic: Topic, latest_case: CaseId) {
+  court = game.court
+  match topic {
+    :latest if game.is_over => explain_v(edit page, game)
+    :latest => explain_case(edit page, game, latest_case)
+    :case(number) if 1 <= number <= court.cases.size => explain_case(edit page, game, number - 1)
+    :case(number) => page.say("There is no case {number}.")
+    :ruling(number) if 1 <= number <= court.book.rulings.size => {
+      explain_ruling(edit page, game, number - 1)
+    }
+    :ruling(number) => page.say("There is no ruling {number}.")
+    :reason(reason) => explain_reason(edit page, game, reason)
+    :goose(id) => explain_goose(edit page, game, id)
+    :pair(one, other) => explain_pair(edit page, game, one, other)
+    :v => explain_v(edit page, game)
+  }
 }
