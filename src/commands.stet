@@ -18,26 +18,22 @@ pub type Target = numbers(List<Int>) | reason(Reason)
 // What came after `lead`. A goose may have retired, and `unknown` is a name that none has ever had.
 pub type Nominee = goose(GooseId) | nobody | unknown
 
+// These only ask for something to be shown.
+pub type Inquiry = why(Topic) | counsel | who_leads | laws | flock | grudges | look | help
+
 pub type Command =
-  | why(Topic)
+  | ask(Inquiry)
   | pick(Int)               // A choice's number, as it was typed.
   | give(Reason, GooseId?)  // A reason, and the winner if one was named.
   | overturn(Target)
   | moot(Target)
   | adopt
   | drop
-  | counsel
   | lead(Nominee)
-  | who_leads
   | yes
   | no
-  | laws
-  | flock
-  | grudges
   | next
   | fly
-  | look
-  | help
   | quit
 
 // Returns none if the line isn't a command. Capitals and punctuation at the end of a word are
@@ -51,21 +47,21 @@ pub fn parse(line: Str, flock: Flock, is_answer: Bool = false) -> Command? {
     ["fly"] => :fly
     ["yes" | "y"] => :yes
     ["no"] => :no
-    ["laws" | "rulings"] => :laws
+    ["laws" | "rulings"] => :ask(:laws)
     ["overturn", ..] => :overturn(try parse_target(words[1..]))
     ["moot", ..] => :moot(try parse_target(words[1..]))
     ["adopt"] => :adopt
     ["drop"] => :drop
-    ["counsel"] => :counsel
-    ["lead"] => :who_leads
+    ["counsel"] => :ask(:counsel)
+    ["lead"] => :ask(:who_leads)
     ["lead", "nobody"] => :lead(:nobody)
     ["lead", name] => :lead(if flock.find(name) is some(id) { :goose(id) } else { :unknown })
-    ["why", ..] => :why(try parse_topic(words[1..], flock))
-    ["v"] => :why(:v)
-    ["flock" | "geese"] => :flock
-    ["grudges"] => :grudges
-    ["look"] => :look
-    ["help" | ""] => :help
+    ["why", ..] => :ask(:why(try parse_topic(words[1..], flock)))
+    ["v"] => :ask(:why(:v))
+    ["flock" | "geese"] => :ask(:flock)
+    ["grudges"] => :ask(:grudges)
+    ["look"] => :ask(:look)
+    ["help" | ""] => :ask(:help)
     ["quit" | "q"] => :quit
     [word] => if word.to_int() is some(number) {
       :pick(number)
