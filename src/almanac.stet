@@ -27,16 +27,15 @@ table lull_in(season: Season) -> Str {
   :winter => "The south is warm and there is plenty for everyone. This makes no difference."
 }
 
-// `passed_over` counts the grudges of its mother that a gosling didn't take on.
-pub fn describe(happening: Happening, flock: Flock, season: Season, passed_over: Int) -> Text {
+pub fn describe(happening: Happening, flock: Flock, season: Season) -> Text {
   match happening {
     :eggs(mothers) => "Eggs have been laid by {names(flock, mothers)}."
     :goslings(mother, staying) => {
       gosling = flock.geese[staying]
-      schooling = if passed_over == 0 {
-        "has been taught all {gosling.sex.their} mother's grudges"
-      } else {
+      schooling = if gosling.passed_over_a_grudge {
         "takes on only such of {gosling.sex.their} mother's grudges as come from verdicts for other reasons"
+      } else {
+        "has been taught all {gosling.sex.their} mother's grudges"
       }
 
       "GOSLINGS for {flock.name(mother)}. One of them, {gosling.name}, is staying. {gosling.name} believes in {record.quoted([gosling.creed])}, and {schooling}."
@@ -54,15 +53,7 @@ pub fn describe(happening: Happening, flock: Flock, season: Season, passed_over:
   }
 }
 
-pub fn announce_season(
-  edit page: Page,
-  flock: Flock,
-  date: Date,
-  happenings: [Happening],
-  passed_over: Int,
-) {
+pub fn announce_season(edit page: Page, flock: Flock, date: Date, happenings: [Happening]) {
   page.heading(date.text().upper_ascii())
-  for happening in happenings {
-    page.say(describe(happening, flock, date.season, passed_over))
-  }
+  for happening in happenings { page.say(describe(happening, flock, date.season)) }
 }

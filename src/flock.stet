@@ -27,6 +27,7 @@ pub data Goose {
   is_guest: Bool = false,
   lost_last_time: Bool = false,
   is_retired: Bool = false,
+  passed_over_a_grudge: Bool = false,  // Its belief kept it from one of its mother's grudges.
 }
 
 // The court's scales show only whole pounds.

@@ -2,12 +2,12 @@
 // leaves news of what happened.
 import random { Rng }
 import ./calendar { Date }
-import ./court { Case, CaseId, Court, Grudge, RulingId }
+import ./court { Case, CaseId, Court, RulingId }
 import ./evidence { Reason, Side }
 import ./flock { Flock, Goose, GooseId }
 import ./formation { Refusals }
-import ./grudges { Entry, Ledger, Outcome }
-import ./inheritance { Hatching }
+import ./grudges { Ledger, Outcome }
+import ./inheritance
 import ./law
 import ./marriages { Register }
 import ./quarrels { Thing }
@@ -15,8 +15,7 @@ import ./seasons { Happening }
 
 pub type News =
   | flight(Flight)
-  // `passed_over` counts the grudges of its mother that the season's gosling didn't take on.
-  | season_began(Date, List<Happening>, passed_over: Int)
+  | season_began(Date, List<Happening>)
   | leader_retired(GooseId)
   | verdict(CaseId, Size)  // The second number says which of the case's verdicts.
 
@@ -112,6 +111,15 @@ spec fn Game.bench_needs_player(self) -> Bool {
 // The pond grows more litigious as the years pass.
 fn quarrels_per_season(year: Int) -> Int { 4 + year / 2 }
 
+fn agenda_for(year: Int, happenings: [Happening]) -> List<Thing?> {
+  var agenda: List<Thing?> = List.filled(quarrels_per_season(year), none)
+  for happening in happenings {
+    for prize in happening.prizes() { agenda.push(prize) }
+  }
+
+  agenda
+}
+
 // The name stands unless its bird has retired. Then the post is vacant, and that's news.
 spec fn keeps_leader_until_retired(was: Game, now: Game) -> Bool {
   if was.leader is some(named) and not now.flock.lives_here(named) {
@@ -128,123 +136,19 @@ fn Game.begin_season(edit self) {
   claim (old @news).is_prefix_of(@news)
   claim @flock.parts_only_by_retirement(old @flock)
   claim marriages.is_entered(old @register, @register, old @flock, @flock, :retirement)
+  claim @news.get((old @news).size) is some(:season_began(_, happenings))
+    and inheritance.is_bequeathed(happenings, old @flock, @flock, old @court, @court)
 
-  // A gosling begins with exactly what it inherits, and the news knows if it passed any over.
-  claim @news.get((old @news).size) is some(:season_began(_, happenings, passed_over))
-    and (identical(@court, old @court)
-      or any happening in happenings { happening is :goslings(_, _) })
-    and every happening in happenings {
-      if happening is :goslings(mother, gosling) {
-        hatching = Hatching { before: old @flock, after: @flock, mother, gosling }
-        gosling == (old @flock).geese.size
-          and hatching.is_recorded(old @court, @court)
-          and (passed_over != 0) == hatching.passes_some_over(old @court)
-      }
-    }
-
-  // A mother may retire to make room for her gosling, so her grudges have to be read first.
-  before = @ledger()
   last_season = copy @flock
   happenings = seasons.begin(edit @flock, @date, edit @rng)
+  inheritance.bequeath(happenings, last_season, edit @flock, edit @court)
   @register.enter(last_season, @flock, :retirement)
-  retired_leader = if @leader is some(id) and @flock.geese[id].is_retired {
-    @leader.take()
-  } else {
-    none
-  }
-
   prove every case in @court.cases { case.quarrel.is_decent(@flock) }
-  @agenda = List.filled(quarrels_per_season(@date.year), none)
-  var passed_over = 0
-  for at, happening in happenings {
-    invariant identical(@court, old @court)
-      or any done in happenings[..at] { done is :goslings(_, _) }
-    invariant every done in happenings[..at] {
-      if done is :goslings(mother, gosling) {
-        hatching = Hatching { before: old @flock, after: @flock, mother, gosling }
-        hatching.is_recorded(old @court, @court)
-          and (passed_over != 0) == hatching.passes_some_over(old @court)
-      }
-    }
-
-    for prize in happening.prizes() { @agenda.push(prize) }
-    if happening is :goslings(mother, staying) {
-      passed_over = @hand_down_grudges(before, mother, staying)
-    }
-  }
-
-  @news.push(:season_began(@date, happenings, passed_over))
-  if retired_leader is some(id) { @news.push(:leader_retired(id)) }
-}
-
-// Returns how many the gosling passes over, as it believes in the reason for their verdicts.
-fn Game.hand_down_grudges(edit self, before: Ledger, mother: GooseId, gosling: GooseId) -> Int {
-  proved require grudges.has_no_repeats(before.entries)
-  proved require every entry in before.entries { grudges.is_on_record(@court, entry) }
-  proved require every case in @court.cases {
-    every held in case.latest_grudges() { held.holder != gosling }
-  }
-
-  claim every earlier: Flock {
-    if grudges.is_ledger_of(before.entries, old @court, earlier) and earlier.lives_here(mother) {
-      hatching = Hatching { before: earlier, after: @flock, mother, gosling }
-      hatching.is_recorded(old @court, @court)
-        and (result != 0) == hatching.passes_some_over(old @court)
-    }
-  }
-
-  var passed_over = 0
-  for at, entry in before.entries {
-    invariant has_handed_down(old @court, @court, @flock, before.entries[..at], mother, gosling)
-    invariant passed_over >= 0
-      and (passed_over != 0) == any done in before.entries[..at] {
-        done.grudge.holder == mother and is_against_creed(old @court, @flock, done, gosling)
-      }
-
-    if entry.grudge.holder != mother { continue }
-    if @court.cases[entry.case].verdicts.last()?.decision.reason == @flock.geese[gosling].creed {
-      passed_over += 1
-    } else if not @flock.geese[entry.against].is_retired {
-      heirloom = Grudge {
-        ..entry.grudge,
-        holder: gosling,
-        role: :heir(mother),
-        is_principled: false,
-      }
-
-      @court.enter_grudge(entry.case, heirloom)
-    }
-  }
-
-  passed_over
-}
-
-spec fn is_against_creed(court: Court, flock: Flock, entry: Entry, gosling: GooseId) -> Bool {
-  court.cases.get(entry.case)?.verdicts.last()?.decision.reason == flock.geese.get(gosling)?.creed
-}
-
-// The record once `hand_down_grudges` has been through these entries.
-spec fn has_handed_down(
-  was: Court,
-  now: Court,
-  flock: Flock,
-  entries: [Entry],
-  mother: GooseId,
-  gosling: GooseId,
-) -> Bool {
-  now.cases.size == was.cases.size and every id, case in was.cases {
-    court.differs_in_grudges(case, now.cases[id]) and every grudge: Grudge {
-      is_new = any entry in entries {
-        entry.case == id
-          and entry.grudge.holder == mother
-          and flock.lives_here(entry.against)
-          and not is_against_creed(was, flock, entry, gosling)
-          and grudge
-            == Grudge { ..entry.grudge, holder: gosling, role: :heir(mother), is_principled: false }
-      }
-
-      now.cases[id].latest_grudges().has(grudge) == (case.latest_grudges().has(grudge) or is_new)
-    }
+  @agenda = agenda_for(@date.year, happenings)
+  @news.push(:season_began(@date, happenings))
+  if @leader is some(named) and @flock.geese[named].is_retired {
+    @leader = none
+    @news.push(:leader_retired(named))
   }
 }
 

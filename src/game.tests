@@ -29,7 +29,7 @@ pub fn hear_cases(edit game: Game) { game.run_court() }
 test "the first case comes to the player, and the geese soon decide some themselves" (seed: u16) {
   var game = Game(seed)
   expect game.case_at_bench() == 0
-    and game.take_news() is [:season_began(Date { year: 1, season: :spring }, _, 0)]
+    and game.take_news() is [:season_began(Date { year: 1, season: :spring }, _)]
 
   for _ in 0..6 {
     helpers.rule_through_season(edit game)

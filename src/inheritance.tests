@@ -89,8 +89,7 @@ test "every gosling begins with what its mother held, whoever retires, and the n
   while game.date.year <= 8 {
     helpers.judge_by_whim(edit game, edit whim)
     before = game.ledger().entries
-    :season_began(date, happenings, passed_over) =
-      turn_season(edit game) else panic("no season began")
+    :season_began(date, happenings) = turn_season(edit game) else panic("no season began")
     for happening in happenings {
       :goslings(mother, gosling) = happening else continue
       creed = game.flock.geese[gosling].creed
@@ -111,7 +110,7 @@ test "every gosling begins with what its mother held, whoever retires, and the n
           [entry.grudge.holder, entry.against].all(id => not happenings.has(:retirement(id)))
         })
 
-      news = almanac.describe(happening, game.flock, date.season, passed_over)
+      news = almanac.describe(happening, game.flock, date.season)
       expect news.contains("taught all") == (taught == hers)
     }
 

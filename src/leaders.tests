@@ -163,7 +163,7 @@ test "a leader stays named from year to year until he retires, and only that is 
 
     news = game.take_news()
     has_retired = news.any(item => {
-      item is :season_began(_, happenings, _) and happenings.has(:retirement(named))
+      item is :season_began(_, happenings) and happenings.has(:retirement(named))
     })
 
     expect game.leader == if has_retired { none } else { named }

@@ -3,13 +3,15 @@ import cli
 import io
 import ./court { Court }
 import ./game { Game }
+import ./inheritance
 import ./marriages { Register }
 import ./page { Page }
 import ./seasons
 import ./session { Session }
 
 // A grudge comes only from carrying out a verdict, or from a mother. Those two say which grudges.
-claim never uses Court.enter_grudge except [Game.enforce, Game.hand_down_grudges]
+claim never uses Court.enter_grudge except [Game.enforce, inheritance.bequeath]
+claim never uses inheritance.bequeath except [Game.begin_season]
 
 // A verdict is given only by the two functions that are proved to carry it out.
 claim never uses Court.apply_law except [Game.run_court]

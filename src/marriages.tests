@@ -68,7 +68,7 @@ fn Gossip.catch_up(edit self, edit game: Game) {
   for news in game.take_news() {
     match news {
       :flight(_) | :leader_retired(_) => {}
-      :season_began(_, happenings, _) => for happening in happenings {
+      :season_began(_, happenings) => for happening in happenings {
         if happening is :retirement(bird) { @hear_of_retirement(game.flock, bird) }
       }
       :verdict(id, hearing) => {
@@ -234,7 +234,7 @@ test "over the generations no bird courts or marries its kin, and no quarrel is 
   while game.date.year <= 10 {
     mates = game.flock.geese.map(goose => goose.mate)
     filed = game.court.cases.size
-    :season_began(date, happenings, _) = turn_season(edit game) else panic("no season began")
+    :season_began(date, happenings) = turn_season(edit game) else panic("no season began")
     for happening in happenings {
       :goslings(mother, gosling) = happening else continue
       births.push((gosling, mother))

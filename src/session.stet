@@ -236,8 +236,8 @@ fn Session.tell_news(edit self, edit page: Page) {
   for news in @game.take_news() {
     match news {
       :flight(flight) => reports.announce_flight(edit page, @game, flight)
-      :season_began(date, happenings, passed_over) =>
-        almanac.announce_season(edit page, @game.flock, date, happenings, passed_over)
+      :season_began(date, happenings) =>
+        almanac.announce_season(edit page, @game.flock, date, happenings)
       :leader_retired(id) => reports.announce_vacancy(edit page, @game.flock, id)
       :verdict(id, hearing) => {
         record.announce_verdict(edit page, @game, id, hearing)
