@@ -1,12 +1,13 @@
 // The course of a game. Each move by the player lets the pond run on until it needs another, and
 // leaves news of what happened.
 import random { Rng }
+import ./awards
 import ./calendar { Date }
-import ./court { Case, CaseId, Court, RulingId }
+import ./court { CaseId, Court, RulingId }
 import ./evidence { Reason, Side }
-import ./flock { Flock, Goose, GooseId }
+import ./flock { Flock, GooseId }
 import ./formation { Refusals }
-import ./grudges { Ledger, Outcome }
+import ./grudges { Ledger }
 import ./inheritance
 import ./law
 import ./marriages { Register }
@@ -215,56 +216,14 @@ fn Game.run_court(edit self) {
   }
 }
 
-// Food is eaten once, by whoever wins the first hearing. A husband or a wife goes to a new winner,
-// unless one of the two has retired, and that leaves their former mates single. Nothing else
-// changes a bird's weight or its marriage at a hearing.
-spec fn is_awarded(case: Case, was: Flock, now: Flock) -> Bool {
-  verdict = case.verdicts.last() else return false
-  winner = case.winner(verdict)
-  is_first = case.verdicts.size == 1
-  is_new_winner = is_first or case.winner(case.verdicts[case.verdicts.size - 2]) != winner
-  eaten = if case.quarrel.subject is :thing(thing) and is_first { thing.ounces } else { 0 }
-  now.geese.size == was.geese.size
-    and (every id, goose in was.geese {
-      now.geese[id].ounces == goose.ounces + if id == winner { eaten } else { 0 }
-    })
-    and if case.quarrel.subject is :spouse(prize)
-        and is_new_winner
-        and was.lives_here(winner)
-        and was.lives_here(prize) {
-          now.geese[winner].mate == prize
-            and now.geese[prize].mate == winner
-            and every id, goose in was.geese {
-              if id != winner and id != prize {
-                is_left = goose.mate == winner or goose.mate == prize
-                now.geese[id].mate == if is_left { none } else { goose.mate }
-              }
-            }
-        } else {
-          every id, goose in was.geese { now.geese[id].mate == goose.mate }
-        }
-}
-
-// From now on the loser lost last time, and the winner didn't. Apart from that and the award, a
-// verdict changes nothing about any bird.
-spec fn passes_the_turn(case: Case, was: Flock, now: Flock) -> Bool {
-  verdict = case.verdicts.last() else return false
-  now.geese.size == was.geese.size and every id, goose in was.geese {
-    Goose { ounces, mate, .. } = now.geese[id]
-    lost_last_time =
-      id == case.loser(verdict) or (goose.lost_last_time and id != case.winner(verdict))
-    now.geese[id] == Goose { ..goose, ounces, mate, lost_last_time }
-  }
-}
-
 // Carries out the verdict that a case has just been given.
 fn Game.enforce(edit self, id: CaseId) {
   proved require id < @court.cases.size and @court.cases[id].latest_grudges().is_empty()
 
   claim court.changes_only_grudges(old @court, @court, id)
   claim grudges.is_duly_resented(@court.cases[id], old @flock)
-  claim is_awarded(@court.cases[id], old @flock, @flock)
-  claim passes_the_turn(@court.cases[id], old @flock, @flock)
+  claim awards.is_awarded(@court.cases[id], old @flock, @flock)
+  claim awards.passes_the_turn(@court.cases[id], old @flock, @flock)
   claim marriages.is_entered(
     old @register,
     @register,
@@ -277,41 +236,12 @@ fn Game.enforce(edit self, id: CaseId) {
     and announced == id
     and hearing == @court.cases[id].verdicts.size - 1
 
+  grudges.enter_provoked(edit @court, id, @flock)
   case = @court.cases[id]
-  latest = case.verdicts.size - 1
-  verdict = case.verdicts[latest]
-  outcome = Outcome {
-    winner: verdict.decision.winner,
-    reason: verdict.decision.reason,
-    is_rehearing: latest > 0,
-  }
-
-  provoked = grudges.provoked(@flock, case.quarrel, outcome)
-  for at, grudge in provoked {
-    invariant @court.cases[id].latest_grudges() == provoked[..at]
-
-    @court.enter_grudge(id, grudge)
-  }
-
-  winner = case.winner(verdict)
-  @flock.geese[winner].lost_last_time = false
-  @flock.geese[case.loser(verdict)].lost_last_time = true
-  match case.quarrel.subject {
-    // By the time of a rehearing, the thing has been eaten.
-    :thing(thing) => if latest == 0 { @flock.geese[winner].ounces += thing.ounces }
-    :spouse(prize) => {
-      prove @flock.has_no_married_kin() and @flock.are_unrelated(winner, prize)
-      is_repeat = latest > 0 and case.winner(case.verdicts[latest - 1]) == winner
-      is_too_late = @flock.geese[winner].is_retired or @flock.geese[prize].is_retired
-      if not is_repeat and not is_too_late {
-        before = copy @flock
-        @flock.marry(winner, prize)
-        @register.enter(before, @flock, :verdict(id, latest))
-      }
-    }
-  }
-
-  @news.push(:verdict(id, latest))
+  awards.pass_the_turn(edit @flock, case)
+  awards.feed_winner(edit @flock, case)
+  awards.marry_winner(edit @flock, edit @register, id, case)
+  @news.push(:verdict(id, case.verdicts.size - 1))
 }
 
 // Returns every way in which the player may decide a waiting case, the claimant's first.

@@ -1,3 +1,4 @@
+import ./grudges { Outcome }
 import ./helpers
 import ./quarrels { Quarrel }
 
@@ -40,17 +41,13 @@ test "the first case comes to the player, and the geese soon decide some themsel
   expect game.court.cases.any(case => case.verdicts.any(verdict => verdict.new_ruling is none))
 }
 
-test "a husband goes to the winner, and food goes to the waist" {
-  plain = helpers.quarrel_of([:please], [:sitting])
-  var game = game_with(Quarrel { ..plain, claimant: 4, respondent: 0, subject: :spouse(3) })
-  game.rule(Choice { winner: :claimant, reason: :please })
-  expect game.flock.geese[4].mate == 3 and game.flock.geese[0].mate is none
-  expect game.flock.geese[0].lost_last_time
-
-  ounces = game.flock.geese[0].ounces
-  game.court.file(Quarrel { ..plain, subject: :thing(:sandwich) })
-  hear_cases(edit game)
-  expect game.flock.geese[0].ounces == ounces + 8 and not game.flock.geese[0].lost_last_time
+test "in the first case she is older and has eggs, and he was there first" (seed: u16) {
+  game = Game(seed)
+  quarrel = game.court.cases[0].quarrel
+  expect game.flock.name(quarrel.claimant) == "Maud"
+    and game.flock.name(quarrel.respondent) == "Pickle"
+  expect quarrel.facts.favors(:older, :claimant) and quarrel.facts.favors(:eggs, :claimant)
+  expect quarrel.facts.favors(:first, :respondent)
 }
 
 test "the game ends on the first autumn that leaves a bird behind" (seed: u8) {
@@ -64,6 +61,19 @@ test "the game ends on the first autumn that leaves a bird behind" (seed: u8) {
     expect game.is_over == (is_autumn and not is_whole)
     expect game.years_south == if is_autumn and is_whole { years + 1 } else { years }
   }
+}
+
+test "a husband goes to the winner, and food goes to the waist" {
+  plain = helpers.quarrel_of([:please], [:sitting])
+  var game = game_with(Quarrel { ..plain, claimant: 4, respondent: 0, subject: :spouse(3) })
+  game.rule(Choice { winner: :claimant, reason: :please })
+  expect game.flock.geese[4].mate == 3 and game.flock.geese[0].mate is none
+  expect game.flock.geese[0].lost_last_time
+
+  ounces = game.flock.geese[0].ounces
+  game.court.file(Quarrel { ..plain, subject: :thing(:sandwich) })
+  hear_cases(edit game)
+  expect game.flock.geese[0].ounces == ounces + 8 and not game.flock.geese[0].lost_last_time
 }
 
 test "a rehearing returns a husband, and replaces the grudges with worse ones" {
@@ -167,15 +177,6 @@ test "when rulings go round in a circle any reason may be given, and the new rul
 
   game.overturn([8])
   expect game.court.book.ranking(:first, :older) == 5
-}
-
-test "in the first case she is older and has eggs, and he was there first" (seed: u16) {
-  game = Game(seed)
-  quarrel = game.court.cases[0].quarrel
-  expect game.flock.name(quarrel.claimant) == "Maud"
-    and game.flock.name(quarrel.respondent) == "Pickle"
-  expect quarrel.facts.favors(:older, :claimant) and quarrel.facts.favors(:eggs, :claimant)
-  expect quarrel.facts.favors(:first, :respondent)
 }
 
 // Returns the years that each of the first 30 ponds lasts, fewest first.

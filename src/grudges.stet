@@ -92,6 +92,21 @@ pub fn provoked(flock: Flock, quarrel: Quarrel, outcome: Outcome) -> List<Grudge
   flock.residents().filter_map(id => grudge_of(id, flock, quarrel, outcome))
 }
 
+// Enters the grudges of the verdict that a case has just been given.
+pub fn enter_provoked(edit court: Court, id: CaseId, flock: Flock) {
+  proved require id < court.cases.size and court.cases[id].latest_grudges().is_empty()
+
+  case = court.cases[id]
+  Decision { winner, reason, .. } = case.verdicts[case.verdicts.size - 1].decision
+  outcome = Outcome { winner, reason, is_rehearing: case.verdicts.size > 1 }
+  caused = provoked(flock, case.quarrel, outcome)
+  for at, grudge in caused {
+    invariant court.cases[id].latest_grudges() == caused[..at]
+
+    court.enter_grudge(id, grudge)
+  }
+}
+
 // No goose resents a verdict given for the reason that it believes in, however it came by the
 // grudge.
 pub spec fn respects_creeds(court: Court, flock: Flock) -> Bool {
