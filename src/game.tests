@@ -142,28 +142,6 @@ test "several rulings fall together, and their cases are reheard in order before
   expect game.case_at_bench() == 4
 }
 
-test "a moot holds rehearings, and leaves a first hearing and the season's other quarrels until it's adopted" {
-  var game = game_with(helpers.quarrel_of([:older], [:limp]))
-  game.rule(Choice { winner: :claimant, reason: :older })
-  game.court.file(helpers.quarrel_of([:eggs], [:limp]))
-  game.agenda = [Thing.sandwich]
-  expect game.case_at_bench() == 1 and not game.has_rehearing_waiting()
-
-  game.open_moot()
-  game.overturn([0])
-  expect game.case_at_bench() == 0 and game.has_rehearing_waiting()
-
-  // The new ruling would settle the second case too.
-  game.rule(Choice { winner: :respondent, reason: :limp })
-  expect game.case_at_bench() is none and not game.has_rehearing_waiting()
-  expect game.court.cases.map(case => case.verdicts.size) == [2, 0]
-
-  _ = game.take_news()
-  game.adopt()
-  expect game.take_news().first() == :verdict(1, 0)
-  expect game.court.cases.size == 3 and game.court.cases[0].verdicts.size == 2
-}
-
 test "when rulings go round in a circle any reason may be given, and the new ruling prevails" {
   var game = Game(1)
   game.court = helpers.court_in_a_circle()

@@ -2,6 +2,7 @@ import random
 import ./players {
   Move, Player, expect_same_game, losing_autumn, moot_is_done, player_under_way, prompt_of,
 }
+import ./helpers
 
 test "a moot shows what an overturning would do, and can be dropped or adopted" {
   var player = losing_autumn(), plain = losing_autumn()
@@ -105,6 +106,28 @@ test "a moot that's refused opens none" {
   }
 
   for line in ["adopt", "drop"] { expect player.reply(line) == "No moot is open. {prompt}" }
+}
+
+test "a moot holds rehearings, and leaves a first hearing and the season's other quarrels until it's adopted" {
+  var game = game_with(helpers.quarrel_of([:older], [:limp]))
+  game.rule(Choice { winner: :claimant, reason: :older })
+  game.court.file(helpers.quarrel_of([:eggs], [:limp]))
+  game.agenda = [Thing.sandwich]
+  expect game.case_at_bench() == 1 and not game.has_rehearing_waiting()
+
+  game.open_moot()
+  game.overturn([0])
+  expect game.case_at_bench() == 0 and game.has_rehearing_waiting()
+
+  // The new ruling would settle the second case too.
+  game.rule(Choice { winner: :respondent, reason: :limp })
+  expect game.case_at_bench() is none and not game.has_rehearing_waiting()
+  expect game.court.cases.map(case => case.verdicts.size) == [2, 0]
+
+  _ = game.take_news()
+  game.adopt()
+  expect game.take_news().first() == :verdict(1, 0)
+  expect game.court.cases.size == 3 and game.court.cases[0].verdicts.size == 2
 }
 
 test "adopting a moot of one overturning is the same as overturning, with the same rulings" (
