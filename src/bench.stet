@@ -43,7 +43,7 @@ pub fn reactions(game: Game, ledger: Ledger, id: CaseId, plea: Choice) -> List<R
 }
 
 // Says who would resent the winner and by how much, and marks each who would stop following.
-fn ill_will(game: Game, id: CaseId, plea: Choice) -> Text {
+fn reactions_text(game: Game, id: CaseId, plea: Choice) -> Text {
   notes = reactions(game, game.ledger(), id, plea).map(reaction => {
     "{game.flock.name(reaction.holder)} +{reaction.weight}{if reaction.is_marked { "!" } else { "" }}"
   })
@@ -67,7 +67,9 @@ fn show_plea(edit page: Page, game: Game, id: CaseId, plea: Choice) {
     "  {number.pad_start(2)}  {plea.reason.name.pad_end(9)} ",
     "{record.fact_text(game.flock, quarrel, plea.reason)}{standing}",
   )
-  if game.choices(id).has(plea) { page.item("                  -> ", ill_will(game, id, plea)) }
+  if game.choices(id).has(plea) {
+    page.item("                  -> ", reactions_text(game, id, plea))
+  }
 }
 
 pub fn show_case(edit page: Page, game: Game, id: CaseId) {

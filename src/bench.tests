@@ -36,7 +36,7 @@ test "a choice's warning comes true, early or late in a game, and at a rehearing
     while game.case_at_bench() is some(id) {
       choice = helpers.choice_by_whim(game, edit whim)
       winner = game.court.cases[id].quarrel.party(choice.winner)
-      shown = ill_will(game, id, choice)
+      shown = reactions_text(game, id, choice)
       others = game.ledger().entries.filter(entry => entry.case != id and entry.against == winner)
       game.rule(choice)
       verdict = game.court.cases[id].verdicts.last() else panic("it has been heard")

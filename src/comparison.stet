@@ -73,7 +73,7 @@ fn show_mates(edit page: Page, real: Flock, moot: Flock, birds: [GooseId]) {
   }
 }
 
-fn forecast(game: Game) -> Text {
+fn who_would_be_left(game: Game) -> Text {
   left_behind = game.flight().left_behind
   if left_behind.is_empty() { return "everyone could go, and nobody would be left" }
   "{reports.names(game.flock, left_behind)} would be left behind"
@@ -87,6 +87,6 @@ pub fn show(edit page: Page, real: Game, moot: Game) {
   show_refusals(edit page, real.flock, begun, "begin", "wouldn't follow")
   show_mates(edit page, real.flock, moot.flock, with_other_mates)
   page.say("If the flock flew today:")
-  page.item("  Before: ", "{forecast(real)}.")
-  page.item("  After:  ", "{forecast(moot)}.")
+  page.item("  Before: ", "{who_would_be_left(real)}.")
+  page.item("  After:  ", "{who_would_be_left(moot)}.")
 }

@@ -51,7 +51,7 @@ test "a named leader takes the front, and the rest follow by seniority" {
   expect v_led_by(3, (follower, ahead) => follower == 0 and ahead == 3) == [3, 1, 2, 0, 4]
 }
 
-test "a named leader is passed over if he would cost a place, and has no better place for it" {
+test "a named leader is displaced if he would cost a place, and has no better place for it" {
   expect v_led_by(4, (follower, _) => follower == 3) == [3, 0, 1, 2, 4]
   expect v_led_by(4, (follower, ahead) => follower == 4 or ahead == 4) == [0, 1, 2, 3]
 }

@@ -122,7 +122,7 @@ pub fn announce_vacancy(edit page: Page, flock: Flock, retired: GooseId) {
   page.say("{flock.name(retired)} was named to lead the V. The post is vacant.")
 }
 
-fn show_forecast(edit page: Page, game: Game) {
+fn show_who_would_be_left(edit page: Page, game: Game) {
   flight = game.flight()
   if flight.left_behind.is_empty() {
     return page.say("If the flock left today, everyone could go.")
@@ -139,7 +139,7 @@ pub fn show_season(edit page: Page, game: Game) {
   show_laws_at_work(edit page, game)
   show_worst_hit(edit page, game)
   show_refusals(edit page, game)
-  show_forecast(edit page, game)
+  show_who_would_be_left(edit page, game)
 }
 
 pub fn announce_flight(edit page: Page, game: Game, flight: Flight) {

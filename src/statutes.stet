@@ -54,10 +54,10 @@ pub fn show_losers(edit page: Page, game: Game, rulings: [RulingId]) {
 }
 
 // What the remaining laws would make of the rehearings, before any new ruling.
-data Outlook { upheld: Int = 0, reversed: Int = 0, returned: Int = 0 }
+data Forecast { upheld: Int = 0, reversed: Int = 0, returned: Int = 0 }
 
-fn outlook(game: Game, rulings: [RulingId]) -> Outlook {
-  var book = copy game.court.book, counts = Outlook {}
+fn forecast(game: Game, rulings: [RulingId]) -> Forecast {
+  var book = copy game.court.book, counts = Forecast {}
   for id in rulings { book.overturn(id) }
   for id in cases_lost_by(game, rulings) {
     case = game.court.cases[id]
@@ -89,7 +89,7 @@ pub fn show_queue(edit page: Page, game: Game, rulings: [RulingId]) {
   rehearings = cases_lost_by(game, rulings).size.with_noun("rehearing", "rehearings")
   page.say("A queue is forming, for {rehearings}:")
   show_losers(edit page, game, rulings)
-  counts = outlook(game, rulings)
+  counts = forecast(game, rulings)
   page.say(
     "Your other laws would reverse {counts.reversed}, uphold {counts.upheld} and send {counts.returned} back to you."
   )

@@ -90,7 +90,7 @@ test "laws doesn't blame a ruling for the grudges of a rehearing that went again
   expect laws.contains("even against 'older' (1 case, grudges 2)")
 }
 
-test "the outlook is what the rehearings come to, if none returns to the player" (seed: u8) {
+test "the forecast is what the rehearings come to, if none returns to the player" (seed: u8) {
   var game = Game(seed)
   for _ in 0..2 {
     helpers.rule_through_season(edit game)
@@ -99,7 +99,7 @@ test "the outlook is what the rehearings come to, if none returns to the player"
 
   helpers.rule_through_season(edit game)
   for ruling in game.court.book.standing() {
-    promised = outlook(game, [ruling])
+    promised = forecast(game, [ruling])
     var after = copy game
     after.overturn([ruling])
     expect (promised.returned == 0) == (after.case_at_bench() is none)
@@ -107,7 +107,7 @@ test "the outlook is what the rehearings come to, if none returns to the player"
 
     reheard = after.court.cases.filter(case => case.verdicts.size == 2)
     reversed = reheard.count(case => case.winner(case.verdicts[0]) != case.winner(case.verdicts[1]))
-    expect promised == Outlook { reversed, upheld: reheard.size - reversed }
+    expect promised == Forecast { reversed, upheld: reheard.size - reversed }
   }
 }
 
