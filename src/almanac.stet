@@ -3,7 +3,6 @@ import ./calendar { Date, Season }
 import ./flock { Flock }
 import ./page { Page }
 import ./record
-import ./reports { names }
 import ./seasons { Happening }
 
 table flood_in(season: Season) -> Str {
@@ -29,7 +28,7 @@ table lull_in(season: Season) -> Str {
 
 pub fn describe(happening: Happening, flock: Flock, season: Season) -> Text {
   match happening {
-    :eggs(mothers) => "Eggs have been laid by {names(flock, mothers)}."
+    :eggs(mothers) => "Eggs have been laid by {record.names(flock, mothers)}."
     :goslings(mother, staying) => {
       gosling = flock.geese[staying]
       schooling = if gosling.passed_over_a_grudge {
@@ -40,7 +39,7 @@ pub fn describe(happening: Happening, flock: Flock, season: Season) -> Text {
 
       "GOSLINGS for {flock.name(mother)}. One of them, {gosling.name}, is staying. {gosling.name} believes in {record.quoted([gosling.creed])}, and {schooling}."
     }
-    :flood(victims) => "{flood_in(season)} {names(flock, victims)} are flooded out."
+    :flood(victims) => "{flood_in(season)} {record.names(flock, victims)} are flooded out."
     :sandwich => sandwich_in(season)
     :dog(victim) => "A DOG has visited. {flock.name(victim)} has a limp. The dog has a worse one."
     :stranger(id) => {

@@ -5,7 +5,7 @@ import ./formation { Refusals }
 import ./game { Game }
 import ./grudges
 import ./page { Page }
-import ./reports
+import ./record
 
 data Differences {
   ended: Refusals,
@@ -53,7 +53,7 @@ fn show_refusals(edit page: Page, flock: Flock, refusals: Refusals, change: Str,
   for follower in residents {
     birds = residents.filter(ahead => refusals.has((follower, ahead)))
     if birds.is_empty() { continue }
-    page.item("  ", "{flock.name(follower)} {stance} {reports.names(flock, birds)}.")
+    page.item("  ", "{flock.name(follower)} {stance} {record.names(flock, birds)}.")
   }
 }
 
@@ -76,7 +76,7 @@ fn show_mates(edit page: Page, real: Flock, moot: Flock, birds: [GooseId]) {
 fn who_would_be_left(game: Game) -> Text {
   left_behind = game.flight().left_behind
   if left_behind.is_empty() { return "everyone could go, and nobody would be left" }
-  "{reports.names(game.flock, left_behind)} would be left behind"
+  "{record.names(game.flock, left_behind)} would be left behind"
 }
 
 pub fn show(edit page: Page, real: Game, moot: Game) {

@@ -6,7 +6,6 @@ import ./evidence { Reason }
 import ./game { Choice, Game }
 import ./page { Page, listed }
 import ./record
-import ./statutes
 
 data Figures { left_behind: Int, refusals: Int }
 
@@ -37,7 +36,7 @@ fn try_overturning(game: Game, ruling: RulingId) -> Trial {
     moot.rule(choice)
   }
 
-  rehearings = statutes.cases_lost_by(game, [ruling]).size
+  rehearings = game.court.cases_lost_by([ruling]).size
   Trial { ruling, figures: figures_of(moot), rehearings, reasons }
 }
 

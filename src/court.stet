@@ -215,10 +215,24 @@ pub fn Court.overturn(edit self, ruling: RulingId) {
   }
 }
 
-pub spec fn is_lost_by_any(case: Case, rulings: [RulingId]) -> Bool {
+spec fn is_lost_by_any(case: Case, rulings: [RulingId]) -> Bool {
   any verdict in case.verdicts {
     any ruling in rulings { verdict.decision.grounds.has(ruling) }
   }
+}
+
+pub fn Court.cases_lost_by(self, rulings: [RulingId]) -> List<CaseId> {
+  // The queue that the player is shown has just the cases that overturning would reopen.
+  claim every id: CaseId {
+    result.has(id) == (@cases.get(id) is some(case) and is_lost_by_any(case, rulings))
+  }
+
+  var cases = List<CaseId>()
+  for id, case in @cases {
+    if rulings.any(ruling => case.was_lost_by(ruling)) { cases.push(id) }
+  }
+
+  cases
 }
 
 spec fn is_due(case: Case, fallen: [RulingId]) -> Bool {

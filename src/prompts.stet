@@ -3,7 +3,6 @@ import ./court { RulingId }
 import ./game { Game }
 import ./page { Page }
 import ./record
-import ./reports
 
 // `proposed` has the rulings that are waiting for a yes, if any are.
 pub fn show(edit page: Page, game: Game, proposed: [RulingId]) {
@@ -37,7 +36,7 @@ fn show_for_flight(edit page: Page, game: Game) {
     return page.say("> The flock is ready to leave. Type fly, or help.")
   }
 
-  names = reports.names(game.flock, left_behind)
+  names = record.names(game.flock, left_behind)
   page.marked("> ", "Flying would leave {names} behind and end the game.")
 
   // The advice has a line to itself, so that no command is split.

@@ -1,7 +1,7 @@
-// The wording of the court record: cases, facts, rulings and verdicts.
+// The wording of the court record: birds, cases, facts, rulings and verdicts.
 import ./court { CaseId, RulingId }
 import ./evidence { Reason }
-import ./flock { Flock }
+import ./flock { Flock, GooseId }
 import ./game { Game }
 import ./page { Page, listed }
 import ./quarrels { Quarrel, Subject, Thing }
@@ -79,6 +79,8 @@ pub fn fact_text(flock: Flock, quarrel: Quarrel, reason: Reason) -> Text {
 
   "{flock.geese[quarrel.party(fact.side)].sex.they} {predicate}"
 }
+
+pub fn names(flock: Flock, birds: [GooseId]) -> Text { listed(birds.map(id => "{flock.name(id)}")) }
 
 pub fn quoted(reasons: [Reason]) -> Text { listed(reasons.map(reason => "'{reason.name}'")) }
 

@@ -6,8 +6,6 @@ import ./grudges { Ledger }
 import ./page { Page, listed }
 import ./record
 
-pub fn names(flock: Flock, birds: [GooseId]) -> Text { listed(birds.map(id => "{flock.name(id)}")) }
-
 // What the geese decided by themselves this season under one ruling.
 data Tally { cases: Set<CaseId> = Set(), subjects: List<Text> = [] }
 
@@ -59,8 +57,11 @@ fn stance(game: Game, ledger: Ledger, follower: GooseId) -> Text? {
   tolerated = others.filter(ahead => ledger.will_follow(follower, ahead))
   if refused.is_empty() { return none }
   if tolerated.is_empty() { return "will follow nobody, and could only lead" }
-  if tolerated.size < refused.size { return "will follow only {names(game.flock, tolerated)}" }
-  "won't follow {names(game.flock, refused)}"
+  if tolerated.size < refused.size {
+    return "will follow only {record.names(game.flock, tolerated)}"
+  }
+
+  "won't follow {record.names(game.flock, refused)}"
 }
 
 pub fn show_shunned(edit page: Page, game: Game, ledger: Ledger) {
@@ -70,7 +71,9 @@ pub fn show_shunned(edit page: Page, game: Game, ledger: Ledger) {
   })
 
   if not shunned.is_empty() {
-    page.say("Nobody will follow {names(game.flock, shunned)}. A V has two tips for such birds.")
+    page.say(
+      "Nobody will follow {record.names(game.flock, shunned)}. A V has two tips for such birds."
+    )
   }
 }
 
@@ -129,7 +132,7 @@ fn show_who_would_be_left(edit page: Page, game: Game) {
   }
 
   page.say(
-    "If the flock left today, the best V would leave {names(game.flock, flight.left_behind)} behind. Ask why v, and consider what you might overturn."
+    "If the flock left today, the best V would leave {record.names(game.flock, flight.left_behind)} behind. Ask why v, and consider what you might overturn."
   )
 }
 
@@ -150,7 +153,7 @@ pub fn announce_flight(edit page: Page, game: Game, flight: Flight) {
     years = game.years_south.with_noun("year", "years")
     page.say("All {flight.v.size} arrive. You have got everyone south for {years}.")
   } else {
-    page.say("Left behind: {names(game.flock, flight.left_behind)}, facing the other way.")
+    page.say("Left behind: {record.names(game.flock, flight.left_behind)}, facing the other way.")
   }
 }
 

@@ -1,23 +1,8 @@
 // The player's rulings as a list, and what it would take to overturn some.
-import ./court { CaseId, RulingId }
+import ./court { RulingId }
 import ./game { Game }
 import ./page { Page }
 import ./record
-
-pub fn cases_lost_by(game: Game, rulings: [RulingId]) -> List<CaseId> {
-  // The queue that the player is shown has just the cases that overturning would reopen.
-  claim every id: CaseId {
-    result.has(id)
-      == (game.court.cases.get(id) is some(case) and court.is_lost_by_any(case, rulings))
-  }
-
-  var cases = List<CaseId>()
-  for id, case in game.court.cases {
-    if rulings.any(ruling => case.was_lost_by(ruling)) { cases.push(id) }
-  }
-
-  cases
-}
 
 pub fn show_laws(edit page: Page, game: Game) {
   standing = game.court.book.standing()
@@ -27,7 +12,7 @@ pub fn show_laws(edit page: Page, game: Game) {
 
   ledger = game.ledger()
   for id in standing {
-    cases = cases_lost_by(game, [id])
+    cases = game.court.cases_lost_by([id])
     caused = ledger.entries.filter(entry => entry.verdict(game.court).decision.grounds.has(id))
     ill_will = caused.sum(entry => entry.grudge.weight)
     page.item(
@@ -40,7 +25,7 @@ pub fn show_laws(edit page: Page, game: Game) {
 // Lists each goose who has ever lost by one of the rulings, and in which cases.
 pub fn show_losers(edit page: Page, game: Game, rulings: [RulingId]) {
   for id, goose in game.flock.geese {
-    lost = cases_lost_by(game, rulings).filter(at => {
+    lost = game.court.cases_lost_by(rulings).filter(at => {
       case = game.court.cases[at]
       case.verdicts.any(verdict => {
         case.loser(verdict) == id and verdict.decision.grounds.any(ruling => rulings.has(ruling))
@@ -59,7 +44,7 @@ data Forecast { upheld: Int = 0, reversed: Int = 0, returned: Int = 0 }
 fn forecast(game: Game, rulings: [RulingId]) -> Forecast {
   var book = copy game.court.book, counts = Forecast {}
   for id in rulings { book.overturn(id) }
-  for id in cases_lost_by(game, rulings) {
+  for id in game.court.cases_lost_by(rulings) {
     case = game.court.cases[id]
     match book.decide(case.quarrel.facts)?.winner {
       none => counts.returned += 1
@@ -86,7 +71,7 @@ fn show_survivors(edit page: Page, game: Game, rulings: [RulingId]) {
 pub fn show_queue(edit page: Page, game: Game, rulings: [RulingId]) {
   for id in rulings { page.say("Ruling {id + 1}: {record.ruling_text(game, id)}.") }
   show_survivors(edit page, game, rulings)
-  rehearings = cases_lost_by(game, rulings).size.with_noun("rehearing", "rehearings")
+  rehearings = game.court.cases_lost_by(rulings).size.with_noun("rehearing", "rehearings")
   page.say("A queue is forming, for {rehearings}:")
   show_losers(edit page, game, rulings)
   counts = forecast(game, rulings)

@@ -1,4 +1,5 @@
 import random
+import ./court { CaseId }
 import ./helpers { page_of, said }
 import ./players { Player, play, player_under_way }
 
@@ -149,7 +150,7 @@ test "every forecast gives its limit, holds until I rule, and points to a moot o
   expect tried.game().is_moot and tried.game().court.book == player.game().court.book
 
   // The court has now got as far as it can without a new ruling.
-  queued = cases_lost_by(before, rulings)
+  queued = before.court.cases_lost_by(rulings)
   reheard = queued.filter(id => not player.game().court.cases[id].is_waiting)
   changed = reheard.count(id => {
     player.game().court.cases[id].verdicts.last()?.decision.winner

@@ -233,7 +233,7 @@ pub fn explain_v(edit page: Page, game: Game) {
   refusals = game.refusals()
   others = refusals.filter(((follower, ahead)) => flight.v.has(follower) and flight.v.has(ahead))
   if not is_whole {
-    page.say("That leaves out {reports.names(game.flock, flight.left_behind)}.")
+    page.say("That leaves out {record.names(game.flock, flight.left_behind)}.")
   }
 
   reports.show_displaced_leader(edit page, game.flock, flight)
