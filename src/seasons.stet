@@ -34,11 +34,17 @@ pub fn Happening.prizes(self) -> List<Thing> {
   }
 }
 
+// Chance changes no bird's belief or parents, and brings none out of retirement. It marries nobody,
+// ends a marriage only by a retirement, and never makes kin of a married pair.
+spec fn keeps_families(was: Flock, now: Flock) -> Bool {
+  now.follows_from(was)
+    and (if was.has_mutual_marriages() { now.parts_only_by_retirement(was) })
+    and if was.has_no_married_kin() { now.has_no_married_kin() }
+}
+
 // A flood lasts a season, and everything else until spring.
 fn recover(edit flock: Flock, season: Season, edit rng: Rng) {
-  claim flock.follows_from(old flock)
-  claim if (old flock).has_mutual_marriages() { flock.parts_only_by_retirement(old flock) }
-  claim if (old flock).has_no_married_kin() { flock.has_no_married_kin() }
+  claim keeps_families(old flock, flock)
 
   for edit goose in flock.geese {
     goose.is_flooded = false
@@ -52,9 +58,7 @@ fn recover(edit flock: Flock, season: Season, edit rng: Rng) {
 }
 
 fn lay_eggs(edit flock: Flock, edit rng: Rng, edit happenings: List<Happening>) {
-  claim flock.follows_from(old flock)
-  claim if (old flock).has_mutual_marriages() { flock.parts_only_by_retirement(old flock) }
-  claim if (old flock).has_no_married_kin() { flock.has_no_married_kin() }
+  claim keeps_families(old flock, flock)
 
   mothers = flock.residents().filter(id => {
     flock.geese[id].sex is :female and flock.geese[id].mate is not none
@@ -70,10 +74,11 @@ fn welcome(
   edit rng: Rng,
   edit happenings: List<Happening>,
 ) -> GooseId {
-  claim flock.follows_from(old flock)
-  claim if (old flock).has_mutual_marriages() { flock.parts_only_by_retirement(old flock) }
+  claim keeps_families(old flock, flock)
+
+  // The newcomer is single, so giving it parents can't make kin of a married pair.
   claim if (old flock).has_no_married_kin() {
-    flock.has_no_married_kin() and every id, goose in flock.geese {
+    every id, goose in flock.geese {
       if goose.mate is some(mate) { id != result and mate != result }
     }
   }
@@ -85,9 +90,7 @@ fn welcome(
 
 // Eggs don't outlast the spring. In most summers one clutch hatches, and one gosling of it stays.
 fn hatch(edit flock: Flock, year: Int, edit rng: Rng, edit happenings: List<Happening>) {
-  claim flock.follows_from(old flock)
-  claim if (old flock).has_mutual_marriages() { flock.parts_only_by_retirement(old flock) }
-  claim if (old flock).has_no_married_kin() { flock.has_no_married_kin() }
+  claim keeps_families(old flock, flock)
 
   mothers = flock.residents().filter(id => flock.geese[id].eggs > 0)
   if rng.below(4) > 0 and rng.choice(mothers) is some(mother) {
@@ -106,9 +109,7 @@ fn hatch(edit flock: Flock, year: Int, edit rng: Rng, edit happenings: List<Happ
 }
 
 fn try_luck(edit flock: Flock, date: Date, edit rng: Rng, edit happenings: List<Happening>) {
-  claim flock.follows_from(old flock)
-  claim if (old flock).has_mutual_marriages() { flock.parts_only_by_retirement(old flock) }
-  claim if (old flock).has_no_married_kin() { flock.has_no_married_kin() }
+  claim keeps_families(old flock, flock)
 
   lucks = luck_in(date.season)
   match lucks[rng.below(lucks.size)] {
@@ -134,9 +135,7 @@ fn try_luck(edit flock: Flock, date: Date, edit rng: Rng, edit happenings: List<
 }
 
 pub fn begin(edit flock: Flock, date: Date, edit rng: Rng) -> List<Happening> {
-  claim flock.follows_from(old flock)
-  claim if (old flock).has_mutual_marriages() { flock.parts_only_by_retirement(old flock) }
-  claim if (old flock).has_no_married_kin() { flock.has_no_married_kin() }
+  claim keeps_families(old flock, flock)
 
   // No bird arrives unannounced.
   claim flock.geese.size
