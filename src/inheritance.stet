@@ -70,6 +70,21 @@ pub spec fn is_bequeathed(
 
 // `before` is the flock as it was before these happenings.
 pub fn bequeath(happenings: [Happening], before: Flock, edit flock: Flock, edit court: Court) {
+  proved require flock.follows_from(before) and grudges.respects_creeds(court, before)
+
+  // At most one gosling stays. It's new to the pond, and its mother was living there.
+  proved require every at, happening in happenings {
+    if happening is :goslings(mother, gosling) {
+      before.lives_here(mother)
+        and gosling == before.geese.size
+        and flock.lives_here(gosling)
+        and every earlier in happenings[..at] { earlier is not :goslings(_, _) }
+    }
+  }
+
+  claim is_bequeathed(happenings, before, flock, old court, court)
+  claim grudges.respects_creeds(court, flock)
+
   some(:goslings(mother, gosling)) =
     happenings.first_where(happening => happening is :goslings(_, _)) else return
 
