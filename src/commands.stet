@@ -36,8 +36,8 @@ pub type Command =
   | fly
   | quit
 
-// Returns none if the line isn't a command. Capitals and punctuation at the end of a word are
-// ignored. `is_answer` says that the player has just been asked for a yes or a no.
+// Returns none if the line isn't a command. Capitals are ignored, and so is punctuation at either
+// end of a word. `is_answer` says that the player has just been asked for a yes or a no.
 pub fn parse(line: Str, flock: Flock, is_answer: Bool = false) -> Command? {
   lowered = line.lower_ascii()
   words = lowered.words().map(word => word.trim_chars(punctuation))
@@ -61,7 +61,8 @@ pub fn parse(line: Str, flock: Flock, is_answer: Bool = false) -> Command? {
     ["flock" | "geese"] => :ask(:flock)
     ["grudges"] => :ask(:grudges)
     ["look"] => :ask(:look)
-    ["help" | ""] => :ask(:help)
+    ["help"] => :ask(:help)
+    [""] => :ask(:help)  // An empty word is what's left of `?`, or of any punctuation by itself.
     ["quit" | "q"] => :quit
     [word] => if word.to_int() is some(number) {
       :pick(number)

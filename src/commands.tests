@@ -9,7 +9,8 @@ fn parsed(line: Str) -> Command? {
 expect parsed(" 3 ") == :pick(3)
 expect parsed("eggs") == :give(:eggs, none)
 expect parsed("Pickle, FIRST!") == :give(:first, 1)
-expect parsed("?") == :ask(:help)
+expect parsed("?") == :ask(:help) and parsed("...") == :ask(:help)
+expect parsed("'eggs'") == :give(:eggs, none)
 expect parsed("swan first") is none and parsed("maud charming") is none and parsed("") is none
 
 expect parsed("overturn ruling 2") == :overturn(:numbers([2]))

@@ -27,7 +27,8 @@ spec fn mate_on_arrival(bird: GooseId) -> GooseId? {
 
 // Each bird has the mate that its latest entry gives it, or else the one that it arrived with.
 pub spec fn Register.accounts_for(self, flock: Flock) -> Bool {
-  opaque
+  // The last bird who arrives married is number 5. With him already in the flock, a newcomer can't
+  // get a number that `mate_on_arrival` gives a mate.
   flock.geese.size > 5
     and (every change in @changes { change.bird < flock.geese.size })
     and every bird, goose in flock.geese {
