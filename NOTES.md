@@ -23,8 +23,9 @@ None.
    and those against a bird who retires. The record says nothing untrue about them.
 9. No bird is ever married to its parent, child, brother or sister, by a first hearing or a rehearing.
 10. The refusals that `why v` traces are by themselves enough to rule out any larger V, and each is real.
-11. Counsel, a dropped moot and a line with a question mark leave no trace: the pond, any open moot and
-    what chance will bring are as if I'd never asked. A question mark never leaves the game.
+11. Counsel, a dropped moot and a line with a question mark leave no trace: the pond, any moot that's
+    still open and what chance will bring are as if I'd never asked. A line with a question mark never
+    leaves the game.
 12. What I adopt is exactly what the moot showed: the same rulings, verdicts, grudges and marriages.
 13. If I follow a piece of counsel, in a moot, I get exactly the figures that it gave.
 14. Naming a leader changes no verdict, grudge or marriage, and nothing that chance brings.
@@ -96,7 +97,7 @@ These are the ones that neither SPEC.md nor README.md gives.
   that it's a moot.
 - However many overturnings a moot has, it's compared with the real pond. The comparison says who would
   be left both before and after, and says so where no refusal or mate would differ.
-- `adopt` holds and announces no rehearing again. `drop` frees the numbers of the moot's rulings.
+- `adopt` holds and announces no rehearing again, and `drop` frees the numbers of the moot's rulings.
 - In a moot, counsel starts from the moot's pond. It's refused while a rehearing is waiting, in a moot or
   not, and once the game is over. It answers within two seconds with 1,000 cases and 100 standing rulings.
 - To the clerk, a choice's resentment is the sum of the figures under it. The best ruling to overturn has

@@ -1,208 +1,221 @@
 # Goose Law
 
-Settle quarrels on a pond where every ruling becomes a precedent, and keep the flock friendly enough
-to fly south together. It's a terminal game that reads and prints whole lines.
+Goose Law is a terminal game in which you are the judge of a pond. You settle a quarrel by giving a
+reason. That reason becomes law, and the geese apply it themselves to every later quarrel. Losers hold
+grudges, and no bird will fly behind one that it resents too much. Each autumn the flock forms its V, and
+your score is the number of years in which you get everyone south.
 
-    stet build
-    tmp/main              # a new pond
-    tmp/main --seed 11    # the same pond and the same commands give the same game
+## An example
 
-In pond 11, answer the first case with `maud eggs`:
+Build the game with `stet build`, and start it with `tmp/main`. Each game is on a new pond, unless you
+choose one with `--seed`. The same pond and the same commands always give the same game.
 
-    The court finds for Maud: she has 6 more eggs.
-    RULING 1: the bird with more eggs prevails.
+This command plays pond 11. It types `eggs` at the first prompt, and `quit` at the second.
 
-    Case 2: Pickle v. Maud, over some pondweed.
-      Maud wins under ruling 1: she has 6 more eggs.
+```
+printf 'eggs\nquit\n' | tmp/main --seed 11
+```
 
-## Playing
+It prints this:
 
-A case comes to you when no law fits or your laws disagree. The reason that you give becomes law, and
-outranks the laws on the losing side. Under each choice you see who would resent it.
+```
+GOOSE LAW (pond 11)
 
-If your rulings go round in a circle, the one that breaks it reverses an earlier ranking: the latest
-standing ruling on a pair prevails. Wherever the earlier one is shown, it's marked, as in
-`[no longer holds against 'goslings', because of ruling 15]`.
+You have been appointed to the bench, which is by the bins. Whatever reason you
+give for a ruling becomes law, and the geese will apply it to everything.
+Losers hold grudges. In autumn the flock forms its V, and no bird will fly
+behind one that it can't abide. Get everyone south, for as many years as you
+can.
 
-A loser resents the winner by 1 or 2, according to the stakes, and the loser's mate does by 1. Each
-goose believes in one reason. It never resents a verdict given for that reason, and resents by 1 more
-whoever wins against it, even in someone else's case. At 2, a goose won't fly directly behind the one
-that it resents. A gosling who stays takes on its mother's grudges, except those from verdicts for the
-reason that it believes in. Your score is the number of autumns on which the V takes everyone.
+== SPRING OF YEAR 1 ===========================================================
+Eggs have been laid by Maud and Agnes.
+A DOG has visited. Clive has a limp. The dog has a worse one.
+
+CASE 1: Maud v. Pickle, over the sunny rock
+Both claim it. Neither has blinked since Tuesday.
+No law fits.
+
+For Maud:
+   1  older     she is older, by 3 years
+                  -> Pickle +2!
+   2  eggs      she has 6 more eggs
+                  -> Pickle +2!
+
+For Pickle:
+   3  first     he was there first, by 2 seconds
+                  -> Maud +2!, Hector +1, Clive +1
+
+Each arrow shows who would resent the winner, and by how much. A ! marks a bird
+who would reach 2, and refuse to fly behind the winner.
+
+> Your ruling in case 1? Type a number, or help.
+
+The court finds for Maud: she has 6 more eggs.
+RULING 1: the bird with more eggs prevails.
+
+Case 2: Pickle v. Maud, over some pondweed.
+  Maud wins under ruling 1: she has 6 more eggs.
+
+Case 3: Hector v. Agnes, over right of way on the bank.
+  Agnes wins under ruling 1: she has 5 more eggs.
+
+CASE 4: Beryl v. Clive, over some pondweed
+Each party has one end of it.
+No law fits.
+
+For Beryl:
+   1  witness   she has 6 witnesses, from among the moorhens
+                  -> Agnes +1, Clive +1
+
+For Clive:
+   2  limp      he has a limp
+                  -> Beryl +1
+   3  please    he said please, 6 times
+                  -> Beryl +1
+
+> Your ruling in case 4? Type a number, or help.
+The court rises.
+```
+
+## How to play
+
+You type one command on each line. **Type a reason as its one word:** `eggs`, and not "she has eggs".
+**Separate several rulings by spaces:** `overturn 1 2`, and not `overturn 1,2`.
 
 | Type | To |
 |-|-|
 | `2`, `older` or `maud older` | rule on the case |
 | `next` | go on to the next season |
-| `fly` | go south at the end of autumn. The prompt warns if that would leave someone behind, which ends the game |
+| `fly` | go south at the end of autumn |
 | `lead clive`, `lead nobody`, `lead` | name the bird who leads the V, clear the post, or ask who is named |
 | `why`, `why 12` | trace the latest verdict, or case 12, to your rulings |
 | `why maud`, `why maud pickle` | trace a bird's grudges and how it came to be married or single, or one feud |
 | `why ruling 3`, `why older` | see where a law came from |
-| `why v` | draw today's best V, and trace every refusal on the pond if anyone is left out or your leader can't lead |
-| `overturn 3`, `overturn 3 5`, `overturn older` | see who would queue for a rehearing, and confirm with `yes` |
+| `why v` | draw today's best V, and trace every refusal if anyone is left out or your leader can't lead |
+| `overturn 3`, `overturn 3 5`, `overturn older` | see who would queue for a rehearing, and then confirm with `yes` |
 | `moot 3`, `moot 3 5`, `moot older` | try an overturning, and see what would come of it |
 | `adopt`, `drop` | make the whole moot real, or abandon it |
 | `counsel` | have the clerk find the best rulings to overturn |
 | `flock`, `grudges`, `laws`, `look`, `help` | look around |
-| `quit` or `q` | leave at once. You aren't asked to confirm, and the game isn't saved |
+| `quit` or `q` | leave at once, without being asked to confirm and without saving the game |
 
 A line with a question mark is never an order. Where it would have changed something or left the game, as
-`fly?`, `older?` or `yes?` might, the clerk does nothing and tells you so. Lines that only ask, such as
-`why v?`, or `overturn 3?` outside a moot, are answered as usual.
+`fly?` or `yes?` might, the clerk does nothing and tells you so. A line that only asks, such as `why v?`,
+or `overturn 3?` outside a moot, is answered as usual.
+
+### Ruling
+A case comes to you when no law fits or your laws disagree. The reason that you give becomes law, and
+outranks the laws on the losing side. If several laws would settle a case, the geese use the one with the
+earliest standing ruling. They cite that ruling, and each standing one that put it above a law of the
+loser's. Food goes to the winner, and so does a husband or a wife, which ends their old marriages.
+
+A reason is barred if you have ranked one of the other bird's laws above it. If that would bar them all,
+your rulings go round in a circle, and you may give any. Your new ruling then reverses an earlier ranking,
+since the latest standing ruling on a pair prevails. Wherever the earlier one is shown, it is marked, as in
+"[no longer holds against 'goslings', because of ruling 15]".
+
+### Grudges and the flight
+Under each choice you see who would resent it. The loser resents the winner by 1 or 2, according to the
+stakes, and the loser's mate does by 1. Each goose believes in one reason. It never resents a verdict given
+for that reason, and resents by 1 more whoever wins against it, even in someone else's case.
+
+A grudge lasts until its case is reheard or either bird retires, and a retired bird neither resents nor is
+resented. A gosling who stays takes on its mother's grudges, except those from verdicts for the reason
+that it believes in.
+
+When its grudges against one bird add up to 2, a goose won't fly directly behind that bird. The game ends
+on the first autumn that leaves anyone behind, and the prompt warns you if flying would do that.
 
 The bird that you name with `lead` takes the front of the V, unless fewer birds could go with him there.
-Then the V forms as if nobody were named, and the game tells you so. He keeps the post from year to
-year, until you change it or he retires. You can change it in any season, even with a case at the bench,
-but not in a moot or once the game is over.
+Then the V forms as if nobody were named. A new game has nobody named. You can name any bird who lives on
+the pond, in any season and even with a case at the bench, but not in a moot or once the game is over. He
+keeps the post until you change it or he retires, when the news says that it is vacant.
 
-Before an overturning, the clerk forecasts how many cases your other laws would reverse, uphold or send
-back to you. Those figures hold only until you make a new ruling, which can change the rehearings that
-follow it. `moot` shows the whole outcome.
+### Changing your mind
+When you overturn a ruling, every case that was ever lost by it is reheard under today's laws, before any
+newer case. A rehearing replaces the case's grudges, and its loser resents it by 1 more. A husband or a
+wife goes to a new winner, unless one of the two has retired, but food isn't given back.
 
-A moot holds the rehearings, and you rule on those that come to you. Then it shows which refusals would
-end or begin, whose mate would differ, and who would be left if the flock flew today. Until you `adopt`
-or `drop` it, the season waits, your questions are answered for the moot's pond, and another `moot` or
-`overturn` adds to it. You can drop it at any point, and adopt it when no rehearing is waiting.
+Before you confirm, the clerk forecasts how many cases your other laws would reverse, uphold or send back
+to you. Those figures hold only until you make a new ruling, which can change the rehearings after it.
 
-For `counsel`, the clerk tries each standing ruling alone. At each rehearing that would come to you, he
-takes the choice with the fewest `!` marks, then the least resentment, then the lowest number. He names
-the best three that leave fewer birds behind than today, or as many with fewer refusals:
+A moot shows the whole outcome. It holds the rehearings, and you rule on those that come to you. Then it
+shows which refusals would end or begin, whose mate would differ, and who would be left if the flock flew
+today. While it is open, the season waits and no case gets a first hearing. You are answered for the moot's
+pond, which has the real pond's leader, and another `moot` or `overturn` adds to it. You can `drop` it at
+any point, which returns you to the real pond and its latest verdict. You can `adopt` it when no rehearing
+is waiting, and the court then carries on with the season.
 
-    Ruling 6: the bird who is more upset prevails.
-      If overturned: 0 birds left behind, 26 refusals, 2 rehearings.
-      The clerk chose 'witness' in case 31 and 'heavier' in case 37.
+For `counsel`, the clerk tries overturning each standing ruling alone. At each rehearing that would come to
+you, he takes the choice with the fewest `!` marks, then the least resentment, then the lowest number. He
+names the best three rulings that leave fewer birds behind than today, or as many with fewer refusals. To
+follow his advice, open a moot of that ruling, give the reasons that he chose, and adopt it. If he finds
+none, other choices or several overturnings may still help.
 
-To follow that, type `moot 6`, `witness`, `heavier` and `adopt`. If he finds none, other choices or
-several overturnings may still help.
+## What is proved
 
-## What's proved
+`stet prove` proves these for every pond and every sequence of moves. They are about the record that the
+game keeps once a move has finished, and not about what it prints.
 
-These hold for every pond and every sequence of moves. They're about the game's record. That the game
-acts on the choice, ruling or bird that you typed, and prints the record fully and truly, is only tested.
-Nor do they say that the program never crashes, or that a move always ends.
+- **Verdicts follow your laws.** The geese decide a case exactly when a law favors one bird and outranks
+  every law that favors the other. They use and cite the rulings that "Ruling" describes. Under the same
+  laws, two cases whose facts point the same way get the same verdict, whichever bird brings them.
+- **Chance can't bend a fact.** When a quarrel is drawn, each fact about the birds themselves, such as age
+  or a limp, favors the bird that it is true of.
+- **Your ruling is law at once.** A case with any fact leaves you a choice, and your choices are just the
+  reasons that aren't barred. The ruling settles its own case, and ranks its reason above the loser's laws
+  and nothing else. A standing ranking is found to be reversed just when the geese don't obey it.
+- **The record is kept.** Every ruling was made in a case that is on the record, and no verdict is
+  rewritten, except to add a grudge. A verdict awards food and mates as described above, and notes who lost
+  last time. Apart from grudges, it changes nothing else about any bird.
+- **Overturning is fair.** A real ruling falls only on a `yes` to a proposal, or when you adopt a moot. That
+  reopens just the cases in which a verdict ever cited it. Each is reheard once, before any newer case.
+- **Grudges follow the customs.** A verdict causes just the grudges described above, at those weights. A
+  gosling begins with exactly its mother's, even if she retires, less those that its belief forbids and
+  those against a bird who retires. No grudge arises in any other way, and none counts twice or after it
+  has ended. No goose ever resents a verdict given for the reason that it believes in.
+- **The V is the best there is.** No bird flies behind one that it won't follow, and no V could be larger.
+  The named leader is in front if any V as large can have him there, and otherwise it forms as if nobody
+  were named. The list of refusals that `why v` works from has every real one and no other.
+- **The score is right.** It counts the autumns on which everyone went south. Only `fly` can end the game,
+  and it ends just when the flock leaves and no V can take everyone.
+- **Asking changes nothing.** Asking why, looking around, counsel and any line with a question mark leave
+  the pond as it was, along with what chance will bring. A line with a question mark never quits.
+- **A moot leaves no trace until you adopt it.** It draws nothing from chance and holds no first hearing.
+  Adopting it keeps its laws, verdicts and grudges, and its marriages until a new case changes one. The
+  comparison finds just the refusals and mates that differ.
+- **Counsel is well ranked.** By the clerk's own figures, each ruling that he names helps, the best comes
+  first, and none that he tried and left out is better.
+- **Typing `lead` changes only who is named.** Nothing else changes that, except the bird's retirement,
+  which always leaves the post vacant.
+- **Marriages are sound.** Every married bird lives on the pond and is its mate's mate. A new season
+  marries nobody, and ends a marriage only by a retirement. Every change of mate is recorded once, with its
+  cause, and none that didn't happen. By the flock's list of parents, no bird marries its parent, child,
+  brother or sister, and no case is over a husband or a wife who is such kin to either party.
 
-**Verdicts**
-- The geese decide a case exactly when one of your laws favors a bird and outranks every law that
-  favors the other, and that bird wins. Only the other cases come to you.
-- A ruling stands until you overturn it. If several laws would settle a case, the geese use the one with
-  the earliest standing ruling. The verdict cites that ruling, each standing one that put its reason
-  above a law of the loser's, and no other.
-- Under the same laws, two cases whose facts point the same way have the same winner, the same reason
-  and the same rulings cited, whichever bird brings them. The code that decides is given nothing but
-  the laws and the facts.
-- When a quarrel is drawn, each fact about the birds themselves, such as age, weight or a limp, favors
-  the bird that it's true of, whatever chance brings. By how much is only tested.
-- You may give any reason that favors a party, unless it's barred: you've ranked one of the other bird's
-  laws above it. If that would bar them all, none is barred, so a case with any fact leaves you a choice.
-- Your ruling settles its own case, for the bird and the reason that you chose, and ranks that reason
-  above the loser's laws and nothing else.
-- A ranking is found to be reversed just when its ruling stands and the geese don't obey it, and the
-  ruling that's found to prevail is the latest standing one on that pair. Printing the mark is only tested.
-- Every ruling was made in a case that's on the record. No verdict is ever rewritten, except to add a
-  grudge.
-- Food goes to the winner of the first hearing. A husband or a wife goes to each new winner, unless one
-  of the two has retired, and that ends their old marriages and no others. Each hearing also records who
-  lost last time. It changes nothing else about any bird, apart from grudges.
+## What is only tested
 
-**Overturning**
-- A ruling of the real pond falls only when you answer `yes` to a proposal, or adopt a moot. On a `yes`,
-  every ruling in the proposal falls, and the others stand unchanged. That a proposal lasts for just one
-  line is only tested.
-- That reopens every case in which a verdict ever cited one of them, and no other. No case stays closed
-  on an overturned ruling.
-- Only the oldest waiting case is ever heard. So each reopened case is reheard before any newer one,
-  once, and under the laws that stand by then.
+`stet test --scripts` tries these on chosen examples, and many of them in games that are drawn at random.
 
-**Moots and counsel**
-- A moot's overturnings and rehearings follow the rules above. They draw nothing from chance, file no
-  case and give none a first hearing.
-- Counsel changes nothing. Nothing that you type in a moot, short of adopting it, changes the real pond,
-  its latest verdict or what chance will bring, and `drop` always returns you to it.
-- `adopt` works just when a moot is open and no rehearing is waiting. The laws are then the moot's, and
-  so is every verdict that it had, with its grudges. So are the marriages, until the court carries on
-  and a new case changes one.
-- The comparison finds just the refusals that would end or begin, and the birds whose mate would differ.
-- Counsel names three rulings that help, or all that do if there are fewer, best first. By the clerk's
-  figures, none that's left out is better. That he tries every ruling, gets its figures right and names
-  none twice is only tested.
+- The game reads your commands rightly, and acts on the choice, ruling or bird that you typed. A proposal
+  to overturn lasts for just one line.
+- What it prints is true to the record. That covers `why`, the announcements, the news, the reports, the
+  tables, the marks on reversed rankings, the forecast, the warnings and all the clerk's replies.
+- The seasons bring what they should, the right bird retires, and there are the right number of quarrels.
+  Each party has something to plead, and the margins of the facts are right.
+- Whether the stakes of a thing are 1 or 2 comes from a table, of which the tests try a few entries.
+- The list of parents has just the right birds on it, and birds who aren't kin still court.
+- Among Vs that are equally large, seniority decides the places that a named leader doesn't take.
+- Naming a leader changes nothing in the later cases and seasons.
+- Adopting a moot of one overturning gives the same game as `overturn`, `yes` and the same rulings.
+- The clerk tries every ruling and names none twice, and following his counsel gives his figures. He can
+  answer with 1,000 cases and 100 standing rulings. His speed there was only measured by hand.
+- The same pond and the same commands give the same game, every move ends, and no input crashes it.
+- The game is neither hopeless nor a walkover for simulated judges.
 
-**Grudges**
-- Every verdict causes just the grudges that "Playing" describes, at those weights, and its loser
-  resents a rehearing by 1 more. Nobody who has retired resents or is resented. The stakes of each thing
-  come from a table, and are only proved to be 1 or 2.
-- A gosling who stays begins with exactly the grudges that its mother held just before it hatched, at
-  the same weights, even if she retires. Left out are those from verdicts for the reason that it
-  believes in, and those against a bird who retires. No grudge comes about in any third way.
-- No goose ever holds a grudge from a verdict given for the reason that it believes in, or two grudges
-  from one verdict.
-- The grudges that count are just those of each case's latest verdict, against its winner, while both
-  birds live on the pond. Each counts once.
+## What is checked as you play
 
-**The flight**
-- A goose won't follow a bird exactly when those grudges against it add up to 2 or more. No bird in the
-  V flies behind one that it won't follow, and if any V could take everyone, nobody is left behind.
-- The list of refusals that `why v` works from has every real one and no other, and by itself rules out
-  any V larger than the one that's drawn.
-- Your score is the number of autumns on which everyone went south. The game ends when the flock
-  leaves and no V can take everyone, and at no other time. Only `fly` can end it.
-
-**The leader**
-- All that's said of the flight holds whoever is named. The named bird is in front if any V as large as
-  the best can have him there. Otherwise the V is the one that would form with nobody named.
-- Naming a leader changes no verdict, grudge or marriage, and nothing that chance brings. It's proved
-  that typing `lead` changes nothing but who is named. That the later cases and seasons then go just as
-  they would have is only tested.
-- `lead` takes any bird who lives on the pond, or `nobody`. With another name, in a moot or once the game
-  is over, it leaves the post as it was.
-- A new game has nobody named, and a moot has the real pond's leader. Only `lead` or the bird's
-  retirement changes who is named. His retirement always leaves the post vacant, and is entered in the
-  news.
-
-**Asking**
-- Only a ruling, `next`, `fly`, a `yes` to a proposal, changing the leader, or opening, adding to or
-  ending a moot changes the pond that you see. Asking why, a bare `lead`, looking around and answering
-  `no` leave it as it was, including what chance will bring.
-- A line with a question mark never changes the pond, a moot or what chance will bring, and never leaves
-  the game. At most it makes or withdraws a proposal to overturn. The clerk's answer is only tested.
-
-**Marriages**
-- Every married bird lives on the pond, and is its mate's mate. A new season marries nobody, and ends a
-  marriage just if one of the two retires.
-- Every change of mate is recorded once, with the hearing or the retirement that caused it, and none is
-  recorded that didn't happen. A bird's latest change, which is the one that `why` tells of, gives the
-  mate that it has today. A bird with none is married or single as it arrived.
-- No case is over a husband or a wife who is kin to either party, and no bird is ever married to its
-  kin, by a first hearing or a rehearing. Kin are parents, children, brothers and sisters, according to
-  the flock's list of parents. That the list has just the right birds on it is only tested.
-
-## What's only tested
-
-- What the seasons bring and what that does to the birds, who retires, and how many quarrels there are.
-- That each party has something to plead, and that birds who aren't kin still court.
-- Which V is chosen if several are equally large, apart from the named leader's place. A test compares
-  it with a list of every possible V.
-- Reading commands, and all that's printed. In drawn games with rehearings, tests compare the record
-  with what `why` says of each case, ruling and feud, and with each announcement, the queue for a
-  rehearing, the table of grudges, the ill will beside each law and the warning under a choice. They
-  also check the news of each hatching, and that the refusals printed by `why v` are real, cite the
-  right rulings and rule out any larger V. A plain model of the marriages checks what the verdicts and
-  `why` say of those.
-- What each grudge says was lost, the marks on reversed rankings, the counts of cases in the season's
-  report, and that a forecast holds until you rule. Tests read each off the screen in drawn games.
-- That the autumn prompt warns just when flying would end the game, and names who would be left.
-- That adopting a moot of one overturning gives the same game as `overturn`, `yes` and the same rulings.
-- That following counsel gives its figures. In drawn games, a test does the clerk's work by typing each
-  moot and reading the screen, and compares his answer with that.
-- That counsel answers with 1,000 cases and 100 standing rulings. Its time, about a tenth of a second,
-  was measured by hand.
-- That the same pond and the same commands give the same game, and that no input crashes it.
-- That the game is neither hopeless nor a walkover, by simulated judges.
-
-## What's checked as you play
-
-On every ruling, the game checks that the laws can't settle the case, and that the reason isn't barred.
-It also checks that nothing is overturned once the game is over, that a season doesn't end with a case
-waiting or a moot open, that there's no adoption or counsel while a rehearing is waiting, and that no
-leader is named in a moot, after the end or in retirement. The commands refuse those moves first, so
-only a bug could trip a check, which would stop the program.
+The game checks each move again as it makes it. It checks that a case that you rule on is one that the laws
+can't settle, and that your reason isn't barred. It also checks that an overturning, an adoption, a drop,
+counsel, a change of leader or the end of a season comes at a time when it is allowed. The clerk denies
+such commands first, so only a bug could trip a check, which would stop the program.

@@ -1,6 +1,8 @@
 // These tests run the real main on a simulated machine.
 import server/scenarios { becomes_true, run_command, start_command }
 
+const readme: Str = embed "../README.md"
+
 fn with_tool(scene: fn()) { scenarios.run(main, autostart: false, scene) }
 
 test "each line is answered as it's typed, and quit ends the game" with scenarios {
@@ -27,5 +29,13 @@ test "a bad option is refused, and a line that isn't text is just not understood
   with_tool(() => {
     expect run_command("--seed swan").exit_code == 2
     expect run_command("", input: [0xff, '\n']).stdout.contains("The clerk didn't follow that.")
+  })
+}
+
+test "the example in README.md runs exactly as shown" with scenarios {
+  with_tool(() => {
+    printed = run_command("--seed 11", input: "eggs\nquit\n").stdout
+    expect readme.contains("printf 'eggs\\nquit\\n' | tmp/main --seed 11\n")
+    expect readme.contains("```\n{printed}```\n")
   })
 }
