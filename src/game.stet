@@ -257,6 +257,9 @@ pub fn Game.rule(edit self, choice: Choice) {
   // allow(slow-guard): it reads the lawbook once for each ruling that a person types.
   @court.rule(id, choice.winner, choice.reason, @date)
   @enforce(id)
+
+  // Without this step, the claim about the new ruling needs the prover's longer search.
+  prove @court.book.rulings.size == (old @court).book.rulings.size + 1
   @run_court()
 }
 
