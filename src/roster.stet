@@ -1,6 +1,6 @@
 // Tables of the flock: who is who, and who resents whom.
 import unicode
-import ./flock { Flock, Goose }
+import ./flock { Goose }
 import ./game { Game }
 import ./grudges { breaking_point }
 import ./page { Page }

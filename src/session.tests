@@ -83,7 +83,7 @@ test "any text gets an answer" (line: Text) {
   expect not session.respond(line).lines.is_empty()
 }
 
-test "asking questions doesn't change what chance brings" (seed: u8, word: Word) {
+test "an inquiry doesn't change what chance brings" (seed: u8, word: Word) {
   var quiet = Player(seed), curious = Player(seed)
   for line in "1 1 1 next ".repeat(4).words() {
     _ = curious.enter(word.line)
